@@ -1,0 +1,22 @@
+// All that's saved, and the commands that change it. A restart runs the logged commands again, so
+// nothing here reads the clock or waits.
+import bytes { Bytes }
+import ./floor { Floor }
+import ./machines { Capacity, Kind }
+import ./names { Name }
+
+pub data Hatchery is Bytes { floor: Floor = Floor.new() }
+
+pub type Command = add_machine(name: Name, kind: Kind, capacity: Capacity)
+pub type Answer = done
+
+pub Command is Bytes
+
+// Nothing is rolled back after a refusal, so each command makes all of its checks before it edits.
+pub fn execute(edit state: Hatchery, command: Command) -> Answer {
+  match command {
+    :add_machine(name, kind, capacity) => state.floor.add_machine(name, kind, capacity)
+  }
+
+  :done
+}

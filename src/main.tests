@@ -1,0 +1,45 @@
+// These tests run the real main on a simulated network, disk and clock.
+import server/scenarios { power_loss, send_sigterm, set_disk_fault, start, write_bytes }
+
+with scenarios
+
+fn with_server(scene: fn()) {
+  scenarios.run(main, settings: ["--listen", "127.0.0.1:8090"], scene)
+}
+
+// Sends a request on the named connection, which stays open. Returns the reply, which is empty if
+// there wasn't one.
+fn send(connection: Str, request: Str) -> Text {
+  write_bytes(connection, "{request}\n", 10s).bytes().utf8_lossy().trim_end()
+}
+
+test "machines survive a power failure and a shutdown" {
+  with_server(() => {
+    expect send("ann", "SETTER s1 8") == "OK"
+    expect send("ann", "HATCHER s1 4") == "ERR name_taken"
+    power_loss()
+    start([])
+    expect send("bo", "HATCHER h1 4") == "OK"
+    send_sigterm()
+    start([])
+    expect send("cy", "MACHINES") == "OK 2\ns1 setter 8\nh1 hatcher 4"
+  })
+}
+
+test "bad arguments are refused, and a line that isn't a request closes the connection" {
+  with_server(() => {
+    expect send("ann", "SETTER s1 0") == "ERR bad_arguments"
+    reply = write_bytes("ann", "EHLO\nSETTER s1 8\n", 1s)
+    expect reply.bytes() == "ERR unknown_command\n" and reply.is_closed()
+    expect send("bo", "x".repeat(600)) == "ERR line_too_long"
+    expect send("cy", "MACHINES") == "OK 0"
+  })
+}
+
+test "a change that can't be saved isn't made" {
+  with_server(() => {
+    set_disk_fault(:full)
+    expect send("ann", "SETTER s1 8") == "ERR try_later"
+    expect send("ann", "MACHINES") == "OK 0"
+  })
+}

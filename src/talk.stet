@@ -1,0 +1,52 @@
+// Handles one handheld's connection: it reads each line, and sends the reply.
+import error
+import net
+import server/listener
+import ./engine
+import ./protocol { Request }
+import ./refusal { Refusal }
+
+const max_line_size = 512
+
+pub const options: listener.Options = listener.Options {
+  idle_timeout: 1h,
+  request_read_timeout: 30s,
+}
+
+pub fn handle_connection(edit connection: listener.Connection) {
+  loop {
+    connection.mark_idle()
+    line = connection.read_line(max_line_size)
+    reply = respond(protocol.parse(line)) catch e {
+      match e {
+        // The client may be speaking another protocol, so its later lines mustn't be run.
+        Refusal(:unknown_command) => return connection.send("ERR unknown_command\n")
+        Refusal(reason) => "ERR {reason.name}"
+        error.Error(failure) => {
+          Log.line("can't serve a request: {failure}")
+          if failure.had_no_effect() { "ERR try_later" } else { "ERR maybe_saved" }
+        }
+      }
+    }
+
+    connection.send("{reply}\n")
+  }
+}
+
+fn respond(request: Request) -> Text {
+  match request {
+    :command(command) => {
+      _ = engine.execute(command)
+      "OK"
+    }
+    :report(report) => engine.report(report)
+  }
+}
+
+pub fn send_goodbye(socket: net.Conn, reason: listener.EndReason) {
+  match reason {
+    :full => _ = Net.write(socket, "ERR try_later\n")
+    :too_long => _ = Net.write(socket, "ERR line_too_long\n")
+    :draining | :idle | :stopped(_) | :closed | :aborted => {}
+  }
+}
