@@ -1,4 +1,4 @@
-// hatchery --listen HOST:PORT [--data DIR]
+// STAFF=name:token,… hatchery --listen HOST:PORT [--data DIR]
 //
 // Tracks egg trays from setting to hatch, for staff at handheld terminals. README.md has the
 // protocol.
@@ -16,13 +16,13 @@ data Options is cli.Cli {
   data: cli.File?,      // the folder that holds the schedule (data by default)
 }
 
-fn serve(address: net.Address) {
+fn serve(address: net.Address, staff: config.Tokens) {
   has_listened = listener.serve(
     address.host,
     address.port,
     talk.options,
     port => Console.line("listening on {address.line_with_port(port)}"),
-    connection => talk.handle_connection(edit connection),
+    connection => talk.handle_connection(edit connection, staff),
     talk.send_goodbye,
   )
   if not has_listened { fail config.exit_error(1, "can't listen on {address}") }
@@ -34,6 +34,7 @@ fn main() {
   system.private_file_modes()
   options = cli.read<Options>("hatchery")
   folder: Path = options.data?.path() else "data"
+  staff = config.tokens_from_env("STAFF")
   config.reserve_port(options.listen.host, options.listen.port)
-  with Engine = state_machine.new() { engine.run(folder, () => serve(options.listen)) }
+  with Engine = state_machine.new() { engine.run(folder, () => serve(options.listen, staff)) }
 }

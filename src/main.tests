@@ -1,10 +1,24 @@
 // These tests run the real main on a simulated network, disk and clock.
-import server/scenarios { power_loss, send_sigterm, set_disk_fault, start, write_bytes }
+import server/scenarios { close, power_loss, send_sigterm, set_disk_fault, start, write_bytes }
 
 with scenarios
 
+const token = "0123456789abcdef0123456789abcdef"
+
+// Starts the server, with the connection "ann" signed in.
 fn with_server(scene: fn()) {
-  scenarios.run(main, settings: ["--listen", "127.0.0.1:8090"], scene)
+  scenarios.run(main, settings: ["--listen", "127.0.0.1:8090", "STAFF=crew:{token}"], () => {
+    sign_in("ann")
+    scene()
+  })
+}
+
+fn sign_in(connection: Str) { expect send(connection, "HELLO {token}") == "OK crew" }
+
+fn start_again() {
+  start([])
+  close("ann")
+  sign_in("ann")
 }
 
 // Sends a request on the named connection, which stays open. Returns the reply, which is empty if
@@ -18,11 +32,11 @@ test "machines survive a power failure and a shutdown" {
     expect send("ann", "SETTER s1 8") == "OK"
     expect send("ann", "HATCHER s1 4") == "ERR name_taken"
     power_loss()
-    start([])
-    expect send("bo", "HATCHER h1 4") == "OK"
+    start_again()
+    expect send("ann", "HATCHER h1 4") == "OK"
     send_sigterm()
-    start([])
-    expect send("cy", "MACHINES") == "OK 2\ns1 setter 8\nh1 hatcher 4"
+    start_again()
+    expect send("ann", "MACHINES") == "OK 2\ns1 setter 8\nh1 hatcher 4"
   })
 }
 
@@ -32,6 +46,7 @@ test "bad arguments are refused, and a line that isn't a request closes the conn
     reply = write_bytes("ann", "EHLO\nSETTER s1 8\n", 1s)
     expect reply.bytes() == "ERR unknown_command\n" and reply.is_closed()
     expect send("bo", "x".repeat(600)) == "ERR line_too_long"
+    sign_in("cy")
     expect send("cy", "MACHINES") == "OK 0"
   })
 }
@@ -40,6 +55,17 @@ test "a change that can't be saved isn't made" {
   with_server(() => {
     set_disk_fault(:full)
     expect send("ann", "SETTER s1 8") == "ERR try_later"
+    expect send("ann", "MACHINES") == "OK 0"
+  })
+}
+
+test "nothing is run for a client that hasn't signed in" {
+  with_server(() => {
+    for (first, refusal) in [("MACHINES", "sign_in_first"), ("HELLO guess", "bad_token")] {
+      reply = write_bytes(refusal, "{first}\nSETTER s1 8\n", 1s)
+      expect reply.bytes() == "ERR {refusal}\n" and reply.is_closed()
+    }
+
     expect send("ann", "MACHINES") == "OK 0"
   })
 }

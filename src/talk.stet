@@ -1,6 +1,8 @@
 // Handles one handheld's connection: it reads each line, and sends the reply.
 import error
 import net
+import server/auth_throttle
+import server/config
 import server/listener
 import ./engine
 import ./protocol { Request }
@@ -13,7 +15,9 @@ pub const options: listener.Options = listener.Options {
   request_read_timeout: 30s,
 }
 
-pub fn handle_connection(edit connection: listener.Connection) {
+pub fn handle_connection(edit connection: listener.Connection, staff: config.Tokens) {
+  if not sign_in(edit connection, staff) { return }
+
   loop {
     connection.mark_idle()
     line = connection.read_line(max_line_size)
@@ -31,6 +35,25 @@ pub fn handle_connection(edit connection: listener.Connection) {
 
     connection.send("{reply}\n")
   }
+}
+
+// A connection gets one try, with its first line.
+fn sign_in(edit connection: listener.Connection, staff: config.Tokens) -> Bool {
+  connection.mark_idle()
+  line = connection.read_line(max_line_size).utf8_lossy()
+  ["HELLO", token] = line.words().list() else {
+    connection.send("ERR sign_in_first\n")
+    return false
+  }
+
+  outcome = auth_throttle.verify_token_text(connection.socket, token, staff)
+  connection.send(match outcome {
+    :valid(worker) => "OK {worker}\n"
+    :invalid => "ERR bad_token\n"
+    :try_later => "ERR try_later\n"
+  })
+
+  outcome is :valid(_)
 }
 
 fn respond(request: Request) -> Text {
