@@ -1,11 +1,16 @@
 // Runs the hatchery in a state machine, which saves each command before it's answered.
+import bytes { Bytes }
 import error
 import server/state_machine
 import ./hatchery { Answer, Command, Hatchery }
+import ./minutes { Minute }
 import ./refusal { Refusal }
 import ./reports { Report }
 
-pub shared port Engine = state_machine.Machine<Hatchery, Command, Report, Answer, Refusal, Text>
+// A command as it's logged, with the time at which a restart has to run it again.
+pub data Entry is Bytes { command: Command, now: Minute }
+
+pub shared port Engine = state_machine.Machine<Hatchery, Entry, Report, Answer, Refusal, Text>
 
 // Loads the hatchery from `folder`, and keeps it running for as long as `serve` does.
 pub fn run(folder: Path, serve: concurrent fn() fails error.Error) {
@@ -13,12 +18,14 @@ pub fn run(folder: Path, serve: concurrent fn() fails error.Error) {
     Engine,
     folder,
     () => Hatchery {},
-    execute: hatchery.execute,
+    execute: (state, entry) => hatchery.execute(edit state, entry.command, entry.now),
     look_up: (state, report) => reports.write(state.floor, report),
     serve: serve,
   )
 }
 
-pub fn execute(command: Command) -> Answer { state_machine.execute(Engine, command) }
+pub fn execute(command: Command) -> Answer {
+  state_machine.execute(Engine, Entry { command, now: minutes.now() })
+}
 
 pub fn report(report: Report) -> Text { state_machine.look_up(Engine, report) }

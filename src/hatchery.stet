@@ -3,19 +3,23 @@
 import bytes { Bytes }
 import ./floor { Floor }
 import ./machines { Capacity, Kind }
+import ./minutes { Minute }
 import ./names { Name }
+import ./trays { Setting }
 
 pub data Hatchery is Bytes { floor: Floor = Floor.new() }
 
-pub type Command = add_machine(name: Name, kind: Kind, capacity: Capacity)
+pub type Command =
+  | add_machine(name: Name, kind: Kind, capacity: Capacity)
+  | set_tray(name: Name, setting: Setting, setter: Name)
+
 pub type Answer = done
 
-pub Command is Bytes
-
 // Nothing is rolled back after a refusal, so each command makes all of its checks before it edits.
-pub fn execute(edit state: Hatchery, command: Command) -> Answer {
+pub fn execute(edit state: Hatchery, command: Command, now: Minute) -> Answer {
   match command {
     :add_machine(name, kind, capacity) => state.floor.add_machine(name, kind, capacity)
+    :set_tray(name, setting, setter) => state.floor.set_tray(name, setting, setter, now)
   }
 
   :done

@@ -36,7 +36,7 @@ test "machines survive a power failure and a shutdown" {
     expect send("ann", "HATCHER h1 4") == "OK"
     send_sigterm()
     start_again()
-    expect send("ann", "MACHINES") == "OK 2\ns1 setter 8\nh1 hatcher 4"
+    expect send("ann", "MACHINES") == "OK 2\ns1 setter 0/8\nh1 hatcher 0/4"
   })
 }
 

@@ -1,13 +1,16 @@
 // Parses a line into a request. README.md lists them.
 import ./hatchery { Command }
 import ./machines { Capacity, Kind }
+import ./minutes { Minute }
 import ./names { Name }
 import ./refusal { Refusal }
 import ./reports { Report }
+import ./species { Species }
+import ./trays { Eggs, Setting }
 
 pub type Request = command(Command) | report(Report)
 
-pub fn parse(line: [u8]) -> Request {
+pub fn parse(line: [u8], now: Minute) -> Request {
   words = (line.utf8() else fail Refusal.unknown_command).words().list()
   verb = words.first() else fail Refusal.unknown_command
   arguments = words[1..]
@@ -15,6 +18,9 @@ pub fn parse(line: [u8]) -> Request {
     "SETTER" => parse_new_machine(:setter, arguments)
     "HATCHER" => parse_new_machine(:hatcher, arguments)
     "MACHINES" => if arguments.is_empty() { :report(:machines) } else { none }
+    "MACHINE" => parse_one_name(arguments).map(name => Request.report(:machine(name)))
+    "TRAY" => parse_one_name(arguments).map(name => Request.report(:tray(name)))
+    "SET" => parse_setting(arguments, now)
     else => fail Refusal.unknown_command
   }
 
@@ -25,3 +31,23 @@ fn parse_new_machine(kind: Kind, arguments: [Str]) -> Request? {
   [name, capacity] = arguments else return none
   :command(:add_machine(try Name.of(name), kind, try Capacity.of(try capacity.parse_digits(10))))
 }
+
+fn parse_setting(arguments: [Str], now: Minute) -> Request? {
+  [tray, lot, kind, eggs, time, setter] = arguments else return none
+  setting = Setting {
+    lot: try Name.of(lot),
+    species: try Species.from_name(kind),
+    eggs: try parse_eggs(eggs),
+    at: if time == "now" { now } else { try minutes.parse(time) },
+  }
+
+  if setting.eggs == 0 { return none }
+  :command(:set_tray(try Name.of(tray), setting, try Name.of(setter)))
+}
+
+fn parse_one_name(arguments: [Str]) -> Name? {
+  [name] = arguments else return none
+  Name.of(name)
+}
+
+fn parse_eggs(word: Str) -> Eggs? { Eggs.of(try word.parse_digits(10)) }

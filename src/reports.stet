@@ -1,18 +1,43 @@
 // The replies to requests that only look.
 import ./floor { Floor }
+import ./minutes
+import ./names { Name }
+import ./refusal { Refusal }
+import ./trays { Setting, Tray }
 
-pub type Report = machines
+pub type Report = machines | machine(Name) | tray(Name)
 
 pub fn write(floor: Floor, report: Report) -> Text {
   match report {
-    :machines => listing(
-      floor.machines.map((name, machine) => "{name} {machine.kind.name} {machine.capacity}")
-    )
+    :machines => listing(floor.machines.map((name, machine) => {
+      "{name} {machine.kind.name} {machine.places.size}/{machine.capacity}"
+    }))
+    :machine(name) => {
+      machine = floor.machines.get(name) else return refusal(:no_such_machine)
+      listing(machine.places.map((tray, _) => "{tray}"))
+    }
+    :tray(name) => {
+      tray = floor.trays.get(name) else return refusal(:no_such_tray)
+      "OK {name} {describe_setting(tray.setting)} {describe_tray(tray)}"
+    }
   }
 }
+
+pub fn refusal(reason: Refusal) -> Text { "ERR {reason.name}" }
 
 fn listing(rows: [Text]) -> Text {
   var reply = "OK {rows.size}"
   for row in rows { reply.add("\n{row}") }
   reply
+}
+
+fn describe_setting(setting: Setting) -> Text {
+  "lot={setting.lot} species={setting.species.name} set={minutes.format(setting.at)}"
+}
+
+fn describe_tray(tray: Tray) -> Text {
+  var text = "machine={tray.machine} eggs={tray.setting.eggs}"
+  text.add(" lockdown={minutes.format(tray.setting.lockdown())}")
+  text.add(" hatch={minutes.format(tray.setting.hatch())}")
+  text
 }

@@ -5,8 +5,10 @@ import server/auth_throttle
 import server/config
 import server/listener
 import ./engine
+import ./minutes
 import ./protocol { Request }
 import ./refusal { Refusal }
+import ./reports
 
 const max_line_size = 512
 
@@ -21,11 +23,11 @@ pub fn handle_connection(edit connection: listener.Connection, staff: config.Tok
   loop {
     connection.mark_idle()
     line = connection.read_line(max_line_size)
-    reply = respond(protocol.parse(line)) catch e {
+    reply = respond(protocol.parse(line, minutes.now())) catch e {
       match e {
         // The client may be speaking another protocol, so its later lines mustn't be run.
         Refusal(:unknown_command) => return connection.send("ERR unknown_command\n")
-        Refusal(reason) => "ERR {reason.name}"
+        Refusal(reason) => reports.refusal(reason)
         error.Error(failure) => {
           Log.line("can't serve a request: {failure}")
           if failure.had_no_effect() { "ERR try_later" } else { "ERR maybe_saved" }

@@ -1,0 +1,16 @@
+// One tray of eggs, and its calendar.
+import ./minutes { Minute, day }
+import ./names { Name }
+import ./species { Species }
+
+pub type Eggs = Int where 0 <= it <= 10_000
+
+// What staff register about a tray. It never changes.
+pub data Setting { lot: Name, species: Species, eggs: Eggs, at: Minute }
+
+pub fn Setting.lockdown(self) -> Int { @at + @species.lockdown * day }
+
+pub fn Setting.hatch(self) -> Int { @at + @species.hatch * day }
+
+// A tray that's in a machine.
+pub data Tray { setting: Setting, machine: Name }
