@@ -18,11 +18,16 @@ pub fn run(folder: Path, serve: concurrent fn() fails error.Error) {
     Engine,
     folder,
     () => Hatchery {},
+    config: state_machine.Config<Entry> { may_grow: adds_to_hatchery(_) },
     execute: (state, entry) => hatchery.execute(edit state, entry.command, entry.now),
     look_up: (state, report) => reports.write(state.floor, report),
     serve: serve,
   )
 }
+
+// When memory is short, only new machines and trays are refused, so those in progress are seen
+// through.
+fn adds_to_hatchery(entry: Entry) -> Bool { entry.command is :add_machine(..) | :set_tray(..) }
 
 pub fn execute(command: Command) -> Answer {
   state_machine.execute(Engine, Entry { command, now: minutes.now() })

@@ -4,7 +4,7 @@ import ./machines { Capacity, Kind, Machine }
 import ./names { Name }
 import ./minutes { Minute }
 import ./refusal { Refusal }
-import ./trays { Setting, Tray }
+import ./trays { Eggs, Outcome, Record, Setting, Tray }
 
 const max_machines = 500
 const max_trays = 50_000  // In machines at one time.
@@ -12,10 +12,25 @@ const max_trays = 50_000  // In machines at one time.
 pub type Floor {
   pub readonly machines: Map<Name, Machine> = Map(),
   pub readonly trays: Map<Name, Tray> = Map(),
+  // These are kept apart, so that scheduling doesn't slow down as the years go by.
+  pub readonly records: Map<Name, Record> = Map(),
 }
+  // No tray is ever lost, or both in a machine and finished. Nor is its setting or its end
+  // rewritten.
+  claim every name, _ in @trays { not @records.has(name) }
+  claim every method {
+    every name, tray in old @trays {
+      @trays.get(name)?.setting == tray.setting or @records.get(name)?.setting == tray.setting
+    }
+  }
+  claim every method {
+    every name, record in old @records { @records.get(name) == record }
+  }
   // Each tray has a place in its machine, and no machine keeps a place for any other.
   claim every name, tray in @trays {
-    @machines.get(tray.machine) is some(machine) and machine.places.get(name) == tray.setting.at
+    @machines.get(tray.machine) is some(machine)
+      and machine.places.get(name) == tray.setting.at
+      and (machine.kind is :hatcher) == (tray.stage is :hatching)
   }
   claim every machine_name, machine in @machines {
     every name, _ in machine.places {
@@ -35,10 +50,21 @@ pub fn Floor.add_machine(edit self, name: Name, kind: Kind, capacity: Capacity) 
   @machines[name] = Machine.new(kind, capacity)
 }
 
+pub fn Floor.remove_machine(edit self, name: Name) {
+  machine = @machines.get(name) else fail Refusal.no_such_machine
+  if not machine.places.is_empty() { fail Refusal.machine_in_use }
+  @machines.swap_remove(name)
+}
+
 // ## Trays
 
+fn Floor.tray(self, name: Name) -> Tray {
+  if @records.has(name) { fail Refusal.tray_finished }
+  @trays.get(name) else fail Refusal.no_such_tray
+}
+
 pub fn Floor.set_tray(edit self, name: Name, setting: Setting, setter: Name, now: Minute) {
-  if @trays.has(name) { fail Refusal.name_taken }
+  if @trays.has(name) or @records.has(name) { fail Refusal.name_taken }
   if @trays.size >= max_trays { fail Refusal.over_quota }
   if setting.at > now { fail Refusal.set_in_future }
   if setting.hatch() <= now { fail Refusal.set_too_long_ago }
@@ -47,4 +73,49 @@ pub fn Floor.set_tray(edit self, name: Name, setting: Setting, setter: Name, now
 
   machine.admit(name, setting.at)
   @trays[name] = Tray { setting, machine: setter }
+}
+
+// A tray goes to a setter only before its lockdown, and to a hatcher only from then on.
+pub fn Floor.move_tray(edit self, name: Name, to: Name, now: Minute) {
+  tray = @tray(name)
+  if tray.machine == to { return }
+  edit machine = @machines.get(to) else fail Refusal.no_such_machine
+  is_hatcher = machine.kind is :hatcher
+  if is_hatcher and not tray.is_locked_down(now) { fail Refusal.before_lockdown }
+  if not is_hatcher and tray.is_locked_down(now) { fail Refusal.locked_down }
+
+  machine.admit(name, tray.setting.at)
+  @machines[tray.machine].release(name)
+  @trays[name] = Tray {
+    ..tray,
+    machine: to,
+    stage: if is_hatcher { :hatching } else { :incubating },
+  }
+}
+
+pub fn Floor.hatch_tray(edit self, name: Name, chicks: Eggs, now: Minute) {
+  tray = @tray(name)
+  if tray.stage is not :hatching { fail Refusal.not_in_hatcher }
+  if chicks > tray.setting.eggs { fail Refusal.more_than_eggs }
+  @finish_tray(name, :hatched(chicks), now)
+}
+
+pub fn Floor.discard_tray(edit self, name: Name, now: Minute) {
+  @finish_tray(name, :discarded, now)
+}
+
+fn Floor.finish_tray(edit self, name: Name, outcome: Outcome, now: Minute) {
+  tray = @tray(name)
+  @machines[tray.machine].release(name)
+  @trays.swap_remove(name)
+  @records[name] = Record { setting: tray.setting, outcome, at: now }
+}
+
+// ## What follows from the floor's claims
+
+pub proof fn no_hatcher_mixes_lots(floor: Floor, first: Name, second: Name) {
+  require floor.trays.has(first) and floor.trays.has(second)
+  require floor.trays[first].machine == floor.trays[second].machine
+  require floor.machines.get(floor.trays[first].machine)?.kind == :hatcher
+  claim floor.trays[first].setting.at - floor.trays[second].setting.at <= 24 * 60
 }

@@ -1,9 +1,10 @@
 import ./helpers { bench_with }
+import ./minutes { day }
 
 test "a tray is registered with its lot, species and setting time" {
   var bench = bench_with(["SETTER s1 2", "SET t1 lot-a hen 150 2027-02-28T10:30:00+01:00 s1"])
   expect bench.send("TRAY t1")
-    == "OK t1 lot=lot-a species=hen set=2027-02-28T09:30:00Z machine=s1 eggs=150"
+    == "OK t1 lot=lot-a species=hen set=2027-02-28T09:30:00Z stage=incubating machine=s1 eggs=150"
       + " lockdown=2027-03-18T09:30:00Z hatch=2027-03-21T09:30:00Z"
   expect bench.send("MACHINE s1") == "OK 1\nt1"
   expect bench.send("MACHINES") == "OK 1\ns1 setter 1/2"
@@ -29,4 +30,57 @@ test "a setting that's refused changes nothing" {
   expect bench.send(request) == "ERR {reason}"
   expect bench.state.floor.trays == before.floor.trays
   expect bench.send("MACHINES") == "OK 3\ns1 setter 1/1\ns2 setter 0/1\nh1 hatcher 0/1"
+}
+
+test "a tray moves between setters until its lockdown, and between hatchers from then on" {
+  var bench = bench_with(["SETTER s1 1", "SETTER s2 1", "HATCHER h1 1", "HATCHER h2 1"])
+  bench.accept(["SET t1 a hen 9 now s1"])
+  bench.now += 18 * day - 1
+  expect bench.send("MOVED t1 h1") == "ERR before_lockdown"
+  bench.accept(["MOVED t1 s2"])
+
+  bench.now += 1
+  expect bench.send("MOVED t1 s1") == "ERR locked_down"
+  bench.accept(["MOVED t1 h1", "MOVED t1 h2", "MOVED t1 h2"])
+  expect bench.send("MACHINES")
+    == "OK 4\ns1 setter 0/1\ns2 setter 0/1\nh1 hatcher 0/1\nh2 hatcher 1/1"
+}
+
+test "a hatcher takes trays that were set 24 hours apart, and not a minute more" {
+  var bench = bench_with([
+    "SETTER s1 9",
+    "SET first a hen 9 2027-02-09T00:00:00Z s1",
+    "SET middle b hen 9 2027-02-10T00:00:00Z s1",
+    "SET last c hen 9 2027-02-10T00:01:00Z s1",
+    "HATCHER h1 9",
+    "MOVED middle h1",
+    "MOVED first h1",
+  ])
+  expect bench.send("MOVED last h1") == "ERR lots_too_far_apart"
+  bench.accept(["HATCHED first 9", "MOVED last h1"])
+}
+
+test "a tray ends as hatched or discarded, and its name is never used again" {
+  var bench =
+    bench_with(["SETTER s1 2", "HATCHER h1 1", "SET t1 a hen 9 now s1", "SET t2 a hen 9 now s1"])
+  bench.now += 21 * day
+  expect bench.send("HATCHED t1 8") == "ERR not_in_hatcher"
+  bench.accept(["MOVED t1 h1"])
+  expect bench.send("HATCHED t1 10") == "ERR more_than_eggs"
+  bench.accept(["HATCHED t1 8", "DISCARD t2"])
+
+  setting = "lot=a species=hen set=2027-03-01T00:00:00Z"
+  expect bench.send("TRAY t1")
+    == "OK t1 {setting} stage=hatched chicks=8 ended=2027-03-22T00:00:00Z"
+  expect bench.send("TRAY t2") == "OK t2 {setting} stage=discarded ended=2027-03-22T00:00:00Z"
+  expect bench.send("MACHINES") == "OK 2\ns1 setter 0/2\nh1 hatcher 0/1"
+  expect bench.send("DISCARD t1") == "ERR tray_finished"
+  expect bench.send("SET t1 b hen 9 now s1") == "ERR name_taken"
+}
+
+test "only an empty machine can be removed" {
+  var bench = bench_with(["SETTER s1 1", "SET t1 a hen 9 now s1"])
+  expect bench.send("REMOVE s1") == "ERR machine_in_use"
+  bench.accept(["DISCARD t1", "REMOVE s1"])
+  expect bench.send("REMOVE s1") == "ERR no_such_machine"
 }

@@ -5,13 +5,17 @@ import ./floor { Floor }
 import ./machines { Capacity, Kind }
 import ./minutes { Minute }
 import ./names { Name }
-import ./trays { Setting }
+import ./trays { Eggs, Setting }
 
 pub data Hatchery is Bytes { floor: Floor = Floor.new() }
 
 pub type Command =
   | add_machine(name: Name, kind: Kind, capacity: Capacity)
+  | remove_machine(name: Name)
   | set_tray(name: Name, setting: Setting, setter: Name)
+  | move_tray(name: Name, to: Name)
+  | hatch_tray(name: Name, chicks: Eggs)
+  | discard_tray(name: Name)
 
 pub type Answer = done
 
@@ -19,7 +23,11 @@ pub type Answer = done
 pub fn execute(edit state: Hatchery, command: Command, now: Minute) -> Answer {
   match command {
     :add_machine(name, kind, capacity) => state.floor.add_machine(name, kind, capacity)
+    :remove_machine(name) => state.floor.remove_machine(name)
     :set_tray(name, setting, setter) => state.floor.set_tray(name, setting, setter, now)
+    :move_tray(name, to) => state.floor.move_tray(name, to, now)
+    :hatch_tray(name, chicks) => state.floor.hatch_tray(name, chicks, now)
+    :discard_tray(name) => state.floor.discard_tray(name, now)
   }
 
   :done

@@ -35,7 +35,11 @@ pub fn Machine.refusal(self, set_at: Minute) -> Refusal? {
   none
 }
 
+// Gives the tray a place, unless it has one already.
 pub fn Machine.admit(edit self, tray: Name, set_at: Minute) {
+  if @places.get(tray) == set_at { return }
   if @refusal(set_at) is some(reason) { fail reason }
   @places[tray] = set_at
 }
+
+pub fn Machine.release(edit self, tray: Name) { @places.swap_remove(tray) }

@@ -17,10 +17,15 @@ pub fn parse(line: [u8], now: Minute) -> Request {
   request: Request? = match verb {
     "SETTER" => parse_new_machine(:setter, arguments)
     "HATCHER" => parse_new_machine(:hatcher, arguments)
+    "REMOVE" => parse_one_name(arguments).map(name => Request.command(:remove_machine(name)))
     "MACHINES" => if arguments.is_empty() { :report(:machines) } else { none }
     "MACHINE" => parse_one_name(arguments).map(name => Request.report(:machine(name)))
     "TRAY" => parse_one_name(arguments).map(name => Request.report(:tray(name)))
     "SET" => parse_setting(arguments, now)
+    "MOVED" => parse_move(arguments)
+    "HATCHED" => parse_tray_and_count(arguments)
+      .map(((tray, chicks)) => Request.command(:hatch_tray(tray, chicks)))
+    "DISCARD" => parse_one_name(arguments).map(tray => Request.command(:discard_tray(tray)))
     else => fail Refusal.unknown_command
   }
 
@@ -43,6 +48,16 @@ fn parse_setting(arguments: [Str], now: Minute) -> Request? {
 
   if setting.eggs == 0 { return none }
   :command(:set_tray(try Name.of(tray), setting, try Name.of(setter)))
+}
+
+fn parse_move(arguments: [Str]) -> Request? {
+  [tray, to] = arguments else return none
+  :command(:move_tray(try Name.of(tray), try Name.of(to)))
+}
+
+fn parse_tray_and_count(arguments: [Str]) -> (Name, Eggs)? {
+  [tray, count] = arguments else return none
+  (try Name.of(tray), try parse_eggs(count))
 }
 
 fn parse_one_name(arguments: [Str]) -> Name? {

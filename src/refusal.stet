@@ -7,7 +7,13 @@ pub type Refusal =
   | no_such_machine
   | no_such_tray
   | not_a_setter
+  | not_in_hatcher
   | machine_full
   | lots_too_far_apart  // The hatcher has a tray that was set over 24 hours from this one.
   | set_in_future
   | set_too_long_ago  // The eggs would have hatched by now.
+  | before_lockdown   // It's too early for a hatcher.
+  | locked_down       // It's too late for a setter.
+  | tray_finished     // It has hatched, or been discarded.
+  | more_than_eggs    // The count is more than the tray has eggs.
+  | machine_in_use

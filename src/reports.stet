@@ -3,7 +3,7 @@ import ./floor { Floor }
 import ./minutes
 import ./names { Name }
 import ./refusal { Refusal }
-import ./trays { Setting, Tray }
+import ./trays { Record, Setting, Tray }
 
 pub type Report = machines | machine(Name) | tray(Name)
 
@@ -17,6 +17,10 @@ pub fn write(floor: Floor, report: Report) -> Text {
       listing(machine.places.map((tray, _) => "{tray}"))
     }
     :tray(name) => {
+      if floor.records.get(name) is some(record) {
+        return "OK {name} {describe_setting(record.setting)} {describe_end(record)}"
+      }
+
       tray = floor.trays.get(name) else return refusal(:no_such_tray)
       "OK {name} {describe_setting(tray.setting)} {describe_tray(tray)}"
     }
@@ -36,8 +40,17 @@ fn describe_setting(setting: Setting) -> Text {
 }
 
 fn describe_tray(tray: Tray) -> Text {
-  var text = "machine={tray.machine} eggs={tray.setting.eggs}"
+  var text = "stage={tray.stage.name} machine={tray.machine} eggs={tray.setting.eggs}"
   text.add(" lockdown={minutes.format(tray.setting.lockdown())}")
   text.add(" hatch={minutes.format(tray.setting.hatch())}")
   text
+}
+
+fn describe_end(record: Record) -> Text {
+  outcome = match record.outcome {
+    :hatched(chicks) => "stage=hatched chicks={chicks}"
+    :discarded => "stage=discarded"
+  }
+
+  "{outcome} ended={minutes.format(record.at)}"
 }

@@ -12,5 +12,18 @@ pub fn Setting.lockdown(self) -> Int { @at + @species.lockdown * day }
 
 pub fn Setting.hatch(self) -> Int { @at + @species.hatch * day }
 
+pub type Stage =
+  | incubating  // It's in a setter.
+  | hatching    // It's in a hatcher.
+
 // A tray that's in a machine.
-pub data Tray { setting: Setting, machine: Name }
+pub data Tray { setting: Setting, machine: Name, stage: Stage = :incubating }
+
+pub fn Tray.is_locked_down(self, now: Minute) -> Bool {
+  @stage is not :incubating or now >= @setting.lockdown()
+}
+
+pub type Outcome = hatched(chicks: Eggs) | discarded
+
+// A tray that has left the machines for good.
+pub data Record { setting: Setting, outcome: Outcome, at: Minute }
