@@ -22,6 +22,7 @@ pub fn run(folder: Path, serve: concurrent fn() fails error.Error) {
     execute: (state, entry) => hatchery.execute(edit state, entry.command, entry.now),
     look_up: (state, report) => reports.write(state.floor, report),
     serve: serve,
+    precheck: (state, entry) => hatchery.precheck(state, entry.command, entry.now),
   )
 }
 

@@ -26,15 +26,24 @@ pub type Floor {
   claim every method {
     every name, record in old @records { @records.get(name) == record }
   }
-  // Each tray has a place in its machine, and no machine keeps a place for any other.
+  // Each tray has a place in its machine, and in any hatcher that it's ordered to. There are no
+  // others.
   claim every name, tray in @trays {
     @machines.get(tray.machine) is some(machine)
       and machine.places.get(name) == tray.setting.at
       and (machine.kind is :hatcher) == (tray.stage is :hatching)
   }
+  claim every name, tray in @trays {
+    if tray.stage is :ordered(to) {
+      @machines.get(to) is some(machine)
+        and machine.kind is :hatcher
+        and machine.places.get(name) == tray.setting.at
+    }
+  }
   claim every machine_name, machine in @machines {
     every name, _ in machine.places {
-      @trays.get(name) is some(tray) and tray.machine == machine_name
+      @trays.get(name) is some(tray)
+        and (tray.machine == machine_name or tray.stage == :ordered(machine_name))
     }
   }
 
@@ -75,6 +84,20 @@ pub fn Floor.set_tray(edit self, name: Name, setting: Setting, setter: Name, now
   @trays[name] = Tray { setting, machine: setter }
 }
 
+// Orders the tray to the hatcher, or marks it as stranded if there's none.
+pub fn Floor.lock_down(edit self, name: Name, hatcher: Name?) {
+  require @trays.get(name)?.stage is some(:incubating | :stranded)
+  require if hatcher is some(to) { @machines.get(to)?.kind == :hatcher }
+
+  edit tray = @trays[name]
+  if hatcher is some(to) {
+    @machines[to].admit(name, tray.setting.at)
+    tray.stage = :ordered(to)
+  } else {
+    tray.stage = :stranded
+  }
+}
+
 // A tray goes to a setter only before its lockdown, and to a hatcher only from then on.
 pub fn Floor.move_tray(edit self, name: Name, to: Name, now: Minute) {
   tray = @tray(name)
@@ -86,6 +109,7 @@ pub fn Floor.move_tray(edit self, name: Name, to: Name, now: Minute) {
 
   machine.admit(name, tray.setting.at)
   @machines[tray.machine].release(name)
+  if tray.stage is :ordered(hatcher) and hatcher != to { @machines[hatcher].release(name) }
   @trays[name] = Tray {
     ..tray,
     machine: to,
@@ -107,6 +131,7 @@ pub fn Floor.discard_tray(edit self, name: Name, now: Minute) {
 fn Floor.finish_tray(edit self, name: Name, outcome: Outcome, now: Minute) {
   tray = @tray(name)
   @machines[tray.machine].release(name)
+  if tray.stage is :ordered(hatcher) { @machines[hatcher].release(name) }
   @trays.swap_remove(name)
   @records[name] = Record { setting: tray.setting, outcome, at: now }
 }

@@ -6,7 +6,7 @@ test "a tray is registered with its lot, species and setting time" {
   expect bench.send("TRAY t1")
     == "OK t1 lot=lot-a species=hen set=2027-02-28T09:30:00Z stage=incubating machine=s1 eggs=150"
       + " lockdown=2027-03-18T09:30:00Z hatch=2027-03-21T09:30:00Z"
-  expect bench.send("MACHINE s1") == "OK 1\nt1"
+  expect bench.send("MACHINE s1") == "OK 1\nt1 incubating"
   expect bench.send("MACHINES") == "OK 1\ns1 setter 1/2"
   expect bench.send("TRAY t2") == "ERR no_such_tray"
   expect bench.send("MACHINE s2") == "ERR no_such_machine"

@@ -2,9 +2,11 @@
 // nothing here reads the clock or waits.
 import bytes { Bytes }
 import ./floor { Floor }
+import ./lockdown
 import ./machines { Capacity, Kind }
 import ./minutes { Minute }
 import ./names { Name }
+import ./refusal { Refusal }
 import ./trays { Eggs, Setting }
 
 pub data Hatchery is Bytes { floor: Floor = Floor.new() }
@@ -16,8 +18,14 @@ pub type Command =
   | move_tray(name: Name, to: Name)
   | hatch_tray(name: Name, chicks: Eggs)
   | discard_tray(name: Name)
+  | tick  // Time has passed.
 
 pub type Answer = done
+
+// Refuses a command that has nothing to do, which keeps it out of the log.
+pub fn precheck(state: Hatchery, command: Command, now: Minute) {
+  if command is :tick and not lockdown.is_due(state.floor, now) { fail Refusal.nothing_due }
+}
 
 // Nothing is rolled back after a refusal, so each command makes all of its checks before it edits.
 pub fn execute(edit state: Hatchery, command: Command, now: Minute) -> Answer {
@@ -28,7 +36,9 @@ pub fn execute(edit state: Hatchery, command: Command, now: Minute) -> Answer {
     :move_tray(name, to) => state.floor.move_tray(name, to, now)
     :hatch_tray(name, chicks) => state.floor.hatch_tray(name, chicks, now)
     :discard_tray(name) => state.floor.discard_tray(name, now)
+    :tick => {}
   }
 
+  lockdown.settle(edit state.floor, now)
   :done
 }

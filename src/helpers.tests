@@ -1,5 +1,5 @@
 // Lets a test drive the hatchery by the protocol's lines, with no server around it.
-import ./hatchery { Hatchery }
+import ./hatchery { Answer, Command, Hatchery }
 import ./minutes { Minute }
 import ./protocol
 import ./reports
@@ -26,9 +26,20 @@ pub fn Bench.send(edit self, line: Str) -> Text {
 fn Bench.reply_to(edit self, line: Str) -> Text {
   match protocol.parse(line, @now) {
     :command(command) => {
-      _ = hatchery.execute(edit @state, command, @now)
+      _ = @execute(command)
       "OK"
     }
     :report(report) => reports.write(@state.floor, report)
   }
+}
+
+// Moves the clock, and then does what the server's timer does.
+pub fn Bench.wait(edit self, duration: Int) {
+  @now += duration
+  _ = @execute(:tick) catch reason { expect reason is :nothing_due }
+}
+
+fn Bench.execute(edit self, command: Command) -> Answer {
+  hatchery.precheck(@state, command, @now)
+  hatchery.execute(edit @state, command, @now)
 }

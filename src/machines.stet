@@ -10,7 +10,7 @@ pub type Capacity = Int where 1 <= it <= 2_000  // In trays.
 pub type Machine {
   pub readonly kind: Kind,
   pub readonly capacity: Capacity,
-  // The setting time of each tray that has a place here.
+  // The setting time of each tray that's here, or that has been ordered here.
   pub readonly places: Map<Name, Minute> = Map(),
 }
   claim @places.size <= @capacity

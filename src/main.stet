@@ -10,6 +10,7 @@ import server/listener
 import server/state_machine
 import ./engine { Engine }
 import ./talk
+import ./timer
 
 data Options is cli.Cli {
   listen: net.Address,  // where handhelds connect
@@ -24,6 +25,7 @@ fn serve(address: net.Address, staff: config.Tokens) {
     port => Console.line("listening on {address.line_with_port(port)}"),
     connection => talk.handle_connection(edit connection, staff),
     talk.send_goodbye,
+    background: timer.run,
   )
   if not has_listened { fail config.exit_error(1, "can't listen on {address}") }
 }

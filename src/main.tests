@@ -1,5 +1,7 @@
 // These tests run the real main on a simulated network, disk and clock.
-import server/scenarios { close, power_loss, send_sigterm, set_disk_fault, start, write_bytes }
+import server/scenarios {
+  close, day, kill, move_clock, power_loss, send_sigterm, set_disk_fault, start, wait, write_bytes,
+}
 
 with scenarios
 
@@ -25,6 +27,10 @@ fn start_again() {
 // there wasn't one.
 fn send(connection: Str, request: Str) -> Text {
   write_bytes(connection, "{request}\n", 10s).bytes().utf8_lossy().trim_end()
+}
+
+fn accept(requests: [Str]) {
+  for request in requests { expect (request, send("ann", request)) == (request, "OK") }
 }
 
 test "machines survive a power failure and a shutdown" {
@@ -67,5 +73,19 @@ test "nothing is run for a client that hasn't signed in" {
     }
 
     expect send("ann", "MACHINES") == "OK 0"
+  })
+}
+
+test "a lockdown is acted on with nobody asking, even one that fell due while the server was down" {
+  with_server(() => {
+    accept(["SETTER s1 8", "HATCHER h1 8", "SET t1 a quail 9 now s1", "SET t2 a hen 9 now s1"])
+    move_clock(day * 14)
+    wait(2s)
+    expect send("ann", "MACHINE s1") == "OK 2\nt1 ordered s1 h1\nt2 incubating"
+
+    kill()
+    move_clock(day * 4)
+    start_again()
+    expect send("ann", "MACHINE s1") == "OK 2\nt1 ordered s1 h1\nt2 ordered s1 h1"
   })
 }

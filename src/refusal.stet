@@ -17,3 +17,4 @@ pub type Refusal =
   | tray_finished     // It has hatched, or been discarded.
   | more_than_eggs    // The count is more than the tray has eggs.
   | machine_in_use
+  | nothing_due

@@ -14,7 +14,7 @@ pub fn write(floor: Floor, report: Report) -> Text {
     }))
     :machine(name) => {
       machine = floor.machines.get(name) else return refusal(:no_such_machine)
-      listing(machine.places.map((tray, _) => "{tray}"))
+      listing(machine.places.map((tray, _) => "{tray} {describe_stage(floor.trays[tray])}"))
     }
     :tray(name) => {
       if floor.records.get(name) is some(record) {
@@ -39,8 +39,14 @@ fn describe_setting(setting: Setting) -> Text {
   "lot={setting.lot} species={setting.species.name} set={minutes.format(setting.at)}"
 }
 
+fn describe_stage(tray: Tray) -> Text {
+  if tray.stage is :ordered(hatcher) { "ordered {tray.machine} {hatcher}" } else { tray.stage.name }
+}
+
 fn describe_tray(tray: Tray) -> Text {
-  var text = "stage={tray.stage.name} machine={tray.machine} eggs={tray.setting.eggs}"
+  var text = "stage={tray.stage.name} machine={tray.machine}"
+  if tray.stage is :ordered(hatcher) { text.add(" to={hatcher}") }
+  text.add(" eggs={tray.setting.eggs}")
   text.add(" lockdown={minutes.format(tray.setting.lockdown())}")
   text.add(" hatch={minutes.format(tray.setting.hatch())}")
   text

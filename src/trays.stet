@@ -13,14 +13,20 @@ pub fn Setting.lockdown(self) -> Int { @at + @species.lockdown * day }
 pub fn Setting.hatch(self) -> Int { @at + @species.hatch * day }
 
 pub type Stage =
-  | incubating  // It's in a setter.
-  | hatching    // It's in a hatcher.
+  | incubating              // It's in a setter, before its lockdown.
+  | stranded                // It's locked down in a setter, with no hatcher free.
+  | ordered(hatcher: Name)  // It's locked down in a setter, and a hatcher keeps a place for it.
+  | hatching                // It's in a hatcher.
 
 // A tray that's in a machine.
 pub data Tray { setting: Setting, machine: Name, stage: Stage = :incubating }
 
 pub fn Tray.is_locked_down(self, now: Minute) -> Bool {
   @stage is not :incubating or now >= @setting.lockdown()
+}
+
+pub fn Tray.needs_hatcher(self, now: Minute) -> Bool {
+  @stage is :incubating | :stranded and @is_locked_down(now)
 }
 
 pub type Outcome = hatched(chicks: Eggs) | discarded

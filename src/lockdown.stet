@@ -1,0 +1,51 @@
+// Orders each tray to a hatcher when its lockdown falls due.
+import ./floor { Floor }
+import ./minutes { Minute }
+import ./names { Name }
+
+// Says whether the clock has passed a lockdown that `settle` hasn't dealt with.
+pub fn is_due(floor: Floor, now: Minute) -> Bool {
+  floor.trays.any((_, tray) => tray.stage is :incubating and tray.is_locked_down(now))
+}
+
+// Finds a hatcher for each tray that needs one, longest overdue first. The rest are left stranded.
+pub fn settle(edit floor: Floor, now: Minute) {
+  claim every _, tray in floor.trays {
+    if now >= tray.setting.lockdown() { tray.stage is not :incubating }
+  }
+
+  var queue = floor.trays.filter_map((name, tray) => {
+    if tray.needs_hatcher(now) { (tray.setting.lockdown(), name, tray.setting.at) } else { none }
+  })
+
+  queue.sort()
+
+  // Hatchers only fill up here, so a setting time that finds none needn't be tried again.
+  var hopeless = Set<Minute>()
+  for done, (_, name, set_at) in queue {
+    invariant every other, tray in floor.trays {
+      if now >= tray.setting.lockdown() and tray.stage is :incubating {
+        any i in done..queue.size { queue[i].1 == other }
+      }
+    }
+
+    hatcher = if hopeless.has(set_at) { none } else { choose_hatcher(floor, set_at) }
+    if hatcher is none { hopeless.add(set_at) }
+    floor.lock_down(name, hatcher) catch _ { panic("the chosen hatcher has a place") }
+  }
+}
+
+// Takes the fullest hatcher that will do, since an empty one can take any lot that comes later.
+fn choose_hatcher(floor: Floor, set_at: Minute) -> Name? {
+  claim (result is none) == every _, machine in floor.machines {
+    machine.kind is :setter or machine.refusal(set_at) is not none
+  }
+
+  free = floor.machines.filter_map((name, machine) => {
+    is_free = machine.kind is :hatcher and machine.refusal(set_at) is none
+    if is_free { (name, machine.places.size) } else { none }
+  })
+
+  (fullest, _) = try free.max_by(((_, tray_count)) => tray_count)
+  fullest
+}

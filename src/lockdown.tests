@@ -1,0 +1,61 @@
+import ./helpers { bench_with }
+import ./minutes { day }
+
+test "a tray is ordered to a hatcher at its species' lockdown, to the minute" {
+  (kind, days) = each(("hen", 18), ("duck", 25), ("turkey", 25), ("goose", 27), ("quail", 14))
+  var bench = bench_with(["SETTER s1 1", "HATCHER h1 1", "SET t1 a {kind} 9 now s1"])
+  bench.wait(days * day - 1)
+  expect bench.send("MACHINE s1") == "OK 1\nt1 incubating"
+  bench.wait(1)
+  expect bench.send("MACHINE s1") == "OK 1\nt1 ordered s1 h1"
+  expect bench.send("MACHINE h1") == "OK 1\nt1 ordered s1 h1"
+  bench.accept(["MOVED t1 h1"])
+  expect bench.send("MACHINE s1") == "OK 0"
+  expect bench.send("MACHINE h1") == "OK 1\nt1 hatching"
+}
+
+test "an order keeps its place against a lot that's too far from it" {
+  var bench = bench_with(["SETTER s1 9", "HATCHER h1 9", "SET t1 a hen 9 now s1"])
+  bench.wait(day + 1)
+  bench.accept(["SET t2 b hen 9 now s1"])
+  bench.wait(18 * day)
+  expect bench.send("MACHINE s1") == "OK 2\nt1 ordered s1 h1\nt2 stranded"
+  expect bench.send("MOVED t2 h1") == "ERR lots_too_far_apart"
+  expect bench.send("REMOVE h1") == "ERR machine_in_use"
+}
+
+test "a stranded tray is ordered as soon as a place comes free" {
+  var bench = bench_with(["SETTER s1 9", "HATCHER h1 1"])
+  bench.accept(["SET t1 a hen 9 now s1", "SET t2 a hen 9 now s1"])
+  bench.wait(18 * day)
+  expect bench.send("TRAY t2").contains("stage=stranded machine=s1 eggs")
+
+  (requests, hatcher) = each<(List<Text>, Text)>(
+    (["HATCHER h2 1"], "h2"),
+    (["DISCARD t1"], "h1"),
+    (["MOVED t1 h1", "HATCHED t1 9"], "h1"),
+  )
+  for request in requests { bench.accept([request]) }
+  expect bench.send("TRAY t2").contains("stage=ordered machine=s1 to={hatcher} ")
+}
+
+test "a tray that's moved to another hatcher gives up the place that it was ordered to" {
+  var bench = bench_with(["SETTER s1 1", "HATCHER h1 1", "HATCHER h2 1", "SET t1 a hen 9 now s1"])
+  bench.wait(18 * day)
+  bench.accept(["MOVED t1 h2"])
+  expect bench.send("MACHINES") == "OK 3\ns1 setter 0/1\nh1 hatcher 0/1\nh2 hatcher 1/1"
+}
+
+test "the longest overdue tray goes first, and a hatcher is filled before another is begun" {
+  var bench = bench_with([
+    "SETTER s1 9",
+    "SET later a hen 9 2027-02-10T06:00:00Z s1",
+    "SET sooner b hen 9 2027-02-10T05:00:00Z s1",
+    "HATCHER h1 1",
+    "HATCHER h2 9",
+    "HATCHER h3 9",
+    "DISCARD sooner",
+    "SET third c hen 9 2027-02-10T07:00:00Z s1",
+  ])
+  expect bench.send("MACHINE h2") == "OK 2\nlater ordered s1 h2\nthird ordered s1 h2"
+}
