@@ -65,6 +65,11 @@ pub fn Floor.remove_machine(edit self, name: Name) {
   @machines.swap_remove(name)
 }
 
+pub fn Floor.record_turn(edit self, setter: Name, now: Minute) {
+  edit machine = @machines.get(setter) else fail Refusal.no_such_machine
+  machine.record_turn(now)
+}
+
 // ## Trays
 
 fn Floor.tray(self, name: Name) -> Tray {

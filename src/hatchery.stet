@@ -7,9 +7,10 @@ import ./machines { Capacity, Kind }
 import ./minutes { Minute }
 import ./names { Name }
 import ./refusal { Refusal }
+import ./schedule { Schedule, Task }
 import ./trays { Eggs, Setting }
 
-pub data Hatchery is Bytes { floor: Floor = Floor.new() }
+pub data Hatchery is Bytes { floor: Floor = Floor.new(), schedule: Schedule = Schedule.new() }
 
 pub type Command =
   | add_machine(name: Name, kind: Kind, capacity: Capacity)
@@ -18,17 +19,26 @@ pub type Command =
   | move_tray(name: Name, to: Name)
   | hatch_tray(name: Name, chicks: Eggs)
   | discard_tray(name: Name)
+  | record_turn(setter: Name)
+  | take_task(schedule.Kind)
   | tick  // Time has passed.
 
-pub type Answer = done
+pub type Answer = done | assigned(task: Task, until: Int)
 
 // Refuses a command that has nothing to do, which keeps it out of the log.
 pub fn precheck(state: Hatchery, command: Command, now: Minute) {
   if command is :tick and not lockdown.is_due(state.floor, now) { fail Refusal.nothing_due }
+  if command is :take_task(kind) and state.schedule.count(state.floor, kind, now) == 0 {
+    fail Refusal.nothing_due
+  }
 }
 
 // Nothing is rolled back after a refusal, so each command makes all of its checks before it edits.
 pub fn execute(edit state: Hatchery, command: Command, now: Minute) -> Answer {
+  claim if succeeds and result is :assigned(task, until) {
+    schedule.is_safe(task, state.floor, now) and until == now + 15
+  }
+
   match command {
     :add_machine(name, kind, capacity) => state.floor.add_machine(name, kind, capacity)
     :remove_machine(name) => state.floor.remove_machine(name)
@@ -36,6 +46,11 @@ pub fn execute(edit state: Hatchery, command: Command, now: Minute) -> Answer {
     :move_tray(name, to) => state.floor.move_tray(name, to, now)
     :hatch_tray(name, chicks) => state.floor.hatch_tray(name, chicks, now)
     :discard_tray(name) => state.floor.discard_tray(name, now)
+    :record_turn(setter) => state.floor.record_turn(setter, now)
+    :take_task(kind) => {
+      task = state.schedule.take_task(state.floor, kind, now) else fail Refusal.nothing_due
+      return :assigned(task, now + schedule.time_allowed)
+    }
     :tick => {}
   }
 

@@ -25,9 +25,9 @@ pub fn Bench.send(edit self, line: Str) -> Text {
 
 fn Bench.reply_to(edit self, line: Str) -> Text {
   match protocol.parse(line, @now) {
-    :command(command) => {
-      _ = @execute(command)
-      "OK"
+    :command(command) => reports.answer(@execute(command))
+    :next_task(kind) => reports.answer(@execute(:take_task(kind))) catch :nothing_due {
+      reports.no_task
     }
     :report(report) => reports.write(@state.floor, report)
   }

@@ -12,6 +12,7 @@ pub type Machine {
   pub readonly capacity: Capacity,
   // The setting time of each tray that's here, or that has been ordered here.
   pub readonly places: Map<Name, Minute> = Map(),
+  pub readonly turned_at: Minute? = none,
 }
   claim @places.size <= @capacity
   // allow(slow-guard): a machine has at most 2,000 places.
@@ -43,3 +44,8 @@ pub fn Machine.admit(edit self, tray: Name, set_at: Minute) {
 }
 
 pub fn Machine.release(edit self, tray: Name) { @places.swap_remove(tray) }
+
+pub fn Machine.record_turn(edit self, now: Minute) {
+  if @kind is not :setter { fail Refusal.not_a_setter }
+  @turned_at = now
+}

@@ -5,10 +5,11 @@ import ./minutes { Minute }
 import ./names { Name }
 import ./refusal { Refusal }
 import ./reports { Report }
+import ./schedule
 import ./species { Species }
 import ./trays { Eggs, Setting }
 
-pub type Request = command(Command) | report(Report)
+pub type Request = command(Command) | next_task(schedule.Kind) | report(Report)
 
 pub fn parse(line: [u8], now: Minute) -> Request {
   words = (line.utf8() else fail Refusal.unknown_command).words().list()
@@ -22,6 +23,8 @@ pub fn parse(line: [u8], now: Minute) -> Request {
     "MACHINE" => parse_one_name(arguments).map(name => Request.report(:machine(name)))
     "TRAY" => parse_one_name(arguments).map(name => Request.report(:tray(name)))
     "SET" => parse_setting(arguments, now)
+    "NEXT" => parse_next(arguments)
+    "TURNED" => parse_one_name(arguments).map(setter => Request.command(:record_turn(setter)))
     "MOVED" => parse_move(arguments)
     "HATCHED" => parse_tray_and_count(arguments)
       .map(((tray, chicks)) => Request.command(:hatch_tray(tray, chicks)))
@@ -48,6 +51,11 @@ fn parse_setting(arguments: [Str], now: Minute) -> Request? {
 
   if setting.eggs == 0 { return none }
   :command(:set_tray(try Name.of(tray), setting, try Name.of(setter)))
+}
+
+fn parse_next(arguments: [Str]) -> Request? {
+  [kind] = arguments else return none
+  :next_task(try schedule.Kind.from_name(kind))
 }
 
 fn parse_move(arguments: [Str]) -> Request? {

@@ -1,5 +1,6 @@
-// The replies to requests that only look.
+// The text of each reply.
 import ./floor { Floor }
+import ./hatchery { Answer }
 import ./minutes
 import ./names { Name }
 import ./refusal { Refusal }
@@ -25,6 +26,18 @@ pub fn write(floor: Floor, report: Report) -> Text {
       "OK {name} {describe_setting(tray.setting)} {describe_tray(tray)}"
     }
   }
+}
+
+pub const no_task = "OK none"
+
+pub fn answer(answer: Answer) -> Text {
+  :assigned(task, until) = answer else return "OK"
+  instruction = match task {
+    :move(tray, from, to) => "move tray={tray} from={from} to={to}"
+    :turn(setter, names) => "turn setter={setter} trays={names.sorted().join(",")}"
+  }
+
+  "OK {instruction} until={minutes.format(until)}"
 }
 
 pub fn refusal(reason: Refusal) -> Text { "ERR {reason.name}" }

@@ -60,9 +60,9 @@ fn sign_in(edit connection: listener.Connection, staff: config.Tokens) -> Bool {
 
 fn respond(request: Request) -> Text {
   match request {
-    :command(command) => {
-      _ = engine.execute(command)
-      "OK"
+    :command(command) => reports.answer(engine.execute(command))
+    :next_task(kind) => reports.answer(engine.execute(:take_task(kind))) catch Refusal.nothing_due {
+      reports.no_task
     }
     :report(report) => engine.report(report)
   }

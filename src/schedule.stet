@@ -1,0 +1,120 @@
+// Works out which tasks are due from what's on the floor, and remembers which have been handed out.
+import bytes { Bytes }
+import ./floor { Floor }
+import ./minutes { Minute, hour }
+import ./names { Name }
+import ./trays { Tray }
+
+const turn_interval = hour
+
+// A worker has this many minutes for a task, and then it's offered again if it's still due.
+pub const time_allowed = 15
+
+pub type Kind = move | turn  // The more urgent kind is first.
+
+pub type Task = move(tray: Name, from: Name, to: Name) | turn(setter: Name, trays: List<Name>)
+
+// A task is known by its kind and its subject, which is a setter for a turn, and otherwise a tray.
+pub fn Task.key(self) -> (Kind, Name) {
+  match self {
+    :move(tray, _, _) => (:move, tray)
+    :turn(setter, _) => (:turn, setter)
+  }
+}
+
+// What NOTES.md's rules ask of a task that's handed out at `now`, and may be done until it runs
+// out.
+pub spec fn is_safe(task: Task, floor: Floor, now: Int) -> Bool {
+  match task {
+    :move(name, from, to) => floor.trays.get(name) is some(tray)
+      and tray.machine == from
+      and floor.machines.get(to) is some(hatcher)
+      and hatcher.kind is :hatcher
+      and hatcher.places.has(name)
+    :turn(setter, names) => every name in names {
+      floor.trays.get(name) is some(tray)
+        and tray.machine == setter
+        and now + 15 <= tray.setting.at + tray.setting.species.lockdown * 24 * 60
+    }
+  }
+}
+
+pub type Schedule { pub readonly taken_at: Map<(Kind, Name), Minute> = Map() }
+
+pub Schedule is Bytes
+
+pub fn Schedule.new() -> Schedule { Schedule {} }
+
+// Returns how many tasks of a kind could be handed out now.
+pub fn Schedule.count(self, floor: Floor, kind: Kind, now: Minute) -> Size {
+  @offers(floor, kind, now).size
+}
+
+// Hands out the task of that kind that has been due the longest.
+pub fn Schedule.take_task(edit self, floor: Floor, kind: Kind, now: Minute) -> Task? {
+  claim if result is some(task) { is_safe(task, floor, now) }
+
+  // Nobody else has the task, and the tasks that others do have stay theirs.
+  claim if result is some(task) {
+    @taken_at.get(task.key()) == now
+      and not ((old @taken_at).get(task.key()) is some(taken) and taken <= now < taken + 15)
+  }
+
+  claim every key, taken in old @taken_at {
+    if taken <= now < taken + 15 { @taken_at.get(key) == taken }
+  }
+
+  (_, subject) = try @offers(floor, kind, now).min()
+  task = describe(floor, kind, subject, now) else panic("a task that's on offer is due")
+  @taken_at.retain((_, taken) => is_running(taken, now))
+  @taken_at[(kind, subject)] = now
+  task
+}
+
+// Returns the due time and the subject of each task that's due, and that nobody has.
+fn Schedule.offers(self, floor: Floor, kind: Kind, now: Minute) -> List<(Int, Name)> {
+  var due: List<(Int, Name)> = match kind {
+    :move => floor.trays.filter_map((name, tray) => {
+      if tray.stage is :ordered(_) { (tray.setting.lockdown(), name) } else { none }
+    })
+    :turn => floor.machines.filter_map((name, _) => (try turn_due_since(floor, name, now), name))
+  }
+
+  due.retain(((_, subject)) => not @is_taken(kind, subject, now))
+  due
+}
+
+fn Schedule.is_taken(self, kind: Kind, subject: Name, now: Minute) -> Bool {
+  @taken_at.get((kind, subject)) is some(taken) and is_running(taken, now)
+}
+
+fn is_running(taken: Minute, now: Minute) -> Bool { now < taken + time_allowed }
+
+fn describe(floor: Floor, kind: Kind, subject: Name, now: Minute) -> Task? {
+  match kind {
+    :move => {
+      tray = try floor.trays.get(subject)
+      :ordered(hatcher) = tray.stage else return none
+      :move(subject, tray.machine, hatcher)
+    }
+    :turn => :turn(subject, floor.trays.filter_map((name, tray) => {
+      if tray.machine == subject and may_handle(tray, now) { name } else { none }
+    }))
+  }
+}
+
+// A tray is left alone unless the worker would be done with it by its lockdown.
+fn may_handle(tray: Tray, now: Minute) -> Bool {
+  tray.stage is :incubating and now + time_allowed <= tray.setting.lockdown()
+}
+
+// A setter is due once one of its trays has lain for an hour, since it was set or last turned.
+fn turn_due_since(floor: Floor, setter: Name, now: Minute) -> Int? {
+  machine = floor.machines[setter]
+  first_set = try machine.places
+    .filter_map((name, set_at) => if may_handle(floor.trays[name], now) { set_at } else { none })
+    .min()
+  lying_since = if machine.turned_at is some(turned) { max(first_set, turned) } else { first_set }
+  due = lying_since + turn_interval
+  if due <= now { due } else { none }
+}

@@ -1,0 +1,61 @@
+import ./helpers { bench_with }
+import ./minutes { day, hour }
+
+test "a setter is turned an hour after it's loaded, and an hour after each turn" {
+  var bench = bench_with(["SETTER s1 9", "SETTER empty 9", "SET t1 a hen 9 now s1"])
+  bench.wait(hour - 1)
+  expect bench.send("NEXT turn") == "OK none"
+  bench.wait(1)
+  bench.accept(["SET t2 a hen 9 now s1"])
+  expect bench.send("NEXT turn") == "OK turn setter=s1 trays=t1,t2 until=2027-03-01T01:15:00Z"
+
+  bench.wait(5)
+  bench.accept(["TURNED s1"])
+  bench.wait(hour - 1)
+  expect bench.send("NEXT turn") == "OK none"
+  bench.wait(1)
+  expect bench.send("NEXT turn") == "OK turn setter=s1 trays=t1,t2 until=2027-03-01T02:20:00Z"
+}
+
+test "a task that isn't reported is offered again when it runs out" {
+  var bench = bench_with(["SETTER s1 9", "SET t1 a hen 9 2027-02-28T00:00:00Z s1"])
+  expect bench.send("NEXT turn") == "OK turn setter=s1 trays=t1 until=2027-03-01T00:15:00Z"
+  bench.wait(14)
+  expect bench.send("NEXT turn") == "OK none"
+  bench.wait(1)
+  expect bench.send("NEXT turn") == "OK turn setter=s1 trays=t1 until=2027-03-01T00:30:00Z"
+}
+
+test "no turning task outlasts a tray's lockdown, even before the timer has noticed it" {
+  var bench = bench_with(["SETTER s1 9", "SET hen a hen 9 now s1", "SET duck b duck 9 now s1"])
+  (after_lockdown, listed) = each((-15, "duck,hen"), (-14, "duck"), (0, "duck"), (day, "duck"))
+  bench.now += 18 * day + after_lockdown
+  expect bench.send("NEXT turn").starts_with("OK turn setter=s1 trays={listed} ")
+}
+
+test "a setter with only locked-down trays isn't turned, and nor is a hatcher" {
+  var bench =
+    bench_with(["SETTER s1 9", "HATCHER h1 1", "SET t1 a hen 9 now s1", "SET t2 a hen 9 now s1"])
+  bench.wait(18 * day)
+  bench.accept(["MOVED t1 h1"])
+  expect bench.send("NEXT turn") == "OK none"
+  expect bench.send("TURNED h1") == "ERR not_a_setter"
+  expect bench.send("TURNED s2") == "ERR no_such_machine"
+}
+
+test "each order is a move task, longest overdue first, until the move is reported" {
+  var bench = bench_with([
+    "SETTER s1 9",
+    "HATCHER h1 9",
+    "SET t1 a hen 9 2027-02-11T00:00:00Z s1",
+    "SET t2 a hen 9 2027-02-10T23:00:00Z s1",
+  ])
+  expect bench.send("NEXT move") == "OK move tray=t2 from=s1 to=h1 until=2027-03-01T00:15:00Z"
+  expect bench.send("NEXT move") == "OK move tray=t1 from=s1 to=h1 until=2027-03-01T00:15:00Z"
+  expect bench.send("NEXT move") == "OK none"
+
+  bench.accept(["MOVED t2 h1"])
+  bench.wait(15)
+  expect bench.send("NEXT move") == "OK move tray=t1 from=s1 to=h1 until=2027-03-01T00:30:00Z"
+  expect bench.send("NEXT move") == "OK none"
+}
