@@ -86,7 +86,16 @@ pub fn Floor.set_tray(edit self, name: Name, setting: Setting, setter: Name, now
   if machine.kind is not :setter { fail Refusal.not_a_setter }
 
   machine.admit(name, setting.at)
-  @trays[name] = Tray { setting, machine: setter }
+  @trays[name] = Tray { setting, machine: setter, eggs: setting.eggs }
+}
+
+// A tray that has no eggs left is discarded.
+pub fn Floor.record_candling(edit self, name: Name, discarded: Eggs, now: Minute) {
+  tray = @tray(name)
+  candled_day = tray.candling_due(now) else fail Refusal.nothing_due
+  if discarded > tray.eggs { fail Refusal.more_than_eggs }
+  if discarded == tray.eggs { return @finish_tray(name, :discarded, now) }
+  @trays[name] = Tray { ..tray, eggs: tray.eggs - discarded, candled_day }
 }
 
 // Orders the tray to the hatcher, or marks it as stranded if there's none.
@@ -125,7 +134,7 @@ pub fn Floor.move_tray(edit self, name: Name, to: Name, now: Minute) {
 pub fn Floor.hatch_tray(edit self, name: Name, chicks: Eggs, now: Minute) {
   tray = @tray(name)
   if tray.stage is not :hatching { fail Refusal.not_in_hatcher }
-  if chicks > tray.setting.eggs { fail Refusal.more_than_eggs }
+  if chicks > tray.eggs { fail Refusal.more_than_eggs }
   @finish_tray(name, :hatched(chicks), now)
 }
 

@@ -5,6 +5,7 @@ test "a tray is registered with its lot, species and setting time" {
   var bench = bench_with(["SETTER s1 2", "SET t1 lot-a hen 150 2027-02-28T10:30:00+01:00 s1"])
   expect bench.send("TRAY t1")
     == "OK t1 lot=lot-a species=hen set=2027-02-28T09:30:00Z stage=incubating machine=s1 eggs=150"
+      + " candle=2027-03-07T09:30:00Z,2027-03-14T09:30:00Z"
       + " lockdown=2027-03-18T09:30:00Z hatch=2027-03-21T09:30:00Z"
   expect bench.send("MACHINE s1") == "OK 1\nt1 incubating"
   expect bench.send("MACHINES") == "OK 1\ns1 setter 1/2"

@@ -20,6 +20,7 @@ pub type Command =
   | hatch_tray(name: Name, chicks: Eggs)
   | discard_tray(name: Name)
   | record_turn(setter: Name)
+  | record_candling(name: Name, discarded: Eggs)
   | take_task(schedule.Kind)
   | tick  // Time has passed.
 
@@ -47,6 +48,7 @@ pub fn execute(edit state: Hatchery, command: Command, now: Minute) -> Answer {
     :hatch_tray(name, chicks) => state.floor.hatch_tray(name, chicks, now)
     :discard_tray(name) => state.floor.discard_tray(name, now)
     :record_turn(setter) => state.floor.record_turn(setter, now)
+    :record_candling(name, discarded) => state.floor.record_candling(name, discarded, now)
     :take_task(kind) => {
       task = state.schedule.take_task(state.floor, kind, now) else fail Refusal.nothing_due
       return :assigned(task, now + schedule.time_allowed)

@@ -25,6 +25,8 @@ pub fn parse(line: [u8], now: Minute) -> Request {
     "SET" => parse_setting(arguments, now)
     "NEXT" => parse_next(arguments)
     "TURNED" => parse_one_name(arguments).map(setter => Request.command(:record_turn(setter)))
+    "CANDLED" => parse_tray_and_count(arguments)
+      .map(((tray, discarded)) => Request.command(:record_candling(tray, discarded)))
     "MOVED" => parse_move(arguments)
     "HATCHED" => parse_tray_and_count(arguments)
       .map(((tray, chicks)) => Request.command(:hatch_tray(tray, chicks)))

@@ -35,6 +35,7 @@ pub fn answer(answer: Answer) -> Text {
   instruction = match task {
     :move(tray, from, to) => "move tray={tray} from={from} to={to}"
     :turn(setter, names) => "turn setter={setter} trays={names.sorted().join(",")}"
+    :candle(tray, setter, day) => "candle tray={tray} setter={setter} day={day}"
   }
 
   "OK {instruction} until={minutes.format(until)}"
@@ -59,7 +60,9 @@ fn describe_stage(tray: Tray) -> Text {
 fn describe_tray(tray: Tray) -> Text {
   var text = "stage={tray.stage.name} machine={tray.machine}"
   if tray.stage is :ordered(hatcher) { text.add(" to={hatcher}") }
-  text.add(" eggs={tray.setting.eggs}")
+  text.add(" eggs={tray.eggs}")
+  candlings = tray.candlings().map(day => minutes.format(tray.setting.start_of_day(day)))
+  if not candlings.is_empty() { text.add(" candle={candlings.join(",")}") }
   text.add(" lockdown={minutes.format(tray.setting.lockdown())}")
   text.add(" hatch={minutes.format(tray.setting.hatch())}")
   text

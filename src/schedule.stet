@@ -3,6 +3,7 @@ import bytes { Bytes }
 import ./floor { Floor }
 import ./minutes { Minute, hour }
 import ./names { Name }
+import ./species { Days }
 import ./trays { Tray }
 
 const turn_interval = hour
@@ -10,15 +11,19 @@ const turn_interval = hour
 // A worker has this many minutes for a task, and then it's offered again if it's still due.
 pub const time_allowed = 15
 
-pub type Kind = move | turn  // The more urgent kind is first.
+pub type Kind = move | turn | candle  // In order of urgency.
 
-pub type Task = move(tray: Name, from: Name, to: Name) | turn(setter: Name, trays: List<Name>)
+pub type Task =
+  | move(tray: Name, from: Name, to: Name)
+  | turn(setter: Name, trays: List<Name>)
+  | candle(tray: Name, setter: Name, day: Days)
 
 // A task is known by its kind and its subject, which is a setter for a turn, and otherwise a tray.
 pub fn Task.key(self) -> (Kind, Name) {
   match self {
     :move(tray, _, _) => (:move, tray)
     :turn(setter, _) => (:turn, setter)
+    :candle(tray, _, _) => (:candle, tray)
   }
 }
 
@@ -36,6 +41,10 @@ pub spec fn is_safe(task: Task, floor: Floor, now: Int) -> Bool {
         and tray.machine == setter
         and now + 15 <= tray.setting.at + tray.setting.species.lockdown * 24 * 60
     }
+    :candle(name, setter, _) => floor.trays.get(name) is some(tray)
+      and tray.machine == setter
+      and floor.machines.get(setter)?.kind == :setter
+      and now + 15 <= tray.setting.at + tray.setting.species.lockdown * 24 * 60
   }
 }
 
@@ -78,6 +87,9 @@ fn Schedule.offers(self, floor: Floor, kind: Kind, now: Minute) -> List<(Int, Na
       if tray.stage is :ordered(_) { (tray.setting.lockdown(), name) } else { none }
     })
     :turn => floor.machines.filter_map((name, _) => (try turn_due_since(floor, name, now), name))
+    :candle => floor.trays.filter_map((name, tray) => {
+      (tray.setting.start_of_day(try candling_to_offer(tray, now)), name)
+    })
   }
 
   due.retain(((_, subject)) => not @is_taken(kind, subject, now))
@@ -100,12 +112,20 @@ fn describe(floor: Floor, kind: Kind, subject: Name, now: Minute) -> Task? {
     :turn => :turn(subject, floor.trays.filter_map((name, tray) => {
       if tray.machine == subject and may_handle(tray, now) { name } else { none }
     }))
+    :candle => {
+      tray = try floor.trays.get(subject)
+      :candle(subject, tray.machine, try candling_to_offer(tray, now))
+    }
   }
 }
 
 // A tray is left alone unless the worker would be done with it by its lockdown.
 fn may_handle(tray: Tray, now: Minute) -> Bool {
   tray.stage is :incubating and now + time_allowed <= tray.setting.lockdown()
+}
+
+fn candling_to_offer(tray: Tray, now: Minute) -> Days? {
+  if may_handle(tray, now) { tray.candling_due(now) } else { none }
 }
 
 // A setter is due once one of its trays has lain for an hour, since it was set or last turned.

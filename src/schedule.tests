@@ -1,4 +1,4 @@
-import ./helpers { bench_with }
+import ./helpers { bench_with, march_1 }
 import ./minutes { day, hour }
 
 test "a setter is turned an hour after it's loaded, and an hour after each turn" {
@@ -58,4 +58,43 @@ test "each order is a move task, longest overdue first, until the move is report
   bench.wait(15)
   expect bench.send("NEXT move") == "OK move tray=t1 from=s1 to=h1 until=2027-03-01T00:30:00Z"
   expect bench.send("NEXT move") == "OK none"
+}
+
+test "a tray is candled on each of its species' days, and the discarded eggs are taken off" {
+  (kind, first, second) =
+    each(("hen", 7, 14), ("duck", 7, 21), ("turkey", 10, 21), ("goose", 10, 21), ("quail", 6, 11))
+  var bench = bench_with(["SETTER s1 9", "SET t1 a {kind} 9 now s1"])
+  for due in [first, second] {
+    bench.wait(march_1 + due * day - 1 - bench.now)
+    expect bench.send("NEXT candle") == "OK none"
+    expect bench.send("CANDLED t1 2") == "ERR nothing_due"
+    bench.wait(1)
+    expect bench.send("NEXT candle").starts_with("OK candle tray=t1 setter=s1 day={due} ")
+    bench.accept(["CANDLED t1 2"])
+
+    // A report that's sent twice counts once.
+    expect bench.send("CANDLED t1 2") == "ERR nothing_due"
+  }
+
+  expect bench.send("TRAY t1").contains(" eggs=5 lockdown=")
+}
+
+test "a candling that was missed gives way to the next, and one that leaves no eggs ends the tray" {
+  var bench = bench_with(["SETTER s1 9", "SET t1 a hen 9 2027-02-14T00:00:00Z s1"])
+  expect bench.send("NEXT candle")
+    == "OK candle tray=t1 setter=s1 day=14 until=2027-03-01T00:15:00Z"
+  expect bench.send("CANDLED t1 10") == "ERR more_than_eggs"
+  bench.accept(["CANDLED t1 9"])
+  expect bench.send("TRAY t1").contains(" stage=discarded ")
+  expect bench.send("MACHINE s1") == "OK 0"
+}
+
+test "the candlings that a tray missed are dropped at its lockdown" {
+  var bench = bench_with(["SETTER s1 9", "HATCHER h1 9", "SET t1 a hen 9 now s1"])
+  bench.wait(18 * day)
+  expect bench.send("NEXT candle") == "OK none"
+  bench.accept(["MOVED t1 h1"])
+  expect bench.send("NEXT candle") == "OK none"
+  expect bench.send("CANDLED t1 1") == "ERR nothing_due"
+  expect not bench.send("TRAY t1").contains("candle=")
 }

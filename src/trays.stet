@@ -1,16 +1,18 @@
 // One tray of eggs, and its calendar.
 import ./minutes { Minute, day }
 import ./names { Name }
-import ./species { Species }
+import ./species { Days, Species }
 
 pub type Eggs = Int where 0 <= it <= 10_000
 
 // What staff register about a tray. It never changes.
 pub data Setting { lot: Name, species: Species, eggs: Eggs, at: Minute }
 
-pub fn Setting.lockdown(self) -> Int { @at + @species.lockdown * day }
+pub fn Setting.start_of_day(self, days: Days) -> Int { @at + days * day }
 
-pub fn Setting.hatch(self) -> Int { @at + @species.hatch * day }
+pub fn Setting.lockdown(self) -> Int { @start_of_day(@species.lockdown) }
+
+pub fn Setting.hatch(self) -> Int { @start_of_day(@species.hatch) }
 
 pub type Stage =
   | incubating              // It's in a setter, before its lockdown.
@@ -19,7 +21,14 @@ pub type Stage =
   | hatching                // It's in a hatcher.
 
 // A tray that's in a machine.
-pub data Tray { setting: Setting, machine: Name, stage: Stage = :incubating }
+pub data Tray {
+  setting: Setting,
+  machine: Name,
+  eggs: Eggs,  // Those that candling has left.
+  stage: Stage = :incubating,
+  // The day of the latest candling that was reported, or 0 before the first.
+  candled_day: Days = 0,
+}
 
 pub fn Tray.is_locked_down(self, now: Minute) -> Bool {
   @stage is not :incubating or now >= @setting.lockdown()
@@ -27,6 +36,19 @@ pub fn Tray.is_locked_down(self, now: Minute) -> Bool {
 
 pub fn Tray.needs_hatcher(self, now: Minute) -> Bool {
   @stage is :incubating | :stranded and @is_locked_down(now)
+}
+
+// Returns the days of the candlings that are still booked, in order.
+pub fn Tray.candlings(self) -> List<Days> {
+  if @stage is not :incubating { return [] }
+  [@setting.species.first_candling, @setting.species.second_candling].filter(
+    days => days > @candled_day
+  )
+}
+
+// Returns the day of the candling that's due. If one was missed, the next takes its place.
+pub fn Tray.candling_due(self, now: Minute) -> Days? {
+  @candlings().filter(days => @setting.start_of_day(days) <= now).last()
 }
 
 pub type Outcome = hatched(chicks: Eggs) | discarded
