@@ -6,11 +6,15 @@ import ./hatchery { Answer, Command, Hatchery }
 import ./minutes { Minute }
 import ./refusal { Refusal }
 import ./reports { Report }
+import ./schedule { Kind }
 
 // A command as it's logged, with the time at which a restart has to run it again.
 pub data Entry is Bytes { command: Command, now: Minute }
 
-pub shared port Engine = state_machine.Machine<Hatchery, Entry, Report, Answer, Refusal, Text>
+pub type Query = report(Report) | task_counts(now: Minute)
+pub type Found = report(Text) | task_counts(Map<Kind, Size>)
+
+pub shared port Engine = state_machine.Machine<Hatchery, Entry, Query, Answer, Refusal, Found>
 
 // Loads the hatchery from `folder`, and keeps it running for as long as `serve` does.
 pub fn run(folder: Path, serve: concurrent fn() fails error.Error) {
@@ -20,7 +24,7 @@ pub fn run(folder: Path, serve: concurrent fn() fails error.Error) {
     () => Hatchery {},
     config: state_machine.Config<Entry> { may_grow: adds_to_hatchery(_) },
     execute: (state, entry) => hatchery.execute(edit state, entry.command, entry.now),
-    look_up: (state, report) => reports.write(state.floor, report),
+    look_up: look_up,
     serve: serve,
     precheck: (state, entry) => hatchery.precheck(state, entry.command, entry.now),
   )
@@ -30,8 +34,31 @@ pub fn run(folder: Path, serve: concurrent fn() fails error.Error) {
 // through.
 fn adds_to_hatchery(entry: Entry) -> Bool { entry.command is :add_machine(..) | :set_tray(..) }
 
+fn look_up(state: Hatchery, query: Query) -> Found {
+  match query {
+    :report(wanted) => :report(reports.write(state.floor, wanted))
+    :task_counts(now) =>
+      :task_counts(Map.of(Kind.all, kind => (kind, state.schedule.count(state.floor, kind, now))))
+  }
+}
+
+// ## Calls from other tasks
+
 pub fn execute(command: Command) -> Answer {
   state_machine.execute(Engine, Entry { command, now: minutes.now() })
 }
 
-pub fn report(report: Report) -> Text { state_machine.look_up(Engine, report) }
+pub fn report(wanted: Report) -> Text {
+  :report(text) = state_machine.look_up(Engine, :report(wanted)) else wrong_answer()
+  text
+}
+
+pub fn count_tasks() -> Map<Kind, Size> {
+  :task_counts(counts) =
+    state_machine.look_up(Engine, :task_counts(minutes.now())) else wrong_answer()
+  counts
+}
+
+fn wrong_answer() -> never {
+  panic("each query is answered with the case of its own name")
+}

@@ -26,7 +26,11 @@ pub fn Bench.send(edit self, line: Str) -> Text {
 fn Bench.reply_to(edit self, line: Str) -> Text {
   match protocol.parse(line, @now) {
     :command(command) => reports.answer(@execute(command))
-    :next_task(kind) => reports.answer(@execute(:take_task(kind))) catch :nothing_due {
+    :next_task(kinds, _) => {
+      for kind in kinds {
+        return reports.answer(@execute(:take_task(kind)) catch :nothing_due { continue })
+      }
+
       reports.no_task
     }
     :report(report) => reports.write(@state.floor, report)

@@ -8,6 +8,7 @@ import system
 import server/config
 import server/listener
 import server/state_machine
+import ./dispatch { Dispatch }
 import ./engine { Engine }
 import ./talk
 import ./timer
@@ -38,5 +39,7 @@ fn main() {
   folder: Path = options.data?.path() else "data"
   staff = config.tokens_from_env("STAFF")
   config.reserve_port(options.listen.host, options.listen.port)
-  with Engine = state_machine.new() { engine.run(folder, () => serve(options.listen, staff)) }
+  with Engine = state_machine.new(), Dispatch = dispatch.new() {
+    engine.run(folder, () => serve(options.listen, staff))
+  }
 }

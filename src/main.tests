@@ -1,6 +1,8 @@
 // These tests run the real main on a simulated network, disk and clock.
+import tasks
 import server/scenarios {
-  close, day, kill, move_clock, power_loss, send_sigterm, set_disk_fault, start, wait, write_bytes,
+  checkpoint, close, day, kill, move_clock, power_loss, send_sigterm, set_disk_fault, start, wait,
+  write_bytes,
 }
 
 with scenarios
@@ -27,6 +29,17 @@ fn start_again() {
 // there wasn't one.
 fn send(connection: Str, request: Str) -> Text {
   write_bytes(connection, "{request}\n", 10s).bytes().utf8_lossy().trim_end()
+}
+
+// Returns what arrives within two seconds.
+fn receive(connection: Str) -> Text {
+  write_bytes(connection, "", 2s).bytes().utf8_lossy().trim_end()
+}
+
+// Signs a worker in, and leaves it waiting for a task.
+fn join_line(worker: Str, kind: Str) {
+  sign_in(worker)
+  expect write_bytes(worker, "NEXT {kind} 3600\n", 100ms).bytes().is_empty()
 }
 
 fn accept(requests: [Str]) {
@@ -87,5 +100,77 @@ test "a lockdown is acted on with nobody asking, even one that fell due while th
     move_clock(day * 4)
     start_again()
     expect send("ann", "MACHINE s1") == "OK 2\nt1 ordered s1 h1\nt2 ordered s1 h1"
+  })
+}
+
+// ## Waiting for tasks
+
+// A scene begins just after 09:00 on 1 March, so a hen's tray that was set then is due to be moved.
+const lockdown_ago = "2027-02-11T09:00:00Z"
+
+test "workers who wait are served in turn, and one who has left is passed over" {
+  with_server(() => {
+    accept(["SETTER s1 8", "HATCHER h1 8"])
+    for worker in ["gone", "first", "second"] { join_line(worker, "move") }
+    close("gone")
+
+    accept(["SET t1 a hen 9 {lockdown_ago} s1"])
+    expect receive("first") == "OK move tray=t1 from=s1 to=h1 until=2027-03-01T09:15:00Z"
+    expect receive("second") == ""
+    accept(["SET t2 a hen 9 {lockdown_ago} s1"])
+    expect receive("second") == "OK move tray=t2 from=s1 to=h1 until=2027-03-01T09:15:00Z"
+  })
+}
+
+test "a waiting worker gets a task when the clock makes it due, or when another's runs out" {
+  with_server(() => {
+    accept(["SETTER s1 8", "SET t1 a hen 9 now s1"])
+    join_line("candler", "candle")
+    join_line("first", "any")
+    join_line("second", "turn")
+    move_clock(1h)
+    expect receive("first") == "OK turn setter=s1 trays=t1 until=2027-03-01T10:15:00Z"
+    expect receive("second") == ""
+    move_clock(15m)
+    expect receive("second") == "OK turn setter=s1 trays=t1 until=2027-03-01T10:30:00Z"
+    expect receive("candler") == ""
+  })
+}
+
+test "a worker who takes any task gets moves, then turns, then candlings" {
+  with_server(() => {
+    accept(["SETTER s1 8", "HATCHER h1 8", "SET young a hen 9 2027-02-20T00:00:00Z s1"])
+    accept(["SET due b hen 9 {lockdown_ago} s1"])
+    for reply in ["move tray=due ", "turn setter=s1 trays=young ", "candle tray=young ", "none"] {
+      expect send("ann", "NEXT any").starts_with("OK {reply}")
+    }
+  })
+}
+
+test "a wait holds back no earlier reply, and ends when its time is up or the server stops" {
+  with_server(() => {
+    expect send("ann", "NEXT any 3601") == "ERR bad_arguments"
+    expect send("ann", "SETTER s1 8\nNEXT any 3") == "OK"
+    expect receive("ann") == ""
+    expect receive("ann") == "OK none"
+
+    join_line("bo", "any")
+    since = checkpoint()
+    send_sigterm()
+    expect since.exit_codes() == [0] and receive("bo") == "OK none"
+  })
+}
+
+test "workers who ask at once never get the same task" {
+  with_server(() => {
+    accept(["SETTER s1 8", "HATCHER h1 8"])
+    accept(["SET t1 a hen 9 {lockdown_ago} s1", "SET t2 a hen 9 {lockdown_ago} s1"])
+    for i in 0..3 { sign_in("worker-{i}") }
+    replies = simulate(only: [], () => tasks.map_index(3, i => send("worker-{i}", "NEXT any 1")))
+    expect replies.sorted() == [
+      "OK move tray=t1 from=s1 to=h1 until=2027-03-01T09:15:00Z",
+      "OK move tray=t2 from=s1 to=h1 until=2027-03-01T09:15:00Z",
+      "OK none",
+    ]
   })
 }

@@ -9,7 +9,12 @@ import ./schedule
 import ./species { Species }
 import ./trays { Eggs, Setting }
 
-pub type Request = command(Command) | next_task(schedule.Kind) | report(Report)
+const max_wait_seconds = 3_600
+
+pub type Request =
+  | command(Command)
+  | next_task(kinds: List<schedule.Kind>, patience: Duration)
+  | report(Report)
 
 pub fn parse(line: [u8], now: Minute) -> Request {
   words = (line.utf8() else fail Refusal.unknown_command).words().list()
@@ -56,8 +61,20 @@ fn parse_setting(arguments: [Str], now: Minute) -> Request? {
 }
 
 fn parse_next(arguments: [Str]) -> Request? {
-  [kind] = arguments else return none
-  :next_task(try schedule.Kind.from_name(kind))
+  (kind, seconds) = match arguments {
+    [word] => (word, 0)
+    [word, digits] => (word, try digits.parse_digits(10))
+    else => return none
+  }
+
+  if seconds > max_wait_seconds { return none }
+  kinds: List<schedule.Kind> = if kind == "any" {
+    copy schedule.Kind.all[..]
+  } else {
+    [try schedule.Kind.from_name(kind)]
+  }
+
+  :next_task(kinds, 1s * seconds)
 }
 
 fn parse_move(arguments: [Str]) -> Request? {

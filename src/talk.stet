@@ -4,6 +4,7 @@ import net
 import server/auth_throttle
 import server/config
 import server/listener
+import ./dispatch
 import ./engine
 import ./minutes
 import ./protocol { Request }
@@ -23,11 +24,12 @@ pub fn handle_connection(edit connection: listener.Connection, staff: config.Tok
   loop {
     connection.mark_idle()
     line = connection.read_line(max_line_size)
-    reply = respond(protocol.parse(line, minutes.now())) catch e {
+    reply = respond(edit connection, protocol.parse(line, minutes.now())) catch e {
       match e {
         // The client may be speaking another protocol, so its later lines mustn't be run.
         Refusal(:unknown_command) => return connection.send("ERR unknown_command\n")
         Refusal(reason) => reports.refusal(reason)
+        listener.EndReason(reason) => fail reason
         error.Error(failure) => {
           Log.line("can't serve a request: {failure}")
           if failure.had_no_effect() { "ERR try_later" } else { "ERR maybe_saved" }
@@ -58,11 +60,12 @@ fn sign_in(edit connection: listener.Connection, staff: config.Tokens) -> Bool {
   outcome is :valid(_)
 }
 
-fn respond(request: Request) -> Text {
+fn respond(edit connection: listener.Connection, request: Request) -> Text {
   match request {
     :command(command) => reports.answer(engine.execute(command))
-    :next_task(kind) => reports.answer(engine.execute(:take_task(kind))) catch Refusal.nothing_due {
-      reports.no_task
+    :next_task(kinds, patience) => {
+      answer = dispatch.next_task(edit connection, kinds, patience) else return reports.no_task
+      reports.answer(answer)
     }
     :report(report) => engine.report(report)
   }

@@ -1,0 +1,84 @@
+// Lets workers wait in line for tasks, with a line for each kind. Tasks live in the engine, so this
+// only keeps a recent count of them, to know when to let a worker go and ask.
+import error
+import server/listener
+import server/waiters
+import ./engine
+import ./hatchery { Answer }
+import ./refusal { Refusal }
+import ./schedule { Kind }
+
+pub shared port Dispatch = Lines { begin_count, finish_count, answer_waiter }
+
+pub type Lines {
+  waiting: waiters.Waiters = waiters.Waiters.new(),
+  on_offer: Map<Kind, Size> = Map(),
+  // Counts are numbered as they begin, so that a slow one can't replace a later one.
+  last_begun: Int = 0,
+  last_finished: Int = 0,
+}
+
+pub fn new() -> Lines { Lines {} }
+
+fn Lines.begin_count(edit self) -> Int {
+  @last_begun += 1
+  @last_begun
+}
+
+fn Lines.finish_count(edit self, number: Int, on_offer: Map<Kind, Size>) {
+  if number < @last_finished { return }
+  @last_finished = number
+  @on_offer = on_offer
+  for kind, count in on_offer { @waiting.wake(kind.name, count) }
+}
+
+fn Lines.answer_waiter(edit self, query: waiters.Query) -> waiters.Reply {
+  @waiting.answer(query, key => @on_offer.get(kind_of(key)) else 0)
+}
+
+fn kind_of(key: [u8]) -> Kind {
+  Kind.from_name(key.utf8_lossy()) else panic("each line is named after a kind")
+}
+
+// Counts the tasks that are on offer, and wakes as many workers.
+pub fn recount() {
+  number = Dispatch.begin_count()
+  Dispatch.finish_count(number, engine.count_tasks())
+}
+
+// Waits for this worker's turn at a task of one of those kinds, and takes it. Returns none if the
+// time runs out first.
+pub fn next_task(
+  edit connection: listener.Connection,
+  kinds: [Kind],
+  patience: Duration,
+) -> Answer? {
+  recount()
+  taken = try waiters.wait_in_queue(
+    edit connection,
+    kinds.map(kind => kind.name.bytes),
+    patience,
+    waiters.WaitOptions { max_keys: Kind.all.size },
+    query => Dispatch.answer_waiter(query),
+    key => try_to_take(kind_of(key)),
+  )
+
+  match taken {
+    :answered(answer) => answer
+    :failed(failure) => fail failure
+  }
+}
+
+// A wait can't pass on a failure, so it comes out as a value.
+type Taken = answered(Answer) | failed(error.Error)
+
+fn try_to_take(kind: Kind) -> Taken? {
+  answer = engine.execute(:take_task(kind)) catch e {
+    match e {
+      Refusal(_) => return none  // The count was out of date.
+      error.Error(failure) => return :failed(failure)
+    }
+  }
+
+  :answered(answer)
+}
