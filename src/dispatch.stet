@@ -5,6 +5,7 @@ import server/listener
 import server/waiters
 import ./engine
 import ./hatchery { Answer }
+import ./minutes
 import ./refusal { Refusal }
 import ./schedule { Kind }
 
@@ -43,7 +44,7 @@ fn kind_of(key: [u8]) -> Kind {
 // Counts the tasks that are on offer, and wakes as many workers.
 pub fn recount() {
   number = Dispatch.begin_count()
-  Dispatch.finish_count(number, engine.count_tasks())
+  Dispatch.finish_count(number, engine.count_tasks(minutes.now()))
 }
 
 // Waits for this worker's turn at a task of one of those kinds, and takes it. Returns none if the
@@ -73,7 +74,7 @@ pub fn next_task(
 type Taken = answered(Answer) | failed(error.Error)
 
 fn try_to_take(kind: Kind) -> Taken? {
-  answer = engine.execute(:take_task(kind)) catch e {
+  answer = engine.execute(:take_task(kind), minutes.now()) catch e {
     match e {
       Refusal(_) => return none  // The count was out of date.
       error.Error(failure) => return :failed(failure)

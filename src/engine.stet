@@ -3,6 +3,7 @@ import bytes { Bytes }
 import error
 import server/state_machine
 import ./hatchery { Answer, Command, Hatchery }
+import ./lockdown { Stranded }
 import ./minutes { Minute }
 import ./refusal { Refusal }
 import ./reports { Report }
@@ -11,8 +12,8 @@ import ./schedule { Kind }
 // A command as it's logged, with the time at which a restart has to run it again.
 pub data Entry is Bytes { command: Command, now: Minute }
 
-pub type Query = report(Report) | task_counts(now: Minute)
-pub type Found = report(Text) | task_counts(Map<Kind, Size>)
+pub type Query = report(Report) | task_counts(now: Minute) | stranded(now: Minute)
+pub type Found = report(Text) | task_counts(Map<Kind, Size>) | stranded(List<Stranded>)
 
 pub shared port Engine = state_machine.Machine<Hatchery, Entry, Query, Answer, Refusal, Found>
 
@@ -39,13 +40,14 @@ fn look_up(state: Hatchery, query: Query) -> Found {
     :report(wanted) => :report(reports.write(state.floor, wanted))
     :task_counts(now) =>
       :task_counts(Map.of(Kind.all, kind => (kind, state.schedule.count(state.floor, kind, now))))
+    :stranded(now) => :stranded(lockdown.stranded_trays(state.floor, now))
   }
 }
 
 // ## Calls from other tasks
 
-pub fn execute(command: Command) -> Answer {
-  state_machine.execute(Engine, Entry { command, now: minutes.now() })
+pub fn execute(command: Command, now: Minute) -> Answer {
+  state_machine.execute(Engine, Entry { command, now })
 }
 
 pub fn report(wanted: Report) -> Text {
@@ -53,10 +55,14 @@ pub fn report(wanted: Report) -> Text {
   text
 }
 
-pub fn count_tasks() -> Map<Kind, Size> {
-  :task_counts(counts) =
-    state_machine.look_up(Engine, :task_counts(minutes.now())) else wrong_answer()
+pub fn count_tasks(now: Minute) -> Map<Kind, Size> {
+  :task_counts(counts) = state_machine.look_up(Engine, :task_counts(now)) else wrong_answer()
   counts
+}
+
+pub fn stranded_trays(now: Minute) -> List<Stranded> {
+  :stranded(trays) = state_machine.look_up(Engine, :stranded(now)) else wrong_answer()
+  trays
 }
 
 fn wrong_answer() -> never {

@@ -33,6 +33,7 @@ fn Bench.reply_to(edit self, line: Str) -> Text {
 
       reports.no_task
     }
+    :watch => panic("only a connection can watch")
     :report(report) => reports.write(@state.floor, report)
   }
 }

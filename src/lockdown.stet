@@ -49,3 +49,19 @@ fn choose_hatcher(floor: Floor, set_at: Minute) -> Name? {
   (fullest, _) = try free.max_by(((_, tray_count)) => tray_count)
   fullest
 }
+
+pub data Stranded { tray: Name, lot: Name, setter: Name, lockdown: Int }
+
+// This goes by the clock as well as the stage, so that a tray is still reported if the disk is too
+// full to save its lockdown.
+pub fn stranded_trays(floor: Floor, now: Minute) -> List<Stranded> {
+  floor.trays.filter_map((name, tray) => {
+    if not tray.needs_hatcher(now) { return none }
+    Stranded {
+      tray: name,
+      lot: tray.setting.lot,
+      setter: tray.machine,
+      lockdown: tray.setting.lockdown(),
+    }
+  })
+}

@@ -8,6 +8,7 @@ import system
 import server/config
 import server/listener
 import server/state_machine
+import ./alerts { Alerts }
 import ./dispatch { Dispatch }
 import ./engine { Engine }
 import ./talk
@@ -39,7 +40,7 @@ fn main() {
   folder: Path = options.data?.path() else "data"
   staff = config.tokens_from_env("STAFF")
   config.reserve_port(options.listen.host, options.listen.port)
-  with Engine = state_machine.new(), Dispatch = dispatch.new() {
+  with Engine = state_machine.new(), Dispatch = dispatch.new(), Alerts = alerts.new() {
     engine.run(folder, () => serve(options.listen, staff))
   }
 }

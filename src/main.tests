@@ -174,3 +174,56 @@ test "workers who ask at once never get the same task" {
     ]
   })
 }
+
+// ## Alerts
+
+fn alert_for(tray: Str, lockdown: Str) -> Text {
+  "ALERT no_hatcher tray={tray} lot=a setter=s1 lockdown={lockdown}"
+}
+
+test "a tray that falls due with no hatcher free is reported at once, and only once" {
+  with_server(() => {
+    accept(["SETTER s1 8", "HATCHER h1 1"])
+    for tray in ["t1", "t2"] { accept(["SET {tray} a hen 9 2027-02-11T09:01:00Z s1"]) }
+    since = checkpoint()
+    expect send("ann", "WATCH") == "OK"
+    wait(50s)
+    expect receive("ann") == ""
+
+    pushed = write_bytes("ann", "", 10s).bytes().utf8_lossy()
+    expect pushed == alert_for("t2", "2027-03-01T09:01:00Z") + "\n"
+    expect checkpoint().at % 60_000 < 1_200
+    expect since.was_logged("tray=t2") and not since.was_logged("tray=t1")
+
+    wait(2h)
+    expect receive("ann") == ""
+    accept(["DISCARD t1"])
+    expect send("ann", "NEXT move").starts_with("OK move tray=t2 from=s1 to=h1 ")
+  })
+}
+
+test "a new watcher gets the alerts that still stand, even after a restart" {
+  with_server(() => {
+    accept(["SETTER s1 8", "SET t1 a hen 9 {lockdown_ago} s1", "SET t2 a hen 9 {lockdown_ago} s1"])
+    accept(["HATCHER h1 1"])
+    if each(false, true) {
+      kill()
+      start_again()
+    }
+
+    expect send("ann", "WATCH") == "OK\n" + alert_for("t2", "2027-03-01T09:00:00Z")
+  })
+}
+
+test "a tray is reported if the disk is too full to order it, and ordered once there's room" {
+  with_server(() => {
+    accept(["SETTER s1 8", "HATCHER h1 8", "SET t1 a hen 9 now s1"])
+    expect send("ann", "WATCH") == "OK"
+    set_disk_fault(:full)
+    move_clock(day * 18)
+    expect write_bytes("ann", "", 10s).bytes() == alert_for("t1", "2027-03-19T09:00:00Z") + "\n"
+    set_disk_fault(:ok)
+    wait(1m)
+    expect send("ann", "MACHINE s1") == "OK 1\nt1 ordered s1 h1"
+  })
+}

@@ -15,6 +15,7 @@ pub type Request =
   | command(Command)
   | next_task(kinds: List<schedule.Kind>, patience: Duration)
   | report(Report)
+  | watch
 
 pub fn parse(line: [u8], now: Minute) -> Request {
   words = (line.utf8() else fail Refusal.unknown_command).words().list()
@@ -28,6 +29,7 @@ pub fn parse(line: [u8], now: Minute) -> Request {
     "MACHINE" => parse_one_name(arguments).map(name => Request.report(:machine(name)))
     "TRAY" => parse_one_name(arguments).map(name => Request.report(:tray(name)))
     "SET" => parse_setting(arguments, now)
+    "WATCH" => if arguments.is_empty() { :watch } else { none }
     "NEXT" => parse_next(arguments)
     "TURNED" => parse_one_name(arguments).map(setter => Request.command(:record_turn(setter)))
     "CANDLED" => parse_tray_and_count(arguments)

@@ -1,6 +1,7 @@
 // The text of each reply.
 import ./floor { Floor }
 import ./hatchery { Answer }
+import ./lockdown { Stranded }
 import ./minutes
 import ./names { Name }
 import ./refusal { Refusal }
@@ -39,6 +40,11 @@ pub fn answer(answer: Answer) -> Text {
   }
 
   "OK {instruction} until={minutes.format(until)}"
+}
+
+pub fn alert(about: Stranded) -> Text {
+  "ALERT no_hatcher tray={about.tray} lot={about.lot} setter={about.setter}"
+    + " lockdown={minutes.format(about.lockdown)}"
 }
 
 pub fn refusal(reason: Refusal) -> Text { "ERR {reason.name}" }

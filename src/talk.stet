@@ -4,6 +4,7 @@ import net
 import server/auth_throttle
 import server/config
 import server/listener
+import ./alerts
 import ./dispatch
 import ./engine
 import ./minutes
@@ -21,10 +22,20 @@ pub const options: listener.Options = listener.Options {
 pub fn handle_connection(edit connection: listener.Connection, staff: config.Tokens) {
   if not sign_in(edit connection, staff) { return }
 
+  var is_watching = false
   loop {
-    connection.mark_idle()
-    line = connection.read_line(max_line_size)
-    reply = respond(edit connection, protocol.parse(line, minutes.now())) catch e {
+    line = if is_watching {
+      alerts.watch(edit connection, max_line_size)
+    } else {
+      read_line(edit connection)
+    }
+
+    is_watching = false
+    reply = {
+      request = protocol.parse(line, minutes.now())
+      is_watching = request is :watch
+      respond(edit connection, request)
+    } catch e {
       match e {
         // The client may be speaking another protocol, so its later lines mustn't be run.
         Refusal(:unknown_command) => return connection.send("ERR unknown_command\n")
@@ -41,10 +52,14 @@ pub fn handle_connection(edit connection: listener.Connection, staff: config.Tok
   }
 }
 
+fn read_line(edit connection: listener.Connection) -> List<u8> {
+  connection.mark_idle()  // A shutdown doesn't wait for a connection that's between requests.
+  connection.read_line(max_line_size)
+}
+
 // A connection gets one try, with its first line.
 fn sign_in(edit connection: listener.Connection, staff: config.Tokens) -> Bool {
-  connection.mark_idle()
-  line = connection.read_line(max_line_size).utf8_lossy()
+  line = read_line(edit connection).utf8_lossy()
   ["HELLO", token] = line.words().list() else {
     connection.send("ERR sign_in_first\n")
     return false
@@ -62,12 +77,13 @@ fn sign_in(edit connection: listener.Connection, staff: config.Tokens) -> Bool {
 
 fn respond(edit connection: listener.Connection, request: Request) -> Text {
   match request {
-    :command(command) => reports.answer(engine.execute(command))
+    :command(command) => reports.answer(engine.execute(command, minutes.now()))
     :next_task(kinds, patience) => {
       answer = dispatch.next_task(edit connection, kinds, patience) else return reports.no_task
       reports.answer(answer)
     }
     :report(report) => engine.report(report)
+    :watch => "OK"
   }
 }
 

@@ -2,8 +2,10 @@
 import error
 import tasks
 import server/state_machine
+import ./alerts
 import ./dispatch
 import ./engine
+import ./minutes { Minute }
 import ./refusal { Refusal }
 
 // The wall clock can jump, so this looks at it often, and doesn't sleep until the next lockdown.
@@ -14,9 +16,12 @@ const rest_between_rounds = 50ms
 
 pub fn run() {
   while not tasks.is_canceled() {
-    tick()
+    // The tick and the alerts share one time, or a tray that fell due between them would be
+    // reported.
+    now = minutes.now()
+    tick(now)
     _ = state_machine.on_change().watch(changes => {
-      dispatch.recount() catch failure { log_failure("can't count the tasks", failure) }
+      publish(now) catch failure { log_failure("can't read the schedule", failure) }
       changes.wait(poll_interval)
     })
 
@@ -24,8 +29,13 @@ pub fn run() {
   }
 }
 
-fn tick() {
-  _ = engine.execute(:tick) catch e {
+fn publish(now: Minute) {
+  alerts.publish(engine.stranded_trays(now))
+  dispatch.recount()
+}
+
+fn tick(now: Minute) {
+  _ = engine.execute(:tick, now) catch e {
     match e {
       Refusal(_) => {}
       error.Error(failure) => log_failure("can't order the trays that are due", failure)

@@ -1,0 +1,69 @@
+// Reports each tray that's due for a hatcher and has none, in the log and to whoever is watching.
+// The alerts are worked out from the floor, so a restart raises those that still stand again.
+import tasks
+import server/listener
+import ./lockdown { Stranded }
+import ./names { Name }
+import ./reports
+
+const batch_size = 100
+const alert_raised = tasks.Notify.new()
+
+pub shared port Alerts = Feed { update, last_number, batch_after }
+
+data Alert { number: Int, about: Stranded }
+
+// Alerts are numbered in order, so a watcher only has to remember the last that it was sent.
+pub type Feed { standing: List<Alert> = [], raised_count: Int = 0 }
+
+pub fn new() -> Feed { Feed {} }
+
+// Drops the alerts of trays that are no longer stranded, and returns the trays that are new.
+fn Feed.update(edit self, stranded: [Stranded]) -> List<Stranded> {
+  current = Set<Name>.of(stranded.map(each => each.tray))
+  @standing.retain(alert => current.has(alert.about.tray))
+
+  known = Set<Name>.of(@standing.map(alert => alert.about.tray))
+  fresh = stranded.filter(each => not known.has(each.tray))
+  for about in fresh {
+    @raised_count += 1
+    @standing.push(Alert { number: @raised_count, about })
+  }
+
+  if not fresh.is_empty() { alert_raised.wake_all() }
+  fresh
+}
+
+fn Feed.last_number(self) -> Int { @standing.last()?.number else 0 }
+
+fn Feed.batch_after(self, number: Int) -> List<Alert> {
+  first = @standing.partition_point(alert => alert.number <= number)
+  copy @standing[first..].first_items(batch_size)
+}
+
+// Takes all of the trays that are stranded now.
+pub fn publish(stranded: [Stranded]) {
+  for about in Alerts.update(stranded) { Log.line("{reports.alert(about)}") }
+}
+
+// Sends the alerts that stand, and then each new one, until the client sends a line. Returns that.
+pub fn watch(edit connection: listener.Connection, max_line_size: Int) -> List<u8> {
+  usual_timeout = replace(edit connection.idle_timeout, forever)
+  var last_sent = 0
+  loop {
+    for alert in Alerts.batch_after(last_sent) {
+      connection.send("{reports.alert(alert.about)}\n")
+      last_sent = alert.number
+    }
+
+    if Alerts.last_number() > last_sent { continue }
+    connection.mark_idle()
+    line = connection.read_line_or(
+      max_line_size,
+      alert_raised,
+      () => Alerts.last_number() > last_sent,
+    ) else continue
+    connection.idle_timeout = usual_timeout
+    return line
+  }
+}
