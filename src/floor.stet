@@ -112,6 +112,15 @@ pub fn Floor.lock_down(edit self, name: Name, hatcher: Name?) {
   }
 }
 
+// Undoes `lock_down`.
+pub fn Floor.lift_lockdown(edit self, name: Name) {
+  require @trays.get(name)?.stage is some(:stranded | :ordered(_))
+
+  edit tray = @trays[name]
+  if tray.stage is :ordered(hatcher) { @machines[hatcher].release(name) }
+  tray.stage = :incubating
+}
+
 // A tray goes to a setter only before its lockdown, and to a hatcher only from then on.
 pub fn Floor.move_tray(edit self, name: Name, to: Name, now: Minute) {
   tray = @tray(name)

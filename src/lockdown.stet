@@ -3,9 +3,15 @@ import ./floor { Floor }
 import ./minutes { Minute }
 import ./names { Name }
 
-// Says whether the clock has passed a lockdown that `settle` hasn't dealt with.
+// Says whether the clock has left anything for `settle` to do.
 pub fn is_due(floor: Floor, now: Minute) -> Bool {
-  floor.trays.any((_, tray) => tray.stage is :incubating and tray.is_locked_down(now))
+  floor.trays.any((_, tray) => {
+    if tray.stage is :incubating {
+      tray.is_locked_down(now)
+    } else {
+      tray.was_locked_down_in_error(now)
+    }
+  })
 }
 
 // Finds a hatcher for each tray that needs one, longest overdue first. The rest are left stranded.
@@ -13,6 +19,12 @@ pub fn settle(edit floor: Floor, now: Minute) {
   claim every _, tray in floor.trays {
     if now >= tray.setting.lockdown() { tray.stage is not :incubating }
   }
+
+  mistaken: List<Name> = floor.trays.filter_map((name, tray) => {
+    if tray.was_locked_down_in_error(now) { name } else { none }
+  })
+
+  for name in mistaken { floor.lift_lockdown(name) }
 
   var queue = floor.trays.filter_map((name, tray) => {
     if tray.needs_hatcher(now) { (tray.setting.lockdown(), name, tray.setting.at) } else { none }

@@ -1,5 +1,5 @@
 import ./helpers { bench_with }
-import ./minutes { day }
+import ./minutes { day, hour }
 
 test "a tray is ordered to a hatcher at its species' lockdown, to the minute" {
   (kind, days) = each(("hen", 18), ("duck", 25), ("turkey", 25), ("goose", 27), ("quail", 14))
@@ -58,4 +58,27 @@ test "the longest overdue tray goes first, and a hatcher is filled before anothe
     "SET third c hen 9 2027-02-10T07:00:00Z s1",
   ])
   expect bench.send("MACHINE h2") == "OK 2\nlater ordered s1 h2\nthird ordered s1 h2"
+}
+
+test "a lockdown stands if the clock is set back by up to a day" {
+  var bench = bench_with(["SETTER s1 1", "SET t1 a hen 9 now s1"])
+  bench.wait(18 * day)
+  bench.wait(-day)
+  expect bench.send("NEXT any") == "OK none"
+  expect bench.send("MACHINE s1") == "OK 1\nt1 stranded"
+}
+
+test "incubation goes on after a clock that leapt years ahead is put right" {
+  var bench =
+    bench_with(["SETTER s1 9", "HATCHER h1 1", "SET t1 a hen 9 now s1", "SET t2 a hen 9 now s1"])
+  bench.wait(9_000 * day)
+  expect bench.send("MACHINE s1") == "OK 2\nt1 ordered s1 h1\nt2 stranded"
+  bench.accept(["SET t3 a hen 9 now s1"])
+  bench.wait(hour)
+  expect bench.send("NEXT turn").starts_with("OK turn setter=s1 trays=t3 ")
+  bench.accept(["TURNED s1", "DISCARD t3"])
+
+  bench.wait(-9_000 * day)
+  expect bench.send("MACHINE h1") == "OK 0"
+  expect bench.send("NEXT any") == "OK turn setter=s1 trays=t1,t2 until=2027-03-01T01:15:00Z"
 }

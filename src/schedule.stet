@@ -100,7 +100,8 @@ fn Schedule.is_taken(self, kind: Kind, subject: Name, now: Minute) -> Bool {
   @taken_at.get((kind, subject)) is some(taken) and is_running(taken, now)
 }
 
-fn is_running(taken: Minute, now: Minute) -> Bool { now < taken + time_allowed }
+// If the clock was set back, `taken` may be far ahead, and the task mustn't be held until then.
+fn is_running(taken: Minute, now: Minute) -> Bool { (now - taken).abs() < time_allowed }
 
 fn describe(floor: Floor, kind: Kind, subject: Name, now: Minute) -> Task? {
   match kind {
@@ -134,7 +135,12 @@ fn turn_due_since(floor: Floor, setter: Name, now: Minute) -> Int? {
   first_set = try machine.places
     .filter_map((name, set_at) => if may_handle(floor.trays[name], now) { set_at } else { none })
     .min()
-  lying_since = if machine.turned_at is some(turned) { max(first_set, turned) } else { first_set }
+  lying_since = match machine.turned_at {
+    // A turn that's further ahead was timed by a clock that has since been set back.
+    some(turned) if turned < now + turn_interval => max(first_set, turned)
+    else => first_set
+  }
+
   due = lying_since + turn_interval
   if due <= now { due } else { none }
 }

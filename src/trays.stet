@@ -38,6 +38,12 @@ pub fn Tray.needs_hatcher(self, now: Minute) -> Bool {
   @stage is :incubating | :stranded and @is_locked_down(now)
 }
 
+// A lockdown stands if the clock is set back a little. But if it's now over a day away, the clock
+// was wrong, and the eggs would suffer from lying unturned until then.
+pub fn Tray.was_locked_down_in_error(self, now: Minute) -> Bool {
+  @stage is :stranded | :ordered(_) and now < @setting.lockdown() - day
+}
+
 // Returns the days of the candlings that are still booked, in order.
 pub fn Tray.candlings(self) -> List<Days> {
   if @stage is not :incubating { return [] }
