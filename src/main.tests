@@ -227,3 +227,74 @@ test "a tray is reported if the disk is too full to order it, and ordered once t
     expect send("ann", "MACHINE s1") == "OK 1\nt1 ordered s1 h1"
   })
 }
+
+// ## Restarts
+
+fn whole_schedule() -> List<Text> {
+  requests = ["MACHINES", "MACHINE s1", "MACHINE h1"]
+  requests.map(request => send("ann", request))
+    + ["candled", "moved", "ordered", "stranded", "dropped"].map(tray => send("ann", "TRAY {tray}"))
+}
+
+test "the schedule comes back intact, with the turns that were made and the tasks that are held" {
+  with_server(() => {
+    accept(["SETTER s1 8", "HATCHER h1 2", "SET candled a hen 9 2027-02-20T00:00:00Z s1"])
+    for tray in ["moved", "ordered", "stranded", "dropped"] {
+      accept(["SET {tray} b hen 9 {lockdown_ago} s1"])
+    }
+
+    accept(["CANDLED candled 2", "MOVED moved h1", "DISCARD dropped", "TURNED s1"])
+    expect send("ann", "NEXT any").starts_with("OK move tray=ordered ")
+    before = whole_schedule()
+
+    // The first leaves a snapshot, and the second only a log.
+    if each(true, false) { send_sigterm() } else { power_loss() }
+    start_again()
+    expect whole_schedule() == before
+    expect send("ann", "NEXT any") == "OK none"
+    move_clock(1h)
+    expect send("ann", "NEXT any").starts_with("OK move tray=ordered ")
+    expect send("ann", "NEXT any").starts_with("OK turn setter=s1 trays=candled ")
+  })
+}
+
+test "whatever fails during a move, the tray is in exactly one machine, and a confirmed move is kept" {
+  with_server(() => {
+    accept(["SETTER s1 8", "HATCHER h1 8", "SET t1 a hen 9 {lockdown_ago} s1"])
+    reply = simulate(() => send("ann", "MOVED t1 h1"))
+
+    sign_in("bo")
+    listing = send("bo", "MACHINES")
+    was_saved = listing == "OK 2\ns1 setter 0/8\nh1 hatcher 1/8"
+    was_dropped = send("bo", "MACHINE s1") == "OK 1\nt1 ordered s1 h1"
+    expect send("bo", "TRAY t1").contains("stage=hatching machine=h1 ") == was_saved
+    expect was_saved != was_dropped
+    if reply == "OK" { expect was_saved }
+    if reply == "ERR try_later" { expect was_dropped }
+  })
+}
+
+test "whatever fails as a lockdown falls due, the tray is ordered and its move is handed out" {
+  with_server(() => {
+    accept(["SETTER s1 8", "HATCHER h1 8", "SET t1 a hen 9 now s1"])
+    simulate(() => {
+      move_clock(day * 18)
+      wait(2s)
+    })
+
+    sign_in("bo")
+    expect send("bo", "NEXT any 9").starts_with("OK move tray=t1 from=s1 to=h1 ")
+  })
+}
+
+test "when lots too far apart are moved to one hatcher at once, only one gets in" {
+  with_server(() => {
+    accept(["SETTER s1 8", "HATCHER h1 8", "HATCHER h2 8", "HATCHER spare 8"])
+    accept(["SET t0 a hen 9 {lockdown_ago} s1", "SET t1 b hen 9 2027-02-10T08:59:00Z s1"])
+    expect send("ann", "MACHINE spare") == "OK 0"
+    for i in 0..2 { sign_in("worker-{i}") }
+    replies =
+      simulate(only: [], () => tasks.map_index(2, i => send("worker-{i}", "MOVED t{i} spare")))
+    expect replies.sorted() == ["ERR lots_too_far_apart", "OK"]
+  })
+}
