@@ -25,14 +25,23 @@ table Span | minutes: Int {
   hour     | 60
   one_day  | 1_440
   week     | 10_080
-  near_end | 20_145  // A quarter of an hour before a quail's lockdown.
-  lockdown | 25_920  // A hen's.
+}
+
+// How far a tray is past its lockdown when it's registered. Most are at the edge of some rule.
+table Age      | overdue: Int {
+  young        | -14_400
+  last_turn    | -15
+  too_late     | -14
+  due          | 0
+  day_over     | 1_440
+  over_a_day   | 1_441
+  due_to_hatch | 4_320
 }
 
 type Pick = Int where 0 <= it < 6
 
 type Step =
-  | set(Bird, age: Span, more_age: Span, Unit)
+  | set(Bird, Age, Unit)
   | wait(Span)
   | move(Pick, Unit)
   | candle(Pick)
@@ -84,11 +93,11 @@ fn Model.try_request(edit self, request: Str, is_allowed: Bool) -> Bool {
 fn Model.take_step(edit self, step: Step) {
   now = @bench.now
   match step {
-    :set(bird, age, more_age, unit) => {
+    :set(bird, age, unit) => {
       tray = Entry {
         name: "t{@trays.size}",
         bird,
-        set_at: now - age.minutes - more_age.minutes,
+        set_at: now - bird.lockdown * day - age.overdue,
         place: unit,
       }
 
