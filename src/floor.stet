@@ -100,10 +100,10 @@ pub fn Floor.record_candling(edit self, name: Name, discarded: Eggs, now: Minute
 
 // Orders the tray to the hatcher, or marks it as stranded if there's none.
 pub fn Floor.lock_down(edit self, name: Name, hatcher: Name?) {
-  require @trays.get(name)?.stage is some(:incubating | :stranded)
   require if hatcher is some(to) { @machines.get(to)?.kind == :hatcher }
 
-  edit tray = @trays[name]
+  edit tray = @trays.get(name) else panic("the tray is in a machine")
+  if tray.stage is :ordered(_) | :hatching { panic("the tray has no hatcher yet") }
   if hatcher is some(to) {
     @machines[to].admit(name, tray.setting.at)
     tray.stage = :ordered(to)
@@ -114,9 +114,8 @@ pub fn Floor.lock_down(edit self, name: Name, hatcher: Name?) {
 
 // Undoes `lock_down`.
 pub fn Floor.lift_lockdown(edit self, name: Name) {
-  require @trays.get(name)?.stage is some(:stranded | :ordered(_))
-
-  edit tray = @trays[name]
+  edit tray = @trays.get(name) else panic("the tray is in a machine")
+  if tray.stage is :hatching { panic("the tray is still in its setter") }
   if tray.stage is :ordered(hatcher) { @machines[hatcher].release(name) }
   tray.stage = :incubating
 }

@@ -53,6 +53,8 @@ fn choose_hatcher(floor: Floor, set_at: Minute) -> Name? {
     machine.kind is :setter or machine.refusal(set_at) is not none
   }
 
+  claim if result is some(name) { floor.machines.get(name)?.kind == :hatcher }
+
   free = floor.machines.filter_map((name, machine) => {
     is_free = machine.kind is :hatcher and machine.refusal(set_at) is none
     if is_free { (name, machine.places.size) } else { none }

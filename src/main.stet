@@ -2,6 +2,8 @@
 //
 // Tracks egg trays from setting to hatch, for staff at handheld terminals. README.md has the
 // protocol.
+must only panic explicitly
+
 import cli
 import net
 import system

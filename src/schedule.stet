@@ -131,6 +131,8 @@ fn candling_to_offer(tray: Tray, now: Minute) -> Days? {
 
 // A setter is due once one of its trays has lain for an hour, since it was set or last turned.
 fn turn_due_since(floor: Floor, setter: Name, now: Minute) -> Int? {
+  require floor.machines.has(setter)
+
   machine = floor.machines[setter]
   first_set = try machine.places
     .filter_map((name, set_at) => if may_handle(floor.trays[name], now) { set_at } else { none })
