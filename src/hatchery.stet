@@ -40,6 +40,13 @@ pub fn execute(edit state: Hatchery, command: Command, now: Minute) -> Answer {
     schedule.is_safe(task, state.floor, now) and until == now + 15
   }
 
+  // After a tick or any other change to the floor, no tray's lockdown has been overlooked.
+  claim if succeeds and command is not :take_task(_) {
+    every _, tray in state.floor.trays {
+      if now >= tray.setting.lockdown() { tray.stage is not :incubating }
+    }
+  }
+
   match command {
     :add_machine(name, kind, capacity) => state.floor.add_machine(name, kind, capacity)
     :remove_machine(name) => state.floor.remove_machine(name)
@@ -56,6 +63,22 @@ pub fn execute(edit state: Hatchery, command: Command, now: Minute) -> Answer {
     :tick => {}
   }
 
-  lockdown.settle(edit state.floor, now)
+  if may_free_a_hatcher(command) or lockdown.is_due(state.floor, now) {
+    lockdown.settle(edit state.floor, now)
+  }
+
   :done
+}
+
+// After any other command, looking for hatchers again would be slow, and would find none.
+fn may_free_a_hatcher(command: Command) -> Bool {
+  match command {
+    :add_machine(..) | :move_tray(..) | :hatch_tray(..) | :discard_tray(_) => true
+    :remove_machine(_)
+      | :set_tray(..)
+      | :record_turn(_)
+      | :record_candling(..)
+      | :take_task(_)
+      | :tick => false
+  }
 }
