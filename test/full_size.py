@@ -1,0 +1,111 @@
+#!/usr/bin/env python3
+# Fills the built server to its limits, works it with many handhelds at once, and checks that it
+# comes back the same after a kill and after a shutdown. The test runner sets PROGRAM and PORT.
+import os
+import socket
+import subprocess
+import time
+from concurrent.futures import ThreadPoolExecutor
+
+PORT = int(os.environ["PORT"])
+TOKEN = os.urandom(16).hex()
+SETTERS, HATCHERS, CAPACITY = 25, 475, 2_000
+DAY = 24 * 60
+NOW = int(time.time()) // 60
+
+
+def start_server():
+    server = subprocess.Popen(
+        [os.environ["PROGRAM"], "--listen", f"127.0.0.1:{PORT}", "--data", "data"],
+        env={**os.environ, "STAFF": f"ann:{TOKEN}"},
+        stdout=subprocess.PIPE,
+        stderr=open("server.log", "a"),
+    )
+    assert server.stdout.readline().startswith(b"listening"), open("server.log").read()
+    return server
+
+
+class Handheld:
+    def __init__(self):
+        self.stream = socket.create_connection(("127.0.0.1", PORT), 120).makefile("rw")
+        assert self.ask(f"HELLO {TOKEN}") == "OK ann"
+
+    def read(self):
+        return self.stream.readline().rstrip("\n")
+
+    def ask(self, request):
+        self.stream.write(request + "\n")
+        self.stream.flush()
+        return self.read()
+
+    def listing(self, request):
+        return [self.read() for _ in range(int(self.ask(request).split()[1]))]
+
+
+def ask_together(requests, handhelds=100):
+    def work(share):
+        handheld = Handheld()
+        return [handheld.ask(request) for request in share]
+
+    with ThreadPoolExecutor(handhelds) as pool:
+        shares = pool.map(work, [requests[i::handhelds] for i in range(handhelds)])
+        return [reply for share in shares for reply in share]
+
+
+def tray_name(number):
+    return f"tray-{number:027}"
+
+
+# The first setter's trays are all past their lockdown. The others' are due to be turned.
+def setting(number):
+    setter = number // CAPACITY
+    age = 18 * DAY + number if setter == 0 else 61 + number % (17 * DAY)
+    set_at = time.strftime("%Y-%m-%dT%H:%M:00Z", time.gmtime((NOW - age) * 60))
+    return f"SET {tray_name(number)} lot-{setter} hen 10000 {set_at} s{setter}"
+
+
+def whole_floor():
+    handheld = Handheld()
+    machines = handheld.listing("MACHINES")
+    return machines, [handheld.listing(f"MACHINE {row.split()[0]}") for row in machines]
+
+
+def fill():
+    assert set(ask_together([f"SETTER s{i} {CAPACITY}" for i in range(SETTERS)])) == {"OK"}
+    assert set(ask_together([setting(i) for i in range(SETTERS * CAPACITY)])) == {"OK"}
+    assert Handheld().ask(setting(CAPACITY).replace("tray-", "more-")) == "ERR over_quota"
+
+    watcher = Handheld()
+    assert watcher.ask("WATCH") == "OK"
+    alerts = {watcher.read().split()[2] for _ in range(CAPACITY)}
+    assert alerts == {f"tray={tray_name(i)}" for i in range(CAPACITY)}
+
+    assert set(ask_together([f"HATCHER h{i} 4" for i in range(HATCHERS)])) == {"OK"}
+    assert Handheld().ask("HATCHER more 1") == "ERR over_quota"
+
+
+def hand_out_tasks():
+    turns = [reply.split() for reply in ask_together(["NEXT turn"] * 30) if reply != "OK none"]
+    assert sorted(task[2] for task in turns) == sorted(f"setter=s{i}" for i in range(1, SETTERS))
+    assert all(task[3].count(",") == CAPACITY - 1 for task in turns)
+
+    for kind in ["move", "candle"]:
+        replies = ask_together([f"NEXT {kind} 60"] * 100)
+        assert all(reply.startswith(f"OK {kind} ") for reply in replies)
+        assert len({reply.split()[2] for reply in replies}) == 100
+
+
+server = start_server()
+try:
+    fill()
+    hand_out_tasks()
+    before = whole_floor()
+    for stop, exit_code in [(subprocess.Popen.kill, -9), (subprocess.Popen.terminate, 0)]:
+        stop(server)
+        assert server.wait(60) == exit_code
+        server = start_server()
+        assert whole_floor() == before
+        assert Handheld().ask("NEXT turn") == "OK none"
+finally:
+    server.kill()
+    server.wait()
