@@ -98,21 +98,31 @@ pub fn Floor.record_candling(edit self, name: Name, discarded: Eggs, now: Minute
   @trays[name] = Tray { ..tray, eggs: tray.eggs - discarded, candled_day }
 }
 
-// Orders the tray to the hatcher, or marks it as stranded if there's none.
-pub fn Floor.lock_down(edit self, name: Name, hatcher: Name?) {
-  require if hatcher is some(to) { @machines.get(to)?.kind == :hatcher }
+// Each tray whose lockdown has come is stranded, until it's ordered to a hatcher.
+pub fn Floor.begin_lockdowns(edit self, now: Minute) {
+  claim @has_begun_lockdowns(now)
 
-  edit tray = @trays.get(name) else panic("the tray is in a machine")
-  if tray.stage is :ordered(_) | :hatching { panic("the tray has no hatcher yet") }
-  if hatcher is some(to) {
-    @machines[to].admit(name, tray.setting.at)
-    tray.stage = :ordered(to)
-  } else {
-    tray.stage = :stranded
+  for _, edit tray in @trays {
+    if tray.stage is :incubating and tray.is_locked_down(now) { tray.stage = :stranded }
   }
 }
 
-// Undoes `lock_down`.
+pub spec fn Floor.has_begun_lockdowns(self, now: Int) -> Bool {
+  every _, tray in @trays {
+    if now >= tray.setting.lockdown() { tray.stage is not :incubating }
+  }
+}
+
+pub fn Floor.order_tray(edit self, name: Name, hatcher: Name) {
+  require @machines.get(hatcher)?.kind == :hatcher
+
+  edit tray = @trays.get(name) else panic("the tray is in a machine")
+  if tray.stage is not :stranded { panic("the tray is waiting for a hatcher") }
+  @machines[hatcher].admit(name, tray.setting.at)
+  tray.stage = :ordered(hatcher)
+}
+
+// Returns a tray to incubation, and cancels its order if it has one.
 pub fn Floor.lift_lockdown(edit self, name: Name) {
   edit tray = @trays.get(name) else panic("the tray is in a machine")
   if tray.stage is :hatching { panic("the tray is still in its setter") }

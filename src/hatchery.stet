@@ -41,11 +41,7 @@ pub fn execute(edit state: Hatchery, command: Command, now: Minute) -> Answer {
   }
 
   // After a tick or any other change to the floor, no tray's lockdown has been overlooked.
-  claim if succeeds and command is not :take_task(_) {
-    every _, tray in state.floor.trays {
-      if now >= tray.setting.lockdown() { tray.stage is not :incubating }
-    }
-  }
+  claim if succeeds and command is not :take_task(_) { state.floor.has_begun_lockdowns(now) }
 
   match command {
     :add_machine(name, kind, capacity) => state.floor.add_machine(name, kind, capacity)

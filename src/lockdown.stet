@@ -16,9 +16,7 @@ pub fn is_due(floor: Floor, now: Minute) -> Bool {
 
 // Finds a hatcher for each tray that needs one, longest overdue first. The rest are left stranded.
 pub fn settle(edit floor: Floor, now: Minute) {
-  claim every _, tray in floor.trays {
-    if now >= tray.setting.lockdown() { tray.stage is not :incubating }
-  }
+  claim floor.has_begun_lockdowns(now)
 
   mistaken: List<Name> = floor.trays.filter_map((name, tray) => {
     if tray.was_locked_down_in_error(now) { name } else { none }
@@ -26,24 +24,26 @@ pub fn settle(edit floor: Floor, now: Minute) {
 
   for name in mistaken { floor.lift_lockdown(name) }
 
+  floor.begin_lockdowns(now)
+
   var queue = floor.trays.filter_map((name, tray) => {
-    if tray.needs_hatcher(now) { (tray.setting.lockdown(), name, tray.setting.at) } else { none }
+    if tray.stage is :stranded { (tray.setting.lockdown(), name, tray.setting.at) } else { none }
   })
 
   queue.sort()
 
   // Hatchers only fill up here, so a setting time that finds none needn't be tried again.
   var hopeless = Set<Minute>()
-  for done, (_, name, set_at) in queue {
-    invariant every other, tray in floor.trays {
-      if now >= tray.setting.lockdown() and tray.stage is :incubating {
-        any i in done..queue.size { queue[i].1 == other }
-      }
+  for (_, name, set_at) in queue {
+    invariant floor.has_begun_lockdowns(now)
+
+    if hopeless.has(set_at) { continue }
+    hatcher = choose_hatcher(floor, set_at) else {
+      hopeless.add(set_at)
+      continue
     }
 
-    hatcher = if hopeless.has(set_at) { none } else { choose_hatcher(floor, set_at) }
-    if hatcher is none { hopeless.add(set_at) }
-    floor.lock_down(name, hatcher) catch _ { panic("the chosen hatcher has a place") }
+    floor.order_tray(name, hatcher) catch _ { panic("the chosen hatcher has a place") }
   }
 }
 
