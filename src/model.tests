@@ -2,7 +2,7 @@
 // from SPEC.md and README.md. The list doesn't choose hatchers or tasks. It judges the choices.
 import bytes
 import ./hatchery { Hatchery }
-import ./helpers { Bench, bench_with }
+import ./helpers { Bench }
 
 const day = 24 * 60
 
@@ -16,6 +16,7 @@ table Unit | is_hatcher: Bool | capacity: Int {
   s2       | false            | 2
   h1       | true             | 3
   h2       | true             | 1
+  h3       | true             | 2
 }
 
 table Span | minutes: Int {
@@ -41,6 +42,8 @@ table Age      | overdue: Int {
 type Pick = Int where 0 <= it < 6
 
 type Step =
+  | add(Unit)
+  | remove(Unit)
   | set(Bird, Age, Unit)
   | wait(Span)
   | move(Pick, Unit)
@@ -55,10 +58,15 @@ type Step =
 data Entry { name: Text, bird: Bird, set_at: Int, place: Unit?, eggs: Int = 2, candled: Int = 0 }
 
 data Model {
-  bench: Bench,
+  bench: Bench = Bench {},
+  units: Set<Unit> = Set(),  // Those that are on the floor.
   trays: List<Entry> = [],
   turned_at: Map<Unit, Int> = Map(),
   held_until: Map<Text, Int> = Map(),
+}
+
+fn Unit.kind(self) -> Str {
+  if @is_hatcher { "hatcher" } else { "setter" }
 }
 
 fn Entry.lockdown(self) -> Int { @set_at + @bird.lockdown * day }
@@ -76,11 +84,15 @@ fn Model.order(self, tray: Entry) -> Unit? {
   Unit.from_name(hatcher)
 }
 
+// The trays that are in a machine, or ordered to it.
+fn Model.occupants(self, unit: Unit) -> List<Entry> {
+  @trays.filter(tray => tray.place == unit or @order(tray) == unit)
+}
+
 fn Model.has_place(self, unit: Unit, tray: Entry) -> Bool {
-  others = @trays.filter(
-    other => other.name != tray.name and (other.place == unit or @order(other) == unit)
-  )
-  others.size < unit.capacity
+  others = @occupants(unit).filter(other => other.name != tray.name)
+  @units.has(unit)
+    and others.size < unit.capacity
     and (not unit.is_hatcher or others.all(other => (other.set_at - tray.set_at).abs() <= day))
 }
 
@@ -93,6 +105,16 @@ fn Model.try_request(edit self, request: Str, is_allowed: Bool) -> Bool {
 fn Model.take_step(edit self, step: Step) {
   now = @bench.now
   match step {
+    :add(unit) => {
+      request = "{unit.kind().upper_ascii()} {unit.name} {unit.capacity}"
+      if @try_request(request, not @units.has(unit)) { @units.add(unit) }
+    }
+    :remove(unit) => {
+      if @try_request("REMOVE {unit.name}", @units.has(unit) and @occupants(unit).is_empty()) {
+        @units.swap_remove(unit)
+        @turned_at.swap_remove(unit)
+      }
+    }
     :set(bird, age, unit) => {
       tray = Entry {
         name: "t{@trays.size}",
@@ -111,8 +133,9 @@ fn Model.take_step(edit self, step: Step) {
     :move(pick, _) | :candle(pick) | :hatch(pick) | :discard(pick) => {
       if not @trays.is_empty() { @handle_tray(@trays.size - 1 - pick % @trays.size, step) }
     }
-    :turn(unit) => if @try_request("TURNED {unit.name}", not unit.is_hatcher) {
-      @turned_at[unit] = now
+    :turn(unit) => {
+      is_allowed = @units.has(unit) and not unit.is_hatcher
+      if @try_request("TURNED {unit.name}", is_allowed) { @turned_at[unit] = now }
     }
     :take_all_tasks => @take_all_tasks()
     :restart =>
@@ -205,19 +228,25 @@ fn Model.check_every_tray(edit self) {
     if @order(tray) is some(hatcher) {
       expect needs_hatcher and hatcher.is_hatcher and @has_place(hatcher, tray)
     } else if needs_hatcher {
-      expect not @has_place(:h1, tray) and not @has_place(:h2, tray)
+      expect not Unit.all.any(hatcher => hatcher.is_hatcher and @has_place(hatcher, tray))
     }
   }
 }
 
+fn Model.check_every_machine(edit self) {
+  rows = @units.map(unit => "{unit.name} {unit.kind()} {@occupants(unit).size}/{unit.capacity}")
+  expect @bench.send("MACHINES").split('\n').map(row => "{row}").sorted()
+    == (rows + ["OK {rows.size}"]).sorted()
+}
+
 test "the hatchery agrees with a plain list of trays" (steps: List<Step>) {
-  var model = Model {
-    bench: bench_with(["SETTER s1 4", "SETTER s2 2", "HATCHER h1 3", "HATCHER h2 1"]),
-  }
+  var model = Model {}
+  for unit in [Unit.s1, :s2, :h1, :h2] { model.take_step(:add(unit)) }
 
   for step in steps {
     model.take_step(step)
     model.check_every_tray()
+    model.check_every_machine()
   }
 
   model.take_all_tasks()
