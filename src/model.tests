@@ -1,8 +1,11 @@
 // Runs random shifts through the hatchery's protocol, beside a plain list of trays that's written
-// from SPEC.md and README.md. The list doesn't choose hatchers or tasks. It judges the choices.
+// from SPEC.md, README.md and NOTES.md. It leaves the server one choice, between hatchers that are
+// equally full.
 import bytes
+import time
 import ./hatchery { Hatchery }
 import ./helpers { Bench }
+import ./lockdown
 
 const day = 24 * 60
 
@@ -39,6 +42,8 @@ table Age      | overdue: Int {
   due_to_hatch | 4_320
 }
 
+type Job = move | turn | candle  // In order of urgency.
+
 type Pick = Int where 0 <= it < 6
 
 type Step =
@@ -51,19 +56,31 @@ type Step =
   | hatch(Pick)
   | discard(Pick)
   | turn(Unit)
+  | take_task(Job)
   | take_all_tasks
   | restart
 
-// `place` is none once the tray has hatched or been discarded.
-data Entry { name: Text, bird: Bird, set_at: Int, place: Unit?, eggs: Int = 2, candled: Int = 0 }
+data Entry {
+  name: Text,
+  bird: Bird,
+  set_at: Int,
+  place: Unit?,  // This is none once the tray has hatched or been discarded.
+  order: Unit? = none,
+  eggs: Int = 2,
+  candled: Int = 0,
+}
+
+data DueTask { job: Job, since: Int, subject: Text, wording: Text }
 
 data Model {
   bench: Bench = Bench {},
   units: Set<Unit> = Set(),  // Those that are on the floor.
   trays: List<Entry> = [],
   turned_at: Map<Unit, Int> = Map(),
-  held_until: Map<Text, Int> = Map(),
+  held_until: Map<(Job, Text), Int> = Map(),
 }
+
+fn timestamp(minute: Int) -> Text { "{time.Timestamp.of(Moment.from_seconds(minute * 60))}" }
 
 fn Unit.kind(self) -> Str {
   if @is_hatcher { "hatcher" } else { "setter" }
@@ -78,15 +95,13 @@ fn Entry.candling_due(self, now: Int) -> Int? {
   @bird.candlings.filter(days => days > @candled and @set_at + days * day <= now).max()
 }
 
-// The hatcher that the server says it has ordered the tray to.
-fn Model.order(self, tray: Entry) -> Unit? {
-  :ordered(hatcher) = try @bench.state.floor.trays.get(tray.name)?.stage else return none
-  Unit.from_name(hatcher)
+fn Entry.needs_hatcher(self, now: Int) -> Bool {
+  @is_in_setter() and @order is none and now >= @lockdown()
 }
 
 // The trays that are in a machine, or ordered to it.
 fn Model.occupants(self, unit: Unit) -> List<Entry> {
-  @trays.filter(tray => tray.place == unit or @order(tray) == unit)
+  @trays.filter(tray => tray.place == unit or tray.order == unit)
 }
 
 fn Model.has_place(self, unit: Unit, tray: Entry) -> Bool {
@@ -96,9 +111,24 @@ fn Model.has_place(self, unit: Unit, tray: Entry) -> Bool {
     and (not unit.is_hatcher or others.all(other => (other.set_at - tray.set_at).abs() <= day))
 }
 
-// Sends a request, which has to be accepted exactly if it's allowed.
+// Orders the trays that need a hatcher, longest overdue first, each to the fullest that will do.
+fn Model.order_trays(edit self) {
+  for tray in @trays.sorted_by(tray => (tray.lockdown(), tray.name[..])) {
+    if not tray.needs_hatcher(@bench.now) { continue }
+    free = Unit.all.filter(unit => unit.is_hatcher and @has_place(unit, tray))
+    most = free.map(unit => @occupants(unit).size).max() else continue
+    fullest = free.filter(unit => @occupants(unit).size == most)
+    report = @bench.send("TRAY {tray.name}")
+    edit entry = @trays.first_where(each => each.name == tray.name) else panic("it's in the list")
+    entry.order = fullest.first_where(unit => report.contains(" to={unit.name} ")) else fullest[0]
+  }
+}
+
+// Sends a request, which has to be accepted exactly if it's allowed, and otherwise change nothing.
 fn Model.try_request(edit self, request: Str, is_allowed: Bool) -> Bool {
+  before = bytes.encode(@bench.state)
   expect (request, @bench.send(request) == "OK") == (request, is_allowed)
+  if not is_allowed { expect bytes.encode(@bench.state) == before }
   is_allowed
 }
 
@@ -125,8 +155,7 @@ fn Model.take_step(edit self, step: Step) {
 
       is_allowed =
         not unit.is_hatcher and @has_place(unit, tray) and now < tray.set_at + bird.hatch * day
-      request =
-        "SET {tray.name} lot {bird.name} 2 {Moment.from_seconds(tray.set_at * 60)} {unit.name}"
+      request = "SET {tray.name} lot {bird.name} 2 {timestamp(tray.set_at)} {unit.name}"
       if @try_request(request, is_allowed) { @trays.push(tray) }
     }
     :wait(span) => @bench.wait(span.minutes)
@@ -137,10 +166,13 @@ fn Model.take_step(edit self, step: Step) {
       is_allowed = @units.has(unit) and not unit.is_hatcher
       if @try_request("TURNED {unit.name}", is_allowed) { @turned_at[unit] = now }
     }
-    :take_all_tasks => @take_all_tasks()
+    :take_task(job) => _ = @take_task(job)
+    :take_all_tasks => while @take_task(none) {}
     :restart =>
       @bench.state = bytes.try_decode<Hatchery>(bytes.encode(@bench.state)) else panic("lost")
   }
+
+  @order_trays()
 }
 
 fn Model.handle_tray(edit self, index: Int, step: Step) {
@@ -166,51 +198,67 @@ fn Model.handle_tray(edit self, index: Int, step: Step) {
     else => if @try_request("DISCARD {tray.name}", tray.place is not none) { tray.place = none }
   }
 
+  if not tray.is_in_setter() { tray.order = none }
   @trays[index] = tray
 }
 
-// Returns what each task that's due is about, and its wording.
-fn Model.due_tasks(self) -> List<(Text, Text)> {
+fn Model.due_tasks(self) -> List<DueTask> {
   now = @bench.now
-  var due = List<(Text, Text)>()
+  var due = List<DueTask>()
   for unit in Unit.all {
     inside = @trays.filter(tray => tray.place == unit)
     loose = inside.filter(tray => now + 15 <= tray.lockdown())
-    is_rested = now >= (@turned_at.get(unit) else 0) + 60
-    if is_rested and loose.any(tray => now >= tray.set_at + 60) {
-      due.push(
-        (
-          "turn {unit.name}",
-          "turn setter={unit.name} trays={loose.map(tray => tray.name).sorted().join(",")}",
-        )
-      )
+    if loose.map(tray => tray.set_at).min() is some(first_set) {
+      names = loose.map(tray => tray.name).sorted().join(",")
+      due.push(DueTask {
+        job: :turn,
+        since: max(first_set, @turned_at.get(unit) else 0) + 60,
+        subject: unit.name,
+        wording: "turn setter={unit.name} trays={names}",
+      })
     }
 
     for tray in loose {
       days = tray.candling_due(now) else continue
-      due.push(("candle {tray.name}", "candle tray={tray.name} setter={unit.name} day={days}"))
+      due.push(DueTask {
+        job: :candle,
+        since: tray.set_at + days * day,
+        subject: tray.name,
+        wording: "candle tray={tray.name} setter={unit.name} day={days}",
+      })
     }
 
     for tray in inside {
-      to = @order(tray) else continue
-      due.push(("move {tray.name}", "move tray={tray.name} from={unit.name} to={to.name}"))
+      to = tray.order else continue
+      due.push(DueTask {
+        job: :move,
+        since: tray.lockdown(),
+        subject: tray.name,
+        wording: "move tray={tray.name} from={unit.name} to={to.name}",
+      })
     }
   }
 
-  due
+  due.filter(task => task.since <= now)
 }
 
-fn Model.take_all_tasks(edit self) {
-  var expected = List<Text>(), given = List<Text>()
-  for (subject, wording) in @due_tasks() {
-    if @held_until.get(subject) is some(until) and @bench.now < until { continue }
-    @held_until[subject] = @bench.now + 15
-    expected.push("OK {wording}")
+// Asks for a task of one kind or of any, and returns true if there was one.
+fn Model.take_task(edit self, wanted: Job?) -> Bool {
+  now = @bench.now
+  reply = @bench.send("NEXT {wanted?.name else "any"}")
+  on_offer = @due_tasks().filter(task => {
+    (wanted is none or wanted == task.job)
+      and now >= (@held_until.get((task.job, task.subject)) else 0)
+  })
+
+  first = on_offer.min_by(task => (Int(task.job), task.since, task.subject[..])) else {
+    expect reply == "OK none"
+    return false
   }
 
-  for _ in expected { given.push(@bench.send("NEXT any").cut_text(" until=").0) }
-  expect given.sorted() == expected.sorted()
-  expect @bench.send("NEXT any") == "OK none"
+  expect reply == "OK {first.wording} until={timestamp(now + 15)}"
+  @held_until[(first.job, first.subject)] = now + 15
+  true
 }
 
 fn Model.check_every_tray(edit self) {
@@ -221,16 +269,22 @@ fn Model.check_every_tray(edit self) {
       continue
     }
 
-    expect report.contains(" machine={unit.name} ") and report.contains(" eggs={tray.eggs} ")
-    expect @has_place(unit, tray)
-    needs_hatcher = tray.is_in_setter() and @bench.now >= tray.lockdown()
-    expect report.contains("stage=stranded") == (needs_hatcher and @order(tray) is none)
-    if @order(tray) is some(hatcher) {
-      expect needs_hatcher and hatcher.is_hatcher and @has_place(hatcher, tray)
-    } else if needs_hatcher {
-      expect not Unit.all.any(hatcher => hatcher.is_hatcher and @has_place(hatcher, tray))
+    standing = if tray.order is some(hatcher) {
+      "stage=ordered machine={unit.name} to={hatcher.name}"
+    } else if unit.is_hatcher {
+      "stage=hatching machine={unit.name}"
+    } else if tray.needs_hatcher(@bench.now) {
+      "stage=stranded machine={unit.name}"
+    } else {
+      "stage=incubating machine={unit.name}"
     }
+
+    expect report.contains(" set={timestamp(tray.set_at)} {standing} eggs={tray.eggs} ")
+    expect @has_place(unit, tray)
   }
+
+  expect lockdown.stranded_trays(@bench.state.floor, @bench.now).map(each => "{each.tray}").sorted()
+    == @trays.filter(tray => tray.needs_hatcher(@bench.now)).map(tray => tray.name).sorted()
 }
 
 fn Model.check_every_machine(edit self) {
@@ -249,5 +303,5 @@ test "the hatchery agrees with a plain list of trays" (steps: List<Step>) {
     model.check_every_machine()
   }
 
-  model.take_all_tasks()
+  model.take_step(:take_all_tasks)
 }
