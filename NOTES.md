@@ -4,6 +4,7 @@
 - **When does "day eighteen" begin?** Here it's 18 × 24 hours after setting, so the day of setting is day zero. A hatchery that counts from one would want lockdown a day earlier.
 - **What about a setter that still holds a tray past its lockdown?** The other trays still need turning, so a turning task lists its trays, and leaves that one out. That takes a setter whose trays can be turned separately.
 - **Which species, and on which days?** The spec gives only the hen's lockdown. The other days in README.md, and turning once an hour, are common practice, and the hatchery should confirm them.
+- **Should a held task outlast a clock that's set back?** Rule 6 can't be kept then without leaving the task undone until the clock catches up, which could be years. So after a step back of 15 minutes or more, a second worker may be given it.
 
 ## Rules that must always hold
 1. Nobody is told to turn a tray at or after its lockdown time, measured to the minute from setting.
@@ -26,5 +27,6 @@
 - Within a kind, the task that has been due longest goes first, and ties go by the tray's or the setter's name. `NEXT any` prefers moves, then turns, then candlings.
 - Anyone may report work, whether or not they hold its task. A worker who disconnects still holds a task until it runs out.
 - Hatching isn't a task. A tray keeps its place until someone reports it as hatched or discarded.
-- A lockdown stands if the clock is set back, unless that puts it more than a day ahead. Then the clock is taken to have been wrong, and a tray that's still in its setter goes back to being turned.
+- A lockdown stands if the clock is set back, unless that puts it more than a day ahead. Then the clock is taken to have been wrong, and a tray that's still in its setter goes back to being turned, and can't be moved to a hatcher.
+- If the clock is set back, a reported turn is ignored while it's an hour or more ahead, and a task is free again if it was taken 15 minutes or more ahead.
 - A connection that's silent for an hour is closed, unless it's watching.

@@ -82,3 +82,13 @@ test "incubation goes on after a clock that leapt years ahead is put right" {
   expect bench.send("MACHINE h1") == "OK 0"
   expect bench.send("NEXT any") == "OK turn setter=s1 trays=t1,t2 until=2027-03-01T01:15:00Z"
 }
+
+test "a tray that was ordered by a wrong clock isn't moved, even before the timer has noticed" {
+  var bench = bench_with(["SETTER s1 1", "SETTER s2 1", "HATCHER h1 1", "SET t1 a hen 9 now s1"])
+  bench.wait(18 * day)
+  bench.now -= day + 1
+  expect bench.send("NEXT move") == "OK none"
+  expect bench.send("MOVED t1 h1") == "ERR before_lockdown"
+  bench.accept(["MOVED t1 s2"])
+  expect bench.send("MACHINES") == "OK 3\ns1 setter 0/1\ns2 setter 1/1\nh1 hatcher 0/1"
+}

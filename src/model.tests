@@ -28,6 +28,7 @@ table Span | minutes: Int {
   quarter  | 15
   hour     | 60
   one_day  | 1_440
+  day_more | 1_441
   week     | 10_080
 }
 
@@ -51,6 +52,8 @@ type Step =
   | remove(Unit)
   | set(Bird, Age, Unit)
   | wait(Span)
+  | set_clock_back(Span)
+  | shift_clock_unnoticed(Span, is_back: Bool)  // The next request gets in before the timer does.
   | move(Pick, Unit)
   | candle(Pick)
   | hatch(Pick)
@@ -66,6 +69,7 @@ data Entry {
   set_at: Int,
   place: Unit?,  // This is none once the tray has hatched or been discarded.
   order: Unit? = none,
+  has_begun_lockdown: Bool = false,
   eggs: Int = 2,
   candled: Int = 0,
 }
@@ -74,10 +78,11 @@ data DueTask { job: Job, since: Int, subject: Text, wording: Text }
 
 data Model {
   bench: Bench = Bench {},
-  units: Set<Unit> = Set(),  // Those that are on the floor.
+  should_settle: Bool = false,  // The timer has run, or a change was accepted, in this step.
+  units: Set<Unit> = Set(),     // Those that are on the floor.
   trays: List<Entry> = [],
   turned_at: Map<Unit, Int> = Map(),
-  held_until: Map<(Job, Text), Int> = Map(),
+  taken_at: Map<(Job, Text), Int> = Map(),
 }
 
 fn timestamp(minute: Int) -> Text { "{time.Timestamp.of(Moment.from_seconds(minute * 60))}" }
@@ -90,13 +95,21 @@ fn Entry.lockdown(self) -> Int { @set_at + @bird.lockdown * day }
 
 fn Entry.is_in_setter(self) -> Bool { @place is some(unit) and not unit.is_hatcher }
 
+fn Entry.is_locked_down(self, now: Int) -> Bool {
+  if not @is_in_setter() { return true }
+  now >= @lockdown() - if @has_begun_lockdown { day } else { 0 }
+}
+
+// After a lockdown that was begun in error, turning and candling wait for the timer to lift it.
+fn Entry.is_incubating(self, now: Int) -> Bool { not @has_begun_lockdown and now < @lockdown() }
+
 fn Entry.candling_due(self, now: Int) -> Int? {
-  if not @is_in_setter() or now >= @lockdown() { return none }
+  if @place is none or not @is_incubating(now) { return none }
   @bird.candlings.filter(days => days > @candled and @set_at + days * day <= now).max()
 }
 
 fn Entry.needs_hatcher(self, now: Int) -> Bool {
-  @is_in_setter() and @order is none and now >= @lockdown()
+  @is_in_setter() and @order is none and @is_locked_down(now)
 }
 
 // The trays that are in a machine, or ordered to it.
@@ -111,10 +124,17 @@ fn Model.has_place(self, unit: Unit, tray: Entry) -> Bool {
     and (not unit.is_hatcher or others.all(other => (other.set_at - tray.set_at).abs() <= day))
 }
 
-// Orders the trays that need a hatcher, longest overdue first, each to the fullest that will do.
-fn Model.order_trays(edit self) {
+// Brings each lockdown up to date with the clock. Then orders the trays that need a hatcher,
+// longest overdue first, each to the fullest that will do.
+fn Model.settle(edit self) {
+  now = @bench.now
+  for edit tray in @trays {
+    tray.has_begun_lockdown = tray.is_locked_down(now)
+    if not tray.has_begun_lockdown { tray.order = none }
+  }
+
   for tray in @trays.sorted_by(tray => (tray.lockdown(), tray.name[..])) {
-    if not tray.needs_hatcher(@bench.now) { continue }
+    if not tray.needs_hatcher(now) { continue }
     free = Unit.all.filter(unit => unit.is_hatcher and @has_place(unit, tray))
     most = free.map(unit => @occupants(unit).size).max() else continue
     fullest = free.filter(unit => @occupants(unit).size == most)
@@ -129,6 +149,7 @@ fn Model.try_request(edit self, request: Str, is_allowed: Bool) -> Bool {
   before = bytes.encode(@bench.state)
   expect (request, @bench.send(request) == "OK") == (request, is_allowed)
   if not is_allowed { expect bytes.encode(@bench.state) == before }
+  @should_settle = is_allowed
   is_allowed
 }
 
@@ -158,7 +179,15 @@ fn Model.take_step(edit self, step: Step) {
       request = "SET {tray.name} lot {bird.name} 2 {timestamp(tray.set_at)} {unit.name}"
       if @try_request(request, is_allowed) { @trays.push(tray) }
     }
-    :wait(span) => @bench.wait(span.minutes)
+    :wait(span) | :set_clock_back(span) => {
+      @bench.wait(if step is :wait(_) { span.minutes } else { -span.minutes })
+      @should_settle = true
+    }
+    :shift_clock_unnoticed(span, is_back) => @bench.now += if is_back {
+      -span.minutes
+    } else {
+      span.minutes
+    }
     :move(pick, _) | :candle(pick) | :hatch(pick) | :discard(pick) => {
       if not @trays.is_empty() { @handle_tray(@trays.size - 1 - pick % @trays.size, step) }
     }
@@ -172,7 +201,7 @@ fn Model.take_step(edit self, step: Step) {
       @bench.state = bytes.try_decode<Hatchery>(bytes.encode(@bench.state)) else panic("lost")
   }
 
-  @order_trays()
+  if replace(edit @should_settle, false) { @settle() }
 }
 
 fn Model.handle_tray(edit self, index: Int, step: Step) {
@@ -181,7 +210,7 @@ fn Model.handle_tray(edit self, index: Int, step: Step) {
   match step {
     :move(_, to) => {
       may_go = tray.place is not none
-        and to.is_hatcher == (now >= tray.lockdown())
+        and to.is_hatcher == tray.is_locked_down(now)
         and @has_place(to, tray)
       if @try_request("MOVED {tray.name} {to.name}", tray.place == to or may_go) { tray.place = to }
     }
@@ -207,12 +236,13 @@ fn Model.due_tasks(self) -> List<DueTask> {
   var due = List<DueTask>()
   for unit in Unit.all {
     inside = @trays.filter(tray => tray.place == unit)
-    loose = inside.filter(tray => now + 15 <= tray.lockdown())
+    loose = inside.filter(tray => tray.is_incubating(now) and now + 15 <= tray.lockdown())
     if loose.map(tray => tray.set_at).min() is some(first_set) {
+      turned = if @turned_at.get(unit) is some(at) and at < now + 60 { at } else { 0 }
       names = loose.map(tray => tray.name).sorted().join(",")
       due.push(DueTask {
         job: :turn,
-        since: max(first_set, @turned_at.get(unit) else 0) + 60,
+        since: max(first_set, turned) + 60,
         subject: unit.name,
         wording: "turn setter={unit.name} trays={names}",
       })
@@ -230,6 +260,7 @@ fn Model.due_tasks(self) -> List<DueTask> {
 
     for tray in inside {
       to = tray.order else continue
+      if not tray.is_locked_down(now) { continue }
       due.push(DueTask {
         job: :move,
         since: tray.lockdown(),
@@ -239,17 +270,18 @@ fn Model.due_tasks(self) -> List<DueTask> {
     }
   }
 
-  due.filter(task => task.since <= now)
+  due.filter(task => task.job is not :turn or task.since <= now)
 }
 
 // Asks for a task of one kind or of any, and returns true if there was one.
 fn Model.take_task(edit self, wanted: Job?) -> Bool {
   now = @bench.now
   reply = @bench.send("NEXT {wanted?.name else "any"}")
-  on_offer = @due_tasks().filter(task => {
-    (wanted is none or wanted == task.job)
-      and now >= (@held_until.get((task.job, task.subject)) else 0)
-  })
+  var held = @taken_at
+  held.retain((_, taken) => taken - 15 < now < taken + 15)
+  on_offer = @due_tasks().filter(
+    task => (wanted is none or wanted == task.job) and not held.has((task.job, task.subject))
+  )
 
   first = on_offer.min_by(task => (Int(task.job), task.since, task.subject[..])) else {
     expect reply == "OK none"
@@ -257,7 +289,8 @@ fn Model.take_task(edit self, wanted: Job?) -> Bool {
   }
 
   expect reply == "OK {first.wording} until={timestamp(now + 15)}"
-  @held_until[(first.job, first.subject)] = now + 15
+  @taken_at = held
+  @taken_at[(first.job, first.subject)] = now
   true
 }
 
@@ -273,7 +306,7 @@ fn Model.check_every_tray(edit self) {
       "stage=ordered machine={unit.name} to={hatcher.name}"
     } else if unit.is_hatcher {
       "stage=hatching machine={unit.name}"
-    } else if tray.needs_hatcher(@bench.now) {
+    } else if tray.has_begun_lockdown {
       "stage=stranded machine={unit.name}"
     } else {
       "stage=incubating machine={unit.name}"

@@ -84,7 +84,8 @@ pub fn Schedule.take_task(edit self, floor: Floor, kind: Kind, now: Minute) -> T
 fn Schedule.offers(self, floor: Floor, kind: Kind, now: Minute) -> List<(Int, Name)> {
   var due: List<(Int, Name)> = match kind {
     :move => floor.trays.filter_map((name, tray) => {
-      if tray.stage is :ordered(_) { (tray.setting.lockdown(), name) } else { none }
+      is_due = tray.stage is :ordered(_) and tray.is_locked_down(now)
+      if is_due { (tray.setting.lockdown(), name) } else { none }
     })
     :turn => floor.machines.filter_map((name, _) => (try turn_due_since(floor, name, now), name))
     :candle => floor.trays.filter_map((name, tray) => {

@@ -98,3 +98,10 @@ test "the candlings that a tray missed are dropped at its lockdown" {
   expect bench.send("CANDLED t1 1") == "ERR nothing_due"
   expect not bench.send("TRAY t1").contains("candle=")
 }
+
+test "a missed candling can't be reported at lockdown, even before the timer has noticed it" {
+  var bench = bench_with(["SETTER s1 9", "SET t1 a hen 9 now s1"])
+  (after_lockdown, reply) = each((-1, "OK"), (0, "ERR nothing_due"))
+  bench.now += 18 * day + after_lockdown
+  expect bench.send("CANDLED t1 1") == reply
+}

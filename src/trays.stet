@@ -30,8 +30,13 @@ pub data Tray {
   candled_day: Days = 0,
 }
 
+// The stage lags behind the clock until the timer's next tick, so this goes by both.
 pub fn Tray.is_locked_down(self, now: Minute) -> Bool {
-  @stage is not :incubating or now >= @setting.lockdown()
+  if @stage is :incubating {
+    now >= @setting.lockdown()
+  } else {
+    not @was_locked_down_in_error(now)
+  }
 }
 
 pub fn Tray.needs_hatcher(self, now: Minute) -> Bool {
@@ -54,6 +59,7 @@ pub fn Tray.candlings(self) -> List<Days> {
 
 // Returns the day of the candling that's due. If one was missed, the next takes its place.
 pub fn Tray.candling_due(self, now: Minute) -> Days? {
+  if @is_locked_down(now) { return none }
   @candlings().filter(days => @setting.start_of_day(days) <= now).last()
 }
 
