@@ -40,6 +40,8 @@ pub fn execute(edit state: Hatchery, command: Command, now: Minute) -> Answer {
     schedule.is_safe(task, state.floor, now) and until == now + 15
   }
 
+  claim if fails { identical(state, old state) }
+
   // After a tick or any other change to the floor, no tray's lockdown has been overlooked.
   claim if succeeds and command is not :take_task(_) { state.floor.has_begun_lockdowns(now) }
 
