@@ -7,6 +7,7 @@ import ./machines { Capacity, Kind }
 import ./minutes { Minute }
 import ./names { Name }
 import ./refusal { Refusal }
+import ./rules
 import ./schedule { Schedule, Task }
 import ./trays { Eggs, Setting }
 
@@ -41,6 +42,14 @@ pub fn execute(edit state: Hatchery, command: Command, now: Minute) -> Answer {
   }
 
   claim if fails { identical(state, old state) }
+  claim rules.keeps_every_tray(old state.floor, state.floor)
+
+  // Nobody else has the task, and the tasks that others do have stay theirs.
+  claim rules.keeps_held_tasks(old state.schedule, state.schedule, now)
+  claim if succeeds and result is :assigned(task, _) {
+    state.schedule.taken_at.get(task.key()) == now
+      and not rules.is_held((old state.schedule).taken_at.get(task.key()), now)
+  }
 
   // After a tick or any other change to the floor, no tray's lockdown has been overlooked.
   claim if succeeds and command is not :take_task(_) { state.floor.has_begun_lockdowns(now) }

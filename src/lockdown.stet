@@ -2,6 +2,7 @@
 import ./floor { Floor }
 import ./minutes { Minute }
 import ./names { Name }
+import ./rules
 
 // Says whether the clock has left anything for `settle` to do.
 pub fn is_due(floor: Floor, now: Minute) -> Bool {
@@ -17,6 +18,7 @@ pub fn is_due(floor: Floor, now: Minute) -> Bool {
 // Finds a hatcher for each tray that needs one, longest overdue first. The rest are left stranded.
 pub fn settle(edit floor: Floor, now: Minute) {
   claim floor.has_begun_lockdowns(now)
+  claim rules.keeps_every_tray(old floor, floor)
 
   mistaken: List<Name> = floor.trays.filter_map((name, tray) => {
     if tray.was_locked_down_in_error(now) { name } else { none }

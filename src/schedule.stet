@@ -3,6 +3,7 @@ import bytes { Bytes }
 import ./floor { Floor }
 import ./minutes { Minute, hour }
 import ./names { Name }
+import ./rules
 import ./species { Days }
 import ./trays { Tray }
 
@@ -65,13 +66,10 @@ pub fn Schedule.take_task(edit self, floor: Floor, kind: Kind, now: Minute) -> T
 
   // Nobody else has the task, and the tasks that others do have stay theirs.
   claim if result is some(task) {
-    @taken_at.get(task.key()) == now
-      and not ((old @taken_at).get(task.key()) is some(taken) and taken <= now < taken + 15)
+    @taken_at.get(task.key()) == now and not rules.is_held((old @taken_at).get(task.key()), now)
   }
 
-  claim every key, taken in old @taken_at {
-    if taken <= now < taken + 15 { @taken_at.get(key) == taken }
-  }
+  claim rules.keeps_held_tasks(old self, self, now)
 
   (_, subject) = try @offers(floor, kind, now).min()
   task = describe(floor, kind, subject, now) else panic("a task that's on offer is due")
