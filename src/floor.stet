@@ -4,6 +4,7 @@ import ./machines { Capacity, Kind, Machine }
 import ./names { Name }
 import ./minutes { Minute }
 import ./refusal { Refusal }
+import ./rules
 import ./trays { Eggs, Outcome, Record, Setting, Tray }
 
 const max_machines = 500
@@ -101,6 +102,8 @@ pub fn Floor.record_candling(edit self, name: Name, discarded: Eggs, now: Minute
 // Each tray whose lockdown has come is stranded, until it's ordered to a hatcher.
 pub fn Floor.begin_lockdowns(edit self, now: Minute) {
   claim @has_begun_lockdowns(now)
+  claim rules.moves_nothing(old self, self)
+  claim rules.none_locks_down_early(old self, self, now)
 
   for _, edit tray in @trays {
     if tray.stage is :incubating and tray.is_locked_down(now) { tray.stage = :stranded }
@@ -115,6 +118,12 @@ pub spec fn Floor.has_begun_lockdowns(self, now: Int) -> Bool {
 
 pub fn Floor.order_tray(edit self, name: Name, hatcher: Name) {
   require @machines.get(hatcher)?.kind == :hatcher
+  claim rules.moves_nothing(old self, self)
+  claim (old @trays).get(name)?.stage == :stranded
+  claim if succeeds { @trays.get(name)?.stage == :ordered(hatcher) }
+  claim every other: Name {
+    other == name or @trays.get(other) == (old @trays).get(other)
+  }
 
   edit tray = @trays.get(name) else panic("the tray is in a machine")
   if tray.stage is not :stranded { panic("the tray is waiting for a hatcher") }
@@ -124,6 +133,12 @@ pub fn Floor.order_tray(edit self, name: Name, hatcher: Name) {
 
 // Returns a tray to incubation, and cancels its order if it has one.
 pub fn Floor.lift_lockdown(edit self, name: Name) {
+  claim rules.moves_nothing(old self, self)
+  claim @trays.get(name)?.stage == :incubating
+  claim every other: Name {
+    other == name or @trays.get(other) == (old @trays).get(other)
+  }
+
   edit tray = @trays.get(name) else panic("the tray is in a machine")
   if tray.stage is :hatching { panic("the tray is still in its setter") }
   if tray.stage is :ordered(hatcher) { @machines[hatcher].release(name) }
@@ -132,6 +147,9 @@ pub fn Floor.lift_lockdown(edit self, name: Name) {
 
 // A tray goes to a setter only before its lockdown, and to a hatcher only from then on.
 pub fn Floor.move_tray(edit self, name: Name, to: Name, now: Minute) {
+  claim rules.none_goes_back(old self, self)
+  claim rules.none_enters_early(old self, self, now)
+
   tray = @tray(name)
   if tray.machine == to { return }
   edit machine = @machines.get(to) else fail Refusal.no_such_machine

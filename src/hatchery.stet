@@ -43,6 +43,9 @@ pub fn execute(edit state: Hatchery, command: Command, now: Minute) -> Answer {
 
   claim if fails { identical(state, old state) }
   claim rules.keeps_every_tray(old state.floor, state.floor)
+  claim rules.none_goes_back(old state.floor, state.floor)
+  claim rules.none_enters_early(old state.floor, state.floor, now)
+  claim rules.none_locks_down_early(old state.floor, state.floor, now)
 
   // Nobody else has the task, and the tasks that others do have stay theirs.
   claim rules.keeps_held_tasks(old state.schedule, state.schedule, now)
@@ -69,6 +72,9 @@ pub fn execute(edit state: Hatchery, command: Command, now: Minute) -> Answer {
     }
     :tick => {}
   }
+
+  // Settling moves nothing, so it's quicker to show this first.
+  prove rules.none_goes_back(old state.floor, state.floor)
 
   if may_free_a_hatcher(command) or lockdown.is_due(state.floor, now) {
     lockdown.settle(edit state.floor, now)

@@ -15,18 +15,35 @@ pub fn is_due(floor: Floor, now: Minute) -> Bool {
   })
 }
 
-// Finds a hatcher for each tray that needs one, longest overdue first. The rest are left stranded.
+// Brings each lockdown up to date with the clock, and then finds hatchers.
 pub fn settle(edit floor: Floor, now: Minute) {
   claim floor.has_begun_lockdowns(now)
-  claim rules.keeps_every_tray(old floor, floor)
+  claim rules.moves_nothing(old floor, floor)
+  claim rules.none_locks_down_early(old floor, floor, now)
+
+  lift_mistaken_lockdowns(edit floor, now)
+  floor.begin_lockdowns(now)
+  order_stranded_trays(edit floor)
+}
+
+fn lift_mistaken_lockdowns(edit floor: Floor, now: Minute) {
+  claim rules.moves_nothing(old floor, floor)
+  claim rules.none_locks_down_early(old floor, floor, now)
 
   mistaken: List<Name> = floor.trays.filter_map((name, tray) => {
     if tray.was_locked_down_in_error(now) { name } else { none }
   })
 
   for name in mistaken { floor.lift_lockdown(name) }
+}
 
-  floor.begin_lockdowns(now)
+// Finds a hatcher for each tray that needs one, longest overdue first. The rest are left stranded.
+fn order_stranded_trays(edit floor: Floor) {
+  claim rules.moves_nothing(old floor, floor)
+  claim every name: Name {
+    (floor.trays.get(name)?.stage == :incubating)
+      == ((old floor).trays.get(name)?.stage == :incubating)
+  }
 
   var queue = floor.trays.filter_map((name, tray) => {
     if tray.stage is :stranded { (tray.setting.lockdown(), name, tray.setting.at) } else { none }
@@ -37,8 +54,6 @@ pub fn settle(edit floor: Floor, now: Minute) {
   // Hatchers only fill up here, so a setting time that finds none needn't be tried again.
   var hopeless = Set<Minute>()
   for (_, name, set_at) in queue {
-    invariant floor.has_begun_lockdowns(now)
-
     if hopeless.has(set_at) { continue }
     hatcher = choose_hatcher(floor, set_at) else {
       hopeless.add(set_at)
