@@ -22,7 +22,7 @@ pub fn run(folder: Path, serve: concurrent fn() fails error.Error) {
   state_machine.run(
     Engine,
     folder,
-    () => Hatchery {},
+    hatchery.new,
     config: state_machine.Config<Entry> { may_grow: adds_to_hatchery(_) },
     execute: (state, entry) => hatchery.execute(edit state, entry.command, entry.now),
     look_up: look_up,

@@ -119,6 +119,10 @@ pub spec fn Floor.has_begun_lockdowns(self, now: Int) -> Bool {
 pub fn Floor.order_tray(edit self, name: Name, hatcher: Name) {
   require @machines.get(hatcher)?.kind == :hatcher
   claim rules.moves_nothing(old self, self)
+  claim every set_at: Minute {
+    if rules.has_no_room(old self, set_at) { rules.has_no_room(self, set_at) }
+  }
+
   claim (old @trays).get(name)?.stage == :stranded
   claim if succeeds { @trays.get(name)?.stage == :ordered(hatcher) }
   claim every other: Name {

@@ -13,6 +13,12 @@ import ./trays { Eggs, Setting }
 
 pub data Hatchery is Bytes { floor: Floor = Floor.new(), schedule: Schedule = Schedule.new() }
 
+pub fn new() -> Hatchery {
+  claim rules.strands_none_needlessly(result.floor)
+
+  Hatchery {}
+}
+
 pub type Command =
   | add_machine(name: Name, kind: Kind, capacity: Capacity)
   | remove_machine(name: Name)
@@ -57,6 +63,12 @@ pub fn execute(edit state: Hatchery, command: Command, now: Minute) -> Answer {
   // After a tick or any other change to the floor, no tray's lockdown has been overlooked.
   claim if succeeds and command is not :take_task(_) { state.floor.has_begun_lockdowns(now) }
 
+  // This holds of a new hatchery, and so of every later one. It isn't a claim on the type, since
+  // that would be tested as a snapshot loads, for each pair of trays.
+  claim if rules.strands_none_needlessly(old state.floor) {
+    rules.strands_none_needlessly(state.floor)
+  }
+
   match command {
     :add_machine(name, kind, capacity) => state.floor.add_machine(name, kind, capacity)
     :remove_machine(name) => state.floor.remove_machine(name)
@@ -73,8 +85,9 @@ pub fn execute(edit state: Hatchery, command: Command, now: Minute) -> Answer {
     :tick => {}
   }
 
-  // Settling moves nothing, so it's quicker to show this first.
+  // Settling moves nothing, so it's quicker to show these first.
   prove rules.none_goes_back(old state.floor, state.floor)
+  prove rules.none_enters_early(old state.floor, state.floor, now)
 
   if may_free_a_hatcher(command) or lockdown.is_due(state.floor, now) {
     lockdown.settle(edit state.floor, now)
@@ -83,7 +96,8 @@ pub fn execute(edit state: Hatchery, command: Command, now: Minute) -> Answer {
   :done
 }
 
-// After any other command, looking for hatchers again would be slow, and would find none.
+// After any other command, looking for hatchers again would be slow. That it would find none is
+// proved by `execute`'s claim that no tray is stranded needlessly.
 fn may_free_a_hatcher(command: Command) -> Bool {
   match command {
     :add_machine(..) | :move_tray(..) | :hatch_tray(..) | :discard_tray(_) => true

@@ -18,6 +18,7 @@ pub fn is_due(floor: Floor, now: Minute) -> Bool {
 // Brings each lockdown up to date with the clock, and then finds hatchers.
 pub fn settle(edit floor: Floor, now: Minute) {
   claim floor.has_begun_lockdowns(now)
+  claim rules.strands_none_needlessly(floor)
   claim rules.moves_nothing(old floor, floor)
   claim rules.none_locks_down_early(old floor, floor, now)
 
@@ -39,6 +40,7 @@ fn lift_mistaken_lockdowns(edit floor: Floor, now: Minute) {
 
 // Finds a hatcher for each tray that needs one, longest overdue first. The rest are left stranded.
 fn order_stranded_trays(edit floor: Floor) {
+  claim rules.strands_none_needlessly(floor)
   claim rules.moves_nothing(old floor, floor)
   claim every name: Name {
     (floor.trays.get(name)?.stage == :incubating)
@@ -53,7 +55,14 @@ fn order_stranded_trays(edit floor: Floor) {
 
   // Hatchers only fill up here, so a setting time that finds none needn't be tried again.
   var hopeless = Set<Minute>()
-  for (_, name, set_at) in queue {
+  for index, (_, name, set_at) in queue {
+    invariant every time in hopeless { rules.has_no_room(floor, time) }
+    invariant every waiting, tray in floor.trays {
+      if tray.stage is :stranded and not hopeless.has(tray.setting.at) {
+        queue[index..].has((tray.setting.lockdown(), waiting, tray.setting.at))
+      }
+    }
+
     if hopeless.has(set_at) { continue }
     hatcher = choose_hatcher(floor, set_at) else {
       hopeless.add(set_at)
@@ -66,11 +75,11 @@ fn order_stranded_trays(edit floor: Floor) {
 
 // Takes the fullest hatcher that will do, since an empty one can take any lot that comes later.
 fn choose_hatcher(floor: Floor, set_at: Minute) -> Name? {
-  claim (result is none) == every _, machine in floor.machines {
-    machine.kind is :setter or machine.refusal(set_at) is not none
+  claim if result is some(name) {
+    rules.has_room(floor, name, set_at)
+  } else {
+    rules.has_no_room(floor, set_at)
   }
-
-  claim if result is some(name) { floor.machines.get(name)?.kind == :hatcher }
 
   free = floor.machines.filter_map((name, machine) => {
     is_free = machine.kind is :hatcher and machine.refusal(set_at) is none

@@ -51,6 +51,24 @@ pub spec fn none_locks_down_early(before: Floor, after: Floor, now: Int) -> Bool
   }
 }
 
+// The machine is a hatcher with a free place, and has no tray that was set over 24 hours away.
+pub spec fn has_room(floor: Floor, hatcher: Name, set_at: Int) -> Bool {
+  floor.machines.get(hatcher) is some(machine)
+    and machine.kind is :hatcher
+    and machine.places.size < machine.capacity
+    and every _, other in machine.places { other - 24 * 60 <= set_at <= other + 24 * 60 }
+}
+
+pub spec fn has_no_room(floor: Floor, set_at: Int) -> Bool {
+  every hatcher: Name { not has_room(floor, hatcher, set_at) }
+}
+
+pub spec fn strands_none_needlessly(floor: Floor) -> Bool {
+  every _, tray in floor.trays {
+    if tray.stage is :stranded { has_no_room(floor, tray.setting.at) }
+  }
+}
+
 // The floor has the same machines, with the same trays in them, and the same records.
 pub spec fn moves_nothing(before: Floor, after: Floor) -> Bool {
   identical(after.records, before.records) and every name: Name {
