@@ -101,18 +101,14 @@ pub fn Floor.record_candling(edit self, name: Name, discarded: Eggs, now: Minute
 
 // Each tray whose lockdown has come is stranded, until it's ordered to a hatcher.
 pub fn Floor.begin_lockdowns(edit self, now: Minute) {
-  claim @has_begun_lockdowns(now)
   claim rules.moves_nothing(old self, self)
-  claim rules.none_locks_down_early(old self, self, now)
+  claim every name, tray in old @trays {
+    is_due = tray.stage is :incubating and now >= rules.lockdown_of(tray)
+    @trays.get(name)?.stage == if is_due { :stranded } else { tray.stage }
+  }
 
   for _, edit tray in @trays {
     if tray.stage is :incubating and tray.is_locked_down(now) { tray.stage = :stranded }
-  }
-}
-
-pub spec fn Floor.has_begun_lockdowns(self, now: Int) -> Bool {
-  every _, tray in @trays {
-    if now >= tray.setting.lockdown() { tray.stage is not :incubating }
   }
 }
 

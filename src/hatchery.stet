@@ -35,6 +35,9 @@ pub type Answer = done | assigned(task: Task, until: Int)
 
 // Refuses a command that has nothing to do, which keeps it out of the log.
 pub fn precheck(state: Hatchery, command: Command, now: Minute) {
+  claim if command is :tick { fails == rules.lockdowns_match_clock(state.floor, now) }
+  claim if command is not :tick | :take_task(_) { succeeds }
+
   if command is :tick and not lockdown.is_due(state.floor, now) { fail Refusal.nothing_due }
   if command is :take_task(kind) and state.schedule.count(state.floor, kind, now) == 0 {
     fail Refusal.nothing_due
@@ -61,7 +64,9 @@ pub fn execute(edit state: Hatchery, command: Command, now: Minute) -> Answer {
   }
 
   // After a tick or any other change to the floor, no tray's lockdown has been overlooked.
-  claim if succeeds and command is not :take_task(_) { state.floor.has_begun_lockdowns(now) }
+  claim if succeeds and command is not :take_task(_) {
+    rules.lockdowns_match_clock(state.floor, now)
+  }
 
   // This holds of a new hatchery, and so of every later one. It isn't a claim on the type, since
   // that would be tested as a snapshot loads, for each pair of trays.

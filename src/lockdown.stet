@@ -6,6 +6,8 @@ import ./rules
 
 // Says whether the clock has left anything for `settle` to do.
 pub fn is_due(floor: Floor, now: Minute) -> Bool {
+  claim result != rules.lockdowns_match_clock(floor, now)
+
   floor.trays.any((_, tray) => {
     if tray.stage is :incubating {
       tray.is_locked_down(now)
@@ -17,7 +19,7 @@ pub fn is_due(floor: Floor, now: Minute) -> Bool {
 
 // Brings each lockdown up to date with the clock, and then finds hatchers.
 pub fn settle(edit floor: Floor, now: Minute) {
-  claim floor.has_begun_lockdowns(now)
+  claim rules.lockdowns_match_clock(floor, now)
   claim rules.strands_none_needlessly(floor)
   claim rules.moves_nothing(old floor, floor)
   claim rules.none_locks_down_early(old floor, floor, now)
@@ -30,12 +32,19 @@ pub fn settle(edit floor: Floor, now: Minute) {
 fn lift_mistaken_lockdowns(edit floor: Floor, now: Minute) {
   claim rules.moves_nothing(old floor, floor)
   claim rules.none_locks_down_early(old floor, floor, now)
+  claim every _, tray in floor.trays { not tray.was_locked_down_in_error(now) }
 
   mistaken: List<Name> = floor.trays.filter_map((name, tray) => {
     if tray.was_locked_down_in_error(now) { name } else { none }
   })
 
-  for name in mistaken { floor.lift_lockdown(name) }
+  for index, name in mistaken {
+    invariant every other, tray in floor.trays {
+      if tray.was_locked_down_in_error(now) { mistaken[index..].has(other) }
+    }
+
+    floor.lift_lockdown(name)
+  }
 }
 
 // Finds a hatcher for each tray that needs one, longest overdue first. The rest are left stranded.
@@ -95,6 +104,18 @@ pub data Stranded { tray: Name, lot: Name, setter: Name, lockdown: Int }
 // This goes by the clock as well as the stage, so that a tray is still reported if the disk is too
 // full to save its lockdown.
 pub fn stranded_trays(floor: Floor, now: Minute) -> List<Stranded> {
+  claim every name, tray in floor.trays {
+    if rules.needs_alert(tray, now) {
+      any alert in result { alert.tray == name }
+    }
+  }
+
+  claim every alert in result {
+    floor.trays.get(alert.tray) is some(tray)
+      and rules.needs_alert(tray, now)
+      and alert.setter == tray.machine
+  }
+
   floor.trays.filter_map((name, tray) => {
     if not tray.needs_hatcher(now) { return none }
     Stranded {

@@ -51,6 +51,14 @@ pub spec fn none_locks_down_early(before: Floor, after: Floor, now: Int) -> Bool
   }
 }
 
+// Each tray whose lockdown has come has begun it, and none waits in a setter for one that's over a
+// day away.
+pub spec fn lockdowns_match_clock(floor: Floor, now: Int) -> Bool {
+  every _, tray in floor.trays {
+    tray.stage is :hatching or is_past_lockdown(tray, now) == (tray.stage is not :incubating)
+  }
+}
+
 // The machine is a hatcher with a free place, and has no tray that was set over 24 hours away.
 pub spec fn has_room(floor: Floor, hatcher: Name, set_at: Int) -> Bool {
   floor.machines.get(hatcher) is some(machine)
@@ -67,6 +75,10 @@ pub spec fn strands_none_needlessly(floor: Floor) -> Bool {
   every _, tray in floor.trays {
     if tray.stage is :stranded { has_no_room(floor, tray.setting.at) }
   }
+}
+
+pub spec fn needs_alert(tray: Tray, now: Int) -> Bool {
+  is_past_lockdown(tray, now) and tray.stage is not :ordered(_) | :hatching
 }
 
 // The floor has the same machines, with the same trays in them, and the same records.
