@@ -36,6 +36,10 @@ pub type Answer = done | assigned(task: Task, until: Int)
 // Refuses a command that has nothing to do, which keeps it out of the log.
 pub fn precheck(state: Hatchery, command: Command, now: Minute) {
   claim if command is :tick { fails == rules.lockdowns_match_clock(state.floor, now) }
+  claim if command is :take_task(kind) {
+    succeeds == rules.has_offer(state.schedule, state.floor, kind, now)
+  }
+
   claim if command is not :tick | :take_task(_) { succeeds }
 
   if command is :tick and not lockdown.is_due(state.floor, now) { fail Refusal.nothing_due }
@@ -47,7 +51,16 @@ pub fn precheck(state: Hatchery, command: Command, now: Minute) {
 // Nothing is rolled back after a refusal, so each command makes all of its checks before it edits.
 pub fn execute(edit state: Hatchery, command: Command, now: Minute) -> Answer {
   claim if succeeds and result is :assigned(task, until) {
-    schedule.is_safe(task, state.floor, now) and until == now + 15
+    command == :take_task(task.key().0)
+      and rules.is_due(state.floor, task.key().0, task.key().1, now)
+      and rules.is_right_task(task, state.floor, now)
+      and until == now + 15
+  }
+
+  // Whoever asks gets a task if one is due and nobody has it.
+  claim if command is :take_task(kind)
+      and rules.has_offer(old state.schedule, old state.floor, kind, now) {
+    succeeds and result is :assigned(..)
   }
 
   claim if fails { identical(state, old state) }

@@ -2,8 +2,10 @@
 // the spec, and calls none of the code that it judges.
 import ./floor { Floor }
 import ./names { Name }
-import ./schedule { Schedule }
+import ./schedule { Kind, Schedule, Task }
 import ./trays { Tray }
+
+// ## Trays
 
 // Each tray is still in a machine or has a record, with the same setting. No record has changed.
 pub spec fn keeps_every_tray(before: Floor, after: Floor) -> Bool {
@@ -51,6 +53,8 @@ pub spec fn none_locks_down_early(before: Floor, after: Floor, now: Int) -> Bool
   }
 }
 
+// ## Lockdowns
+
 // Each tray whose lockdown has come has begun it, and none waits in a setter for one that's over a
 // day away.
 pub spec fn lockdowns_match_clock(floor: Floor, now: Int) -> Bool {
@@ -91,6 +95,67 @@ pub spec fn moves_nothing(before: Floor, after: Floor) -> Bool {
   }
 }
 
+// ## Tasks
+
+// The tray is incubating, and a worker who is given it now would be done by its lockdown.
+pub spec fn needs_care(tray: Tray, now: Int) -> Bool {
+  tray.stage is :incubating and now + 15 <= lockdown_of(tray)
+}
+
+// The day of the latest candling that has come, unless it has been reported.
+pub spec fn candling_day(tray: Tray, now: Int) -> Int? {
+  (first, second) = (tray.setting.species.first_candling, tray.setting.species.second_candling)
+  age = now - tray.setting.at
+  latest = if age >= second * 24 * 60 { second } else if age >= first * 24 * 60 { first } else { 0 }
+  if latest > tray.candled_day { latest } else { none }
+}
+
+// A tray in the setter is an hour old, and no turn has been reported within an hour of now.
+pub spec fn is_turn_due(floor: Floor, setter: Name, now: Int) -> Bool {
+  floor.machines.get(setter) is some(machine)
+    and not (machine.turned_at is some(turned) and turned - 60 < now < turned + 60)
+    and any name, _ in machine.places {
+      floor.trays.get(name) is some(tray) and needs_care(tray, now) and tray.setting.at + 60 <= now
+    }
+}
+
+pub spec fn is_due(floor: Floor, kind: Kind, subject: Name, now: Int) -> Bool {
+  match kind {
+    :move => floor.trays.get(subject) is some(tray)
+      and tray.stage is :ordered(_)
+      and is_past_lockdown(tray, now)
+    :turn => is_turn_due(floor, subject, now)
+    :candle => floor.trays.get(subject) is some(tray)
+      and needs_care(tray, now)
+      and candling_day(tray, now) is not none
+  }
+}
+
+// What a task has to say if it's handed out at `now`, and may be done until it runs out.
+pub spec fn is_right_task(task: Task, floor: Floor, now: Int) -> Bool {
+  match task {
+    :move(name, from, to) => floor.trays.get(name) is some(tray)
+      and tray.machine == from
+      and is_past_lockdown(tray, now)
+      and floor.machines.get(to) is some(hatcher)
+      and hatcher.kind is :hatcher
+      and hatcher.places.has(name)
+    :turn(setter, names) => names.size > 0 and lists_trays_to_turn(names, floor, setter, now)
+    :candle(name, setter, day) => floor.trays.get(name) is some(tray)
+      and tray.machine == setter
+      and floor.machines.get(setter)?.kind == :setter
+      and needs_care(tray, now)
+      and candling_day(tray, now) == day
+  }
+}
+
+spec fn lists_trays_to_turn(names: [Name], floor: Floor, setter: Name, now: Int) -> Bool {
+  every name: Name {
+    names.has(name)
+      == (floor.trays.get(name) is some(tray) and tray.machine == setter and needs_care(tray, now))
+  }
+}
+
 // A task that was taken at `taken` is that worker's for 15 minutes, even if the clock has been set
 // back by less than that.
 pub spec fn is_held(taken: Int?, now: Int) -> Bool { taken is some(at) and at - 15 < now < at + 15 }
@@ -99,4 +164,18 @@ pub spec fn keeps_held_tasks(before: Schedule, after: Schedule, now: Int) -> Boo
   every key, taken in before.taken_at {
     if is_held(taken, now) { after.taken_at.get(key) == taken }
   }
+}
+
+pub spec fn is_on_offer(
+  schedule: Schedule,
+  floor: Floor,
+  kind: Kind,
+  subject: Name,
+  now: Int,
+) -> Bool {
+  is_due(floor, kind, subject, now) and not is_held(schedule.taken_at.get((kind, subject)), now)
+}
+
+pub spec fn has_offer(schedule: Schedule, floor: Floor, kind: Kind, now: Int) -> Bool {
+  any subject: Name { is_on_offer(schedule, floor, kind, subject, now) }
 }

@@ -28,27 +28,6 @@ pub fn Task.key(self) -> (Kind, Name) {
   }
 }
 
-// What NOTES.md's rules ask of a task that's handed out at `now`, and may be done until it runs
-// out.
-pub spec fn is_safe(task: Task, floor: Floor, now: Int) -> Bool {
-  match task {
-    :move(name, from, to) => floor.trays.get(name) is some(tray)
-      and tray.machine == from
-      and floor.machines.get(to) is some(hatcher)
-      and hatcher.kind is :hatcher
-      and hatcher.places.has(name)
-    :turn(setter, names) => every name in names {
-      floor.trays.get(name) is some(tray)
-        and tray.machine == setter
-        and now + 15 <= tray.setting.at + tray.setting.species.lockdown * 24 * 60
-    }
-    :candle(name, setter, _) => floor.trays.get(name) is some(tray)
-      and tray.machine == setter
-      and floor.machines.get(setter)?.kind == :setter
-      and now + 15 <= tray.setting.at + tray.setting.species.lockdown * 24 * 60
-  }
-}
-
 pub type Schedule { pub readonly taken_at: Map<(Kind, Name), Minute> = Map() }
 
 pub Schedule is Bytes
@@ -57,12 +36,19 @@ pub fn Schedule.new() -> Schedule { Schedule {} }
 
 // Returns how many tasks of a kind could be handed out now.
 pub fn Schedule.count(self, floor: Floor, kind: Kind, now: Minute) -> Size {
+  claim (result > 0) == rules.has_offer(self, floor, kind, now)
+
   @offers(floor, kind, now).size
 }
 
 // Hands out the task of that kind that has been due the longest.
 pub fn Schedule.take_task(edit self, floor: Floor, kind: Kind, now: Minute) -> Task? {
-  claim if result is some(task) { is_safe(task, floor, now) }
+  claim (result is not none) == rules.has_offer(old self, floor, kind, now)
+  claim if result is some(task) {
+    task.key().0 == kind
+      and rules.is_due(floor, kind, task.key().1, now)
+      and rules.is_right_task(task, floor, now)
+  }
 
   // Nobody else has the task, and the tasks that others do have stay theirs.
   claim if result is some(task) {
@@ -80,6 +66,13 @@ pub fn Schedule.take_task(edit self, floor: Floor, kind: Kind, now: Minute) -> T
 
 // Returns the due time and the subject of each task that's due, and that nobody has.
 fn Schedule.offers(self, floor: Floor, kind: Kind, now: Minute) -> List<(Int, Name)> {
+  claim every offer in result { rules.is_on_offer(self, floor, kind, offer.1, now) }
+  claim every subject: Name {
+    if rules.is_on_offer(self, floor, kind, subject, now) {
+      any offer in result { offer.1 == subject }
+    }
+  }
+
   var due: List<(Int, Name)> = match kind {
     :move => floor.trays.filter_map((name, tray) => {
       is_due = tray.stage is :ordered(_) and tray.is_locked_down(now)
@@ -103,6 +96,10 @@ fn Schedule.is_taken(self, kind: Kind, subject: Name, now: Minute) -> Bool {
 fn is_running(taken: Minute, now: Minute) -> Bool { (now - taken).abs() < time_allowed }
 
 fn describe(floor: Floor, kind: Kind, subject: Name, now: Minute) -> Task? {
+  claim if rules.is_due(floor, kind, subject, now) {
+    result is some(task) and task.key() == (kind, subject) and rules.is_right_task(task, floor, now)
+  }
+
   match kind {
     :move => {
       tray = try floor.trays.get(subject)
@@ -125,12 +122,15 @@ fn may_handle(tray: Tray, now: Minute) -> Bool {
 }
 
 fn candling_to_offer(tray: Tray, now: Minute) -> Days? {
+  claim result == if rules.needs_care(tray, now) { rules.candling_day(tray, now) } else { none }
+
   if may_handle(tray, now) { tray.candling_due(now) } else { none }
 }
 
 // A setter is due once one of its trays has lain for an hour, since it was set or last turned.
 fn turn_due_since(floor: Floor, setter: Name, now: Minute) -> Int? {
   require floor.machines.has(setter)
+  claim (result is not none) == rules.is_turn_due(floor, setter, now)
 
   machine = floor.machines[setter]
   first_set = try machine.places
