@@ -65,6 +65,8 @@ pub fn execute(edit state: Hatchery, command: Command, now: Minute) -> Answer {
 
   claim if fails { identical(state, old state) }
   claim rules.keeps_every_tray(old state.floor, state.floor)
+  claim rules.leaves_other_trays(old state.floor, state.floor, command)
+  claim if succeeds { rules.is_as_reported(old state.floor, state.floor, command) }
   claim rules.none_goes_back(old state.floor, state.floor)
   claim rules.none_enters_early(old state.floor, state.floor, now)
   claim rules.none_locks_down_early(old state.floor, state.floor, now)
@@ -79,6 +81,11 @@ pub fn execute(edit state: Hatchery, command: Command, now: Minute) -> Answer {
   // After a tick or any other change to the floor, no tray's lockdown has been overlooked.
   claim if succeeds and command is not :take_task(_) {
     rules.lockdowns_match_clock(state.floor, now)
+  }
+
+  // A worker who takes a tray to the hatcher that it was ordered to isn't turned away.
+  claim if command is :move_tray(name, to) and (old state.floor).trays.get(name) is some(tray) {
+    if tray.stage == :ordered(to) and rules.is_past_lockdown(tray, now) { succeeds }
   }
 
   // This holds of a new hatchery, and so of every later one. It isn't a claim on the type, since
@@ -107,6 +114,11 @@ pub fn execute(edit state: Hatchery, command: Command, now: Minute) -> Answer {
   prove rules.none_goes_back(old state.floor, state.floor)
   prove rules.none_enters_early(old state.floor, state.floor, now)
 
+  // Looking for hatchers is slow, and after the other commands it would find none.
+  prove if not may_free_a_hatcher(command) and rules.strands_none_needlessly(old state.floor) {
+    rules.strands_none_needlessly(state.floor)
+  }
+
   if may_free_a_hatcher(command) or lockdown.is_due(state.floor, now) {
     lockdown.settle(edit state.floor, now)
   }
@@ -114,8 +126,6 @@ pub fn execute(edit state: Hatchery, command: Command, now: Minute) -> Answer {
   :done
 }
 
-// After any other command, looking for hatchers again would be slow. That it would find none is
-// proved by `execute`'s claim that no tray is stranded needlessly.
 fn may_free_a_hatcher(command: Command) -> Bool {
   match command {
     :add_machine(..) | :move_tray(..) | :hatch_tray(..) | :discard_tray(_) => true

@@ -1,6 +1,7 @@
 // What NOTES.md's rules ask of a whole command, for the claims in hatchery.stet. It's written from
 // the spec, and calls none of the code that it judges.
 import ./floor { Floor }
+import ./hatchery { Command }
 import ./names { Name }
 import ./schedule { Kind, Schedule, Task }
 import ./trays { Tray }
@@ -50,6 +51,44 @@ pub spec fn none_locks_down_early(before: Floor, after: Floor, now: Int) -> Bool
     if tray.stage is not :incubating and now < lockdown_of(tray) {
       before.trays.get(name) is some(was) and was.stage is not :incubating
     }
+  }
+}
+
+// A tray is registered, moved or ended only by a command that names it.
+pub spec fn leaves_other_trays(before: Floor, after: Floor, command: Command) -> Bool {
+  every name: Name {
+    names_tray(command, name)
+      or (after.trays.get(name)?.machine == before.trays.get(name)?.machine
+        and after.records.get(name) == before.records.get(name))
+  }
+}
+
+spec fn names_tray(command: Command, name: Name) -> Bool {
+  match command {
+    :set_tray(tray, _, _)
+      | :move_tray(tray, _)
+      | :hatch_tray(tray, _)
+      | :discard_tray(tray)
+      | :record_candling(tray, _) => tray == name
+    else => false
+  }
+}
+
+// The tray that an accepted command names is where it was reported to be.
+pub spec fn is_as_reported(before: Floor, after: Floor, command: Command) -> Bool {
+  match command {
+    :set_tray(name, setting, setter) =>
+      after.trays.get(name)?.setting == setting and after.trays.get(name)?.machine == setter
+    :move_tray(name, to) => after.trays.get(name)?.machine == to
+    :hatch_tray(name, chicks) => after.records.get(name)?.outcome == :hatched(chicks)
+    :discard_tray(name) => after.records.get(name)?.outcome == :discarded
+    :record_candling(name, discarded) => before.trays.get(name) is some(tray)
+      and if discarded < tray.eggs {
+        after.trays.get(name)?.machine == tray.machine
+      } else {
+        after.records.get(name)?.outcome == :discarded
+      }
+    else => true
   }
 }
 
