@@ -89,6 +89,21 @@ test "nothing is run for a client that hasn't signed in" {
   })
 }
 
+test "a guess that's close to a token is told no more than any other, and no token is logged" {
+  guess = each<Text>(token[..31], token[..31] + "0", token + "0", token.upper_ascii(), "crew")
+  with_server(() => {
+    since = checkpoint()
+    accept(["SETTER s1 8", "SET t1 a hen 9 {lockdown_ago} s1"])
+    reply = write_bytes("stranger", "HELLO {guess}\nWATCH\n", 1s)
+    expect reply.bytes() == "ERR bad_token\n" and reply.is_closed()
+
+    sign_in("bo")
+    expect send("bo", "HELLO {token}") == "ERR unknown_command"
+    expect send("cy", "HELO {token}") == "ERR sign_in_first"
+    expect not since.was_logged(token[..31])
+  })
+}
+
 test "a lockdown is acted on with nobody asking, even one that fell due while the server was down" {
   with_server(() => {
     accept(["SETTER s1 8", "HATCHER h1 8", "SET t1 a quail 9 now s1", "SET t2 a hen 9 now s1"])

@@ -20,6 +20,18 @@ pub const options: listener.Options = listener.Options {
 }
 
 pub fn handle_connection(edit connection: listener.Connection, staff: config.Tokens) {
+  // The schedule is neither read nor changed for a client until its token has been accepted.
+  claim before respond(_, _) {
+    auth_throttle.verify_token_text(tokens: staff) returned :valid(_)
+  }
+
+  claim before alerts.watch(_, _) {
+    auth_throttle.verify_token_text(tokens: staff) returned :valid(_)
+  }
+
+  claim never uses engine.Engine except [respond]
+  claim never uses alerts.Alerts except [alerts.watch]
+
   if not sign_in(edit connection, staff) { return }
 
   var is_watching = false
