@@ -15,17 +15,36 @@ data Alert { number: Int, about: Stranded }
 
 // Alerts are numbered in order, so a watcher only has to remember the last that it was sent.
 pub type Feed { standing: List<Alert> = [], raised_count: Int = 0 }
+  claim @raised_count >= 0
+  claim every alert in @standing { 0 < alert.number <= @raised_count }
+  claim every later in 0..@standing.size {
+    every earlier in 0..later { @standing[earlier].number < @standing[later].number }
+  }
 
 pub fn new() -> Feed { Feed {} }
 
 // Drops the alerts of trays that are no longer stranded, and returns the trays that are new.
 fn Feed.update(edit self, stranded: [Stranded]) -> List<Stranded> {
+  claim every about in stranded {
+    any alert in @standing { alert.about.tray == about.tray }
+  }
+
+  // A new alert's number is above any that a watcher has been sent.
+  claim @raised_count >= old @raised_count
+  claim every alert in @standing {
+    (old @standing).has(alert) or alert.number > old @raised_count
+  }
+
   current = Set<Name>.of(stranded.map(each => each.tray))
   @standing.retain(alert => current.has(alert.about.tray))
 
   known = Set<Name>.of(@standing.map(alert => alert.about.tray))
   fresh = stranded.filter(each => not known.has(each.tray))
-  for about in fresh {
+  for index, about in fresh {
+    invariant every each in stranded {
+      fresh[index..].has(each) or any alert in @standing { alert.about.tray == each.tray }
+    }
+
     @raised_count += 1
     @standing.push(Alert { number: @raised_count, about })
   }

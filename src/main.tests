@@ -217,6 +217,52 @@ test "a tray that falls due with no hatcher free is reported at once, and only o
   })
 }
 
+test "each watcher gets each alert once, while earlier alerts stand and after they're dropped" {
+  with_server(() => {
+    accept(["SETTER s1 8"])
+    watchers = ["first", "second"]
+    for watcher in watchers {
+      sign_in(watcher)
+      expect send(watcher, "WATCH") == "OK"
+    }
+
+    for tray in ["t1", "t2", "t3"] {
+      if tray == "t3" { accept(["DISCARD t1"]) }
+      accept(["SET {tray} a hen 9 {lockdown_ago} s1"])
+      for watcher in watchers {
+        expect receive(watcher) == alert_for(tray, "2027-03-01T09:00:00Z")
+      }
+    }
+  })
+}
+
+test "a tray that a wrong clock stranded is turned again, and reported again at its real lockdown" {
+  with_server(() => {
+    accept(["SETTER s7 8", "SET t1 lot-7 hen 9 now s7"])
+    expect send("ann", "WATCH") == "OK"
+    alert = "ALERT no_hatcher tray=t1 lot=lot-7 setter=s7 lockdown=2027-03-19T09:00:00Z"
+    move_clock(day * 365)
+    expect receive("ann") == alert
+
+    move_clock(day * -364)
+    sign_in("bo")
+    expect send("bo", "NEXT any 5") == "OK turn setter=s7 trays=t1 until=2027-03-02T09:15:00Z"
+    expect receive("ann") == ""
+    move_clock(day * 17)
+    expect receive("ann") == alert
+  })
+}
+
+test "a silent connection is closed after an hour, once it has stopped watching" {
+  with_server(() => {
+    accept(["WATCH", "SETTER s1 8"])
+    wait(59m)
+    expect not write_bytes("ann", "", 1s).is_closed()
+    wait(1m)
+    expect write_bytes("ann", "", 1s).is_closed()
+  })
+}
+
 test "a new watcher gets the alerts that still stand, even after a restart" {
   with_server(() => {
     accept(["SETTER s1 8", "SET t1 a hen 9 {lockdown_ago} s1", "SET t2 a hen 9 {lockdown_ago} s1"])
