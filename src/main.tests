@@ -78,6 +78,19 @@ test "a change that can't be saved isn't made" {
   })
 }
 
+test "a change whose sync fails is in doubt, and sending it again registers the tray once" {
+  with_server(() => {
+    accept(["SETTER s1 8"])
+    set_disk_fault(:error)
+    expect send("ann", "SET t1 a hen 9 now s1") == "ERR maybe_saved"
+    set_disk_fault(:ok)
+    kill()
+    start_again()
+    expect ["OK", "ERR name_taken"].has(send("ann", "SET t1 a hen 9 now s1"))
+    expect send("ann", "MACHINE s1") == "OK 1\nt1 incubating"
+  })
+}
+
 test "nothing is run for a client that hasn't signed in" {
   with_server(() => {
     for (first, refusal) in [("MACHINES", "sign_in_first"), ("HELLO guess", "bad_token")] {
@@ -187,6 +200,28 @@ test "workers who ask at once never get the same task" {
       "OK move tray=t2 from=s1 to=h1 until=2027-03-01T09:15:00Z",
       "OK none",
     ]
+  })
+}
+
+test "a worker who has waited into a tray's last quarter of an hour isn't told to turn it" {
+  with_server(() => {
+    accept(["SETTER s1 8", "SET hen a hen 9 2027-02-11T10:14:00Z s1"])
+    accept(["SET duck b duck 9 2027-02-11T10:14:00Z s1", "TURNED s1"])
+    move_clock(30m)
+    join_line("turner", "turn")
+    move_clock(30m)
+    expect receive("turner") == "OK turn setter=s1 trays=duck until=2027-03-01T10:15:00Z"
+  })
+}
+
+test "a task that can't be saved is refused, and is handed out once there's room" {
+  with_server(() => {
+    accept(["SETTER s1 8", "HATCHER h1 8", "SET t1 a hen 9 {lockdown_ago} s1"])
+    set_disk_fault(:full)
+    expect send("ann", "NEXT move") == "ERR try_later"
+    set_disk_fault(:ok)
+    wait(1m)
+    expect send("ann", "NEXT move") == "OK move tray=t1 from=s1 to=h1 until=2027-03-01T09:16:00Z"
   })
 }
 
@@ -332,6 +367,19 @@ test "whatever fails during a move, the tray is in exactly one machine, and a co
     expect was_saved != was_dropped
     if reply == "OK" { expect was_saved }
     if reply == "ERR try_later" { expect was_dropped }
+  })
+}
+
+test "whatever fails as workers ask at once, a task that one was given goes to nobody else" {
+  with_server(() => {
+    accept(["SETTER s1 8", "HATCHER h1 8", "SET t1 a hen 9 {lockdown_ago} s1"])
+    for i in 0..2 { sign_in("worker-{i}") }
+    replies = simulate(() => tasks.map_index(2, i => send("worker-{i}", "NEXT move")))
+
+    sign_in("bo")
+    expect (replies + [send("bo", "NEXT move")]).count(reply => reply.starts_with("OK move ")) <= 1
+    move_clock(15m)
+    expect send("bo", "NEXT move").starts_with("OK move tray=t1 from=s1 to=h1 ")
   })
 }
 
