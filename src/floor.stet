@@ -114,19 +114,19 @@ pub fn Floor.begin_lockdowns(edit self, now: Minute) {
 
 pub fn Floor.order_tray(edit self, name: Name, hatcher: Name) {
   require @machines.get(hatcher)?.kind == :hatcher
+  require @trays.get(name)?.stage == :stranded
   claim rules.moves_nothing(old self, self)
   claim every set_at: Minute {
     if rules.has_no_room(old self, set_at) { rules.has_no_room(self, set_at) }
   }
 
-  claim (old @trays).get(name)?.stage == :stranded
+  claim if rules.has_room(old self, hatcher, (old @trays)[name].setting.at) { succeeds }
   claim if succeeds { @trays.get(name)?.stage == :ordered(hatcher) }
   claim every other: Name {
     other == name or @trays.get(other) == (old @trays).get(other)
   }
 
-  edit tray = @trays.get(name) else panic("the tray is in a machine")
-  if tray.stage is not :stranded { panic("the tray is waiting for a hatcher") }
+  edit tray = @trays[name]
   @machines[hatcher].admit(name, tray.setting.at)
   tray.stage = :ordered(hatcher)
 }

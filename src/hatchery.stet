@@ -50,6 +50,9 @@ pub fn precheck(state: Hatchery, command: Command, now: Minute) {
 
 // Nothing is rolled back after a refusal, so each command makes all of its checks before it edits.
 pub fn execute(edit state: Hatchery, command: Command, now: Minute) -> Answer {
+  // A panic here would end the server, for every handheld.
+  claim never panics
+
   claim if succeeds and result is :assigned(task, until) {
     command == :take_task(task.key().0)
       and rules.is_due(state.floor, task.key().0, task.key().1, now)

@@ -30,6 +30,7 @@ pub fn settle(edit floor: Floor, now: Minute) {
 }
 
 fn lift_mistaken_lockdowns(edit floor: Floor, now: Minute) {
+  claim never panics
   claim rules.moves_nothing(old floor, floor)
   claim rules.none_locks_down_early(old floor, floor, now)
   claim every _, tray in floor.trays { not tray.was_locked_down_in_error(now) }
@@ -39,6 +40,10 @@ fn lift_mistaken_lockdowns(edit floor: Floor, now: Minute) {
   })
 
   for index, name in mistaken {
+    invariant every other in mistaken {
+      floor.trays.get(other) is some(tray) and tray.stage is not :hatching
+    }
+
     invariant every other, tray in floor.trays {
       if tray.was_locked_down_in_error(now) { mistaken[index..].has(other) }
     }
@@ -49,6 +54,7 @@ fn lift_mistaken_lockdowns(edit floor: Floor, now: Minute) {
 
 // Finds a hatcher for each tray that needs one, longest overdue first. The rest are left stranded.
 fn order_stranded_trays(edit floor: Floor) {
+  claim never panics
   claim rules.strands_none_needlessly(floor)
   claim rules.moves_nothing(old floor, floor)
   claim every name: Name {
@@ -60,11 +66,19 @@ fn order_stranded_trays(edit floor: Floor) {
     if tray.stage is :stranded { (tray.setting.lockdown(), name, tray.setting.at) } else { none }
   })
 
+  prove queue.all_distinct(entry => entry.1)
   queue.sort()
+  prove queue.all_distinct(entry => entry.1)
 
   // Hatchers only fill up here, so a setting time that finds none needn't be tried again.
   var hopeless = Set<Minute>()
   for index, (_, name, set_at) in queue {
+    invariant every later in index..queue.size {
+      floor.trays.get(queue[later].1) is some(tray)
+        and tray.stage is :stranded
+        and tray.setting.at == queue[later].2
+    }
+
     invariant every time in hopeless { rules.has_no_room(floor, time) }
     invariant every waiting, tray in floor.trays {
       if tray.stage is :stranded and not hopeless.has(tray.setting.at) {
