@@ -61,12 +61,16 @@ pub fn Floor.add_machine(edit self, name: Name, kind: Kind, capacity: Capacity) 
 }
 
 pub fn Floor.remove_machine(edit self, name: Name) {
+  claim rules.frees_no_hatcher(old self, self)
+
   machine = @machines.get(name) else fail Refusal.no_such_machine
   if not machine.places.is_empty() { fail Refusal.machine_in_use }
   @machines.swap_remove(name)
 }
 
 pub fn Floor.record_turn(edit self, setter: Name, now: Minute) {
+  claim rules.frees_no_hatcher(old self, self)
+
   edit machine = @machines.get(setter) else fail Refusal.no_such_machine
   machine.record_turn(now)
 }
@@ -79,6 +83,8 @@ fn Floor.tray(self, name: Name) -> Tray {
 }
 
 pub fn Floor.set_tray(edit self, name: Name, setting: Setting, setter: Name, now: Minute) {
+  claim rules.frees_no_hatcher(old self, self)
+
   if @trays.has(name) or @records.has(name) { fail Refusal.name_taken }
   if @trays.size >= max_trays { fail Refusal.over_quota }
   if setting.at > now { fail Refusal.set_in_future }
@@ -92,6 +98,8 @@ pub fn Floor.set_tray(edit self, name: Name, setting: Setting, setter: Name, now
 
 // A tray that has no eggs left is discarded.
 pub fn Floor.record_candling(edit self, name: Name, discarded: Eggs, now: Minute) {
+  claim rules.frees_no_hatcher(old self, self)
+
   tray = @tray(name)
   candled_day = tray.candling_due(now) else fail Refusal.nothing_due
   if discarded > tray.eggs { fail Refusal.more_than_eggs }

@@ -55,6 +55,7 @@ pub fn execute(edit state: Hatchery, command: Command, now: Minute) -> Answer {
 
   claim if succeeds and result is :assigned(task, until) {
     command == :take_task(task.key().0)
+      and identical(state.floor, old state.floor)
       and rules.is_due(state.floor, task.key().0, task.key().1, now)
       and rules.is_right_task(task, state.floor, now)
       and until == now + 15
@@ -73,6 +74,7 @@ pub fn execute(edit state: Hatchery, command: Command, now: Minute) -> Answer {
   claim rules.none_goes_back(old state.floor, state.floor)
   claim rules.none_enters_early(old state.floor, state.floor, now)
   claim rules.none_locks_down_early(old state.floor, state.floor, now)
+  claim rules.lockdowns_stand(old state.floor, state.floor, now)
 
   // Nobody else has the task, and the tasks that others do have stay theirs.
   claim rules.keeps_held_tasks(old state.schedule, state.schedule, now)
@@ -118,9 +120,7 @@ pub fn execute(edit state: Hatchery, command: Command, now: Minute) -> Answer {
   prove rules.none_enters_early(old state.floor, state.floor, now)
 
   // Looking for hatchers is slow, and after the other commands it would find none.
-  prove if not may_free_a_hatcher(command) and rules.strands_none_needlessly(old state.floor) {
-    rules.strands_none_needlessly(state.floor)
-  }
+  prove if not may_free_a_hatcher(command) { rules.frees_no_hatcher(old state.floor, state.floor) }
 
   if may_free_a_hatcher(command) or lockdown.is_due(state.floor, now) {
     lockdown.settle(edit state.floor, now)

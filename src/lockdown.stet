@@ -23,6 +23,7 @@ pub fn settle(edit floor: Floor, now: Minute) {
   claim rules.strands_none_needlessly(floor)
   claim rules.moves_nothing(old floor, floor)
   claim rules.none_locks_down_early(old floor, floor, now)
+  claim rules.lockdowns_stand(old floor, floor, now)
 
   lift_mistaken_lockdowns(edit floor, now)
   floor.begin_lockdowns(now)
@@ -33,6 +34,7 @@ fn lift_mistaken_lockdowns(edit floor: Floor, now: Minute) {
   claim never panics
   claim rules.moves_nothing(old floor, floor)
   claim rules.none_locks_down_early(old floor, floor, now)
+  claim rules.lockdowns_stand(old floor, floor, now)
   claim every _, tray in floor.trays { not tray.was_locked_down_in_error(now) }
 
   mistaken: List<Name> = floor.trays.filter_map((name, tray) => {

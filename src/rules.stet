@@ -1,5 +1,5 @@
-// What NOTES.md's rules ask of a whole command, for the claims in hatchery.stet. It's written from
-// the spec, and calls none of the code that it judges.
+// NOTES.md's rules, as terms for claims to use. They call none of the code that they judge, so that
+// one slip can't change both.
 import ./floor { Floor }
 import ./hatchery { Command }
 import ./names { Name }
@@ -50,6 +50,15 @@ pub spec fn none_locks_down_early(before: Floor, after: Floor, now: Int) -> Bool
   every name, tray in after.trays {
     if tray.stage is not :incubating and now < lockdown_of(tray) {
       before.trays.get(name) is some(was) and was.stage is not :incubating
+    }
+  }
+}
+
+// A tray that's past its lockdown isn't returned to incubation.
+pub spec fn lockdowns_stand(before: Floor, after: Floor, now: Int) -> Bool {
+  every name, was in before.trays {
+    if is_past_lockdown(was, now) and after.trays.get(name) is some(tray) {
+      is_past_lockdown(tray, now)
     }
   }
 }
@@ -118,6 +127,11 @@ pub spec fn strands_none_needlessly(floor: Floor) -> Bool {
   every _, tray in floor.trays {
     if tray.stage is :stranded { has_no_room(floor, tray.setting.at) }
   }
+}
+
+// A change that leaves nothing new for a search for hatchers to find.
+pub spec fn frees_no_hatcher(before: Floor, after: Floor) -> Bool {
+  if strands_none_needlessly(before) { strands_none_needlessly(after) }
 }
 
 pub spec fn needs_alert(tray: Tray, now: Int) -> Bool {
