@@ -5,6 +5,7 @@
 - **What about a setter that still holds a tray past its lockdown?** The other trays still need turning, so a turning task lists its trays, and leaves that one out. That takes a setter whose trays can be turned separately.
 - **Which species, and on which days?** The spec gives only the hen's lockdown. The other days in README.md, and turning once an hour, are common practice, and the hatchery should confirm them.
 - **Should a held task outlast a clock that's set back?** Rule 6 can't be kept then without leaving the task undone until the clock catches up, which could be years. So after a step back of 15 minutes or more, a second worker may be given it.
+- **Should `CANDLED` name its day?** It reports whichever candling is due. So if an overdue one is reported, the reply is lost, and the next falls due before it's sent again, the repeat counts as that one too.
 
 ## Rules that must always hold
 1. Nobody is told to turn a tray at or after its lockdown time, measured to the minute from setting.
