@@ -123,6 +123,7 @@ pub fn Floor.begin_lockdowns(edit self, now: Minute) {
 pub fn Floor.order_tray(edit self, name: Name, hatcher: Name) {
   require @machines.get(hatcher)?.kind == :hatcher
   require @trays.get(name)?.stage == :stranded
+  claim never panics
   claim rules.moves_nothing(old self, self)
   claim every set_at: Minute {
     if rules.has_no_room(old self, set_at) { rules.has_no_room(self, set_at) }
@@ -141,14 +142,15 @@ pub fn Floor.order_tray(edit self, name: Name, hatcher: Name) {
 
 // Returns a tray to incubation, and cancels its order if it has one.
 pub fn Floor.lift_lockdown(edit self, name: Name) {
+  require @trays.has(name) and @trays[name].stage is not :hatching
+  claim never panics
   claim rules.moves_nothing(old self, self)
   claim @trays.get(name)?.stage == :incubating
   claim every other: Name {
     other == name or @trays.get(other) == (old @trays).get(other)
   }
 
-  edit tray = @trays.get(name) else panic("the tray is in a machine")
-  if tray.stage is :hatching { panic("the tray is still in its setter") }
+  edit tray = @trays[name]
   if tray.stage is :ordered(hatcher) { @machines[hatcher].release(name) }
   tray.stage = :incubating
 }
