@@ -115,9 +115,11 @@ pub fn execute(edit state: Hatchery, command: Command, now: Minute) -> Answer {
     :tick => {}
   }
 
-  // Settling moves nothing, so it's quicker to show these first.
+  // Settling keeps these rules too, and the proof is far quicker in two halves.
+  prove rules.leaves_other_trays(old state.floor, state.floor, command)
   prove rules.none_goes_back(old state.floor, state.floor)
   prove rules.none_enters_early(old state.floor, state.floor, now)
+  prove rules.none_locks_down_early(old state.floor, state.floor, now)
 
   // Looking for hatchers is slow, and after the other commands it would find none.
   prove if not may_free_a_hatcher(command) { rules.frees_no_hatcher(old state.floor, state.floor) }

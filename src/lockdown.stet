@@ -42,10 +42,6 @@ fn lift_mistaken_lockdowns(edit floor: Floor, now: Minute) {
   })
 
   for index, name in mistaken {
-    invariant every other in mistaken {
-      floor.trays.get(other) is some(tray) and tray.stage is not :hatching
-    }
-
     invariant every other, tray in floor.trays {
       if tray.was_locked_down_in_error(now) { mistaken[index..].has(other) }
     }
