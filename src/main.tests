@@ -324,6 +324,16 @@ test "a tray is reported if the disk is too full to order it, and ordered once t
   })
 }
 
+test "a tray that falls due with no hatcher free is reported while the disk's syncs are failing" {
+  with_server(() => {
+    accept(["SETTER s1 8", "SET t1 a hen 9 now s1"])
+    expect send("ann", "WATCH") == "OK"
+    set_disk_fault(:error)
+    move_clock(day * 18)
+    expect write_bytes("ann", "", 10s).bytes() == alert_for("t1", "2027-03-19T09:00:00Z") + "\n"
+  })
+}
+
 // ## Restarts
 
 fn whole_schedule() -> List<Text> {
