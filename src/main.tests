@@ -334,6 +334,35 @@ test "a tray that falls due with no hatcher free is reported while the disk's sy
   })
 }
 
+test "whatever is wrong with the disk, each tray that falls due is reported once, and no other" {
+  fault = each<scenarios.DiskFault>(:full, :error, :slow(20s), :slow(10m))
+  (has_hatcher, is_report_unsaved) = (each(false, true), each(false, true))
+  with_server(() => {
+    accept(["SETTER s1 8", "SET later a duck 9 now s1"])
+    accept(["SET t1 a hen 9 2027-02-11T09:01:00Z s1", "SET t2 a hen 9 2027-02-11T09:02:00Z s1"])
+    if has_hatcher { accept(["HATCHER h1 8"]) }
+    since = checkpoint()
+    expect send("ann", "WATCH") == "OK"
+
+    set_disk_fault(fault)
+    if is_report_unsaved {
+      sign_in("bo")
+      _ = write_bytes("bo", "TURNED s1\n", 100ms)
+    }
+
+    for (tray, lockdown) in [("t1", "2027-03-01T09:01:00Z"), ("t2", "2027-03-01T09:02:00Z")] {
+      expect write_bytes("ann", "", 70s).bytes() == alert_for(tray, lockdown) + "\n"
+      expect checkpoint().at % 60_000 < 10_000
+      expect since.was_logged("tray={tray}")
+    }
+
+    set_disk_fault(:ok)
+    expect write_bytes("ann", "", 11m).bytes().is_empty()
+    sign_in("cy")
+    expect send("cy", "TRAY t2").contains(if has_hatcher { "=ordered " } else { "=stranded " })
+  })
+}
+
 // ## Restarts
 
 fn whole_schedule() -> List<Text> {
