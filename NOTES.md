@@ -24,7 +24,7 @@
 - A missed candling gives way to the next, and is dropped at lockdown. One that discards every egg discards the tray.
 - A tray may move between setters before its lockdown, and to any hatcher that can take it from then on, even if it was ordered to another. It never goes back. Reporting a move to where it already is changes nothing.
 - Trays get hatchers longest overdue first, and each goes to the fullest that can take it. Species may share a hatcher. Trays that fell due together go in order of name.
-- A stranded tray is ordered as soon as a place comes free. Its alert is sent once to each watcher, and again after a restart. A tray is also reported if a disk fault keeps its order from being saved.
+- A stranded tray is ordered as soon as a place comes free. Its alert is sent once to each watcher, and again after a restart. A tray is also reported if its order can't be saved, or takes over five seconds to save. While the disk is failing, alerts go by the schedule as it was last read.
 - Within a kind, the task that has been due longest goes first, and ties go by the tray's or the setter's name. `NEXT any` prefers moves, then turns, then candlings.
 - Anyone may report work, whether or not they hold its task. A worker who disconnects still holds a task until it runs out.
 - Hatching isn't a task. A tray keeps its place until someone reports it as hatched or discarded.

@@ -2,19 +2,20 @@
 // The alerts are worked out from the floor, so a restart raises those that still stand again.
 import tasks
 import server/listener
-import ./lockdown { Stranded }
+import ./lockdown { Stranded, Warning }
+import ./minutes { Minute }
 import ./names { Name }
 import ./reports
 
 const batch_size = 100
 const alert_raised = tasks.Notify.new()
 
-pub shared port Alerts = Feed { update, last_number, batch_after }
+pub shared port Alerts = Feed { set_forecast, stranded_at, update, last_number, batch_after }
 
 data Alert { number: Int, about: Stranded }
 
 // Alerts are numbered in order, so a watcher only has to remember the last that it was sent.
-pub type Feed { standing: List<Alert> = [], raised_count: Int = 0 }
+pub type Feed { forecast: List<Warning> = [], standing: List<Alert> = [], raised_count: Int = 0 }
   claim @raised_count >= 0
   claim every alert in @standing { 0 < alert.number <= @raised_count }
   claim every later in 0..@standing.size {
@@ -22,6 +23,10 @@ pub type Feed { standing: List<Alert> = [], raised_count: Int = 0 }
   }
 
 pub fn new() -> Feed { Feed {} }
+
+fn Feed.set_forecast(edit self, take forecast: List<Warning>) { @forecast = forecast }
+
+fn Feed.stranded_at(self, now: Minute) -> List<Stranded> { lockdown.stranded_trays(@forecast, now) }
 
 // Drops the alerts of trays that are no longer stranded, and returns the trays that are new.
 fn Feed.update(edit self, stranded: [Stranded]) -> List<Stranded> {
@@ -60,9 +65,11 @@ fn Feed.batch_after(self, number: Int) -> List<Alert> {
   copy @standing[first..].first_items(batch_size)
 }
 
-// Takes all of the trays that are stranded now.
-pub fn publish(stranded: [Stranded]) {
-  for about in Alerts.update(stranded) { Log.line("{reports.alert(about)}") }
+pub fn set_forecast(take forecast: List<Warning>) { Alerts.set_forecast(forecast) }
+
+// Reports the trays that are stranded by the latest forecast. It never waits for the engine.
+pub fn publish(now: Minute) {
+  for about in Alerts.update(Alerts.stranded_at(now)) { Log.line("{reports.alert(about)}") }
 }
 
 // Sends the alerts that stand, and then each new one, until the client sends a line. Returns that.

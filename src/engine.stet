@@ -3,7 +3,7 @@ import bytes { Bytes }
 import error
 import server/state_machine
 import ./hatchery { Answer, Command, Hatchery }
-import ./lockdown { Stranded }
+import ./lockdown { Warning }
 import ./minutes { Minute }
 import ./refusal { Refusal }
 import ./reports { Report }
@@ -12,8 +12,8 @@ import ./schedule { Kind }
 // A command as it's logged, with the time at which a restart has to run it again.
 pub data Entry is Bytes { command: Command, now: Minute }
 
-pub type Query = report(Report) | task_counts(now: Minute) | stranded(now: Minute)
-pub type Found = report(Text) | task_counts(Map<Kind, Size>) | stranded(List<Stranded>)
+pub type Query = report(Report) | task_counts(now: Minute) | forecast
+pub type Found = report(Text) | task_counts(Map<Kind, Size>) | forecast(List<Warning>)
 
 pub shared port Engine = state_machine.Machine<Hatchery, Entry, Query, Answer, Refusal, Found>
 
@@ -40,7 +40,7 @@ fn look_up(state: Hatchery, query: Query) -> Found {
     :report(wanted) => :report(reports.write(state.floor, wanted))
     :task_counts(now) =>
       :task_counts(Map.of(Kind.all, kind => (kind, state.schedule.count(state.floor, kind, now))))
-    :stranded(now) => :stranded(lockdown.stranded_trays(state.floor, now))
+    :forecast => :forecast(lockdown.forecast(state.floor))
   }
 }
 
@@ -60,9 +60,9 @@ pub fn count_tasks(now: Minute) -> Map<Kind, Size> {
   counts
 }
 
-pub fn stranded_trays(now: Minute) -> List<Stranded> {
-  :stranded(trays) = state_machine.look_up(Engine, :stranded(now)) else wrong_answer()
-  trays
+pub fn forecast() -> List<Warning> {
+  :forecast(warnings) = state_machine.look_up(Engine, :forecast) else wrong_answer()
+  warnings
 }
 
 fn wrong_answer() -> never {

@@ -113,28 +113,45 @@ fn choose_hatcher(floor: Floor, set_at: Minute) -> Name? {
 
 pub data Stranded { tray: Name, lot: Name, setter: Name, lockdown: Int }
 
-// This goes by the clock as well as the stage, so that a tray is still reported if the disk is too
-// full to save its lockdown.
-pub fn stranded_trays(floor: Floor, now: Minute) -> List<Stranded> {
+// A tray that has no hatcher, and the minute from which that has to be reported.
+pub data Warning { from: Int, about: Stranded }
+
+// Says when each tray will need an alert if the floor stays as it is. So a tray can still be
+// reported when a disk fault keeps its lockdown from being saved, or the floor from being read.
+pub fn forecast(floor: Floor) -> List<Warning> {
   claim every name, tray in floor.trays {
-    if rules.needs_alert(tray, now) {
-      any alert in result { alert.tray == name }
+    every now: Minute {
+      if rules.needs_alert(tray, now) {
+        any warning in result { warning.about.tray == name and warning.from <= now }
+      }
     }
   }
 
-  claim every alert in result {
-    floor.trays.get(alert.tray) is some(tray)
-      and rules.needs_alert(tray, now)
-      and alert.setter == tray.machine
+  claim every warning in result {
+    floor.trays.get(warning.about.tray) is some(tray)
+      and warning.about.setter == tray.machine
+      and every now: Minute { (warning.from <= now) == rules.needs_alert(tray, now) }
   }
 
-  floor.trays.filter_map((name, tray) => {
-    if not tray.needs_hatcher(now) { return none }
-    Stranded {
+  floor.trays.filter_map((name, tray) => Warning {
+    from: try tray.needs_hatcher_from(),
+    about: Stranded {
       tray: name,
       lot: tray.setting.lot,
       setter: tray.machine,
       lockdown: tray.setting.lockdown(),
-    }
+    },
   })
+}
+
+pub fn stranded_trays(warnings: [Warning], now: Minute) -> List<Stranded> {
+  claim every warning in warnings {
+    if warning.from <= now { result.has(warning.about) }
+  }
+
+  claim every about in result {
+    any warning in warnings { warning.about == about and warning.from <= now }
+  }
+
+  warnings.filter_map(warning => if warning.from <= now { warning.about } else { none })
 }

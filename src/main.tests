@@ -334,8 +334,8 @@ test "a tray that falls due with no hatcher free is reported while the disk's sy
   })
 }
 
-test "whatever is wrong with the disk, each tray that falls due is reported once, and no other" {
-  fault = each<scenarios.DiskFault>(:full, :error, :slow(20s), :slow(10m))
+test "while the disk is full, failing or slow, each tray that falls due is reported once, and no other" {
+  fault = each<scenarios.DiskFault>(:full, :error, :slow(8s), :slow(20s), :slow(29s))
   (has_hatcher, is_report_unsaved) = (each(false, true), each(false, true))
   with_server(() => {
     accept(["SETTER s1 8", "SET later a duck 9 now s1"])
@@ -357,9 +357,34 @@ test "whatever is wrong with the disk, each tray that falls due is reported once
     }
 
     set_disk_fault(:ok)
-    expect write_bytes("ann", "", 11m).bytes().is_empty()
+    expect write_bytes("ann", "", 2m).bytes().is_empty()
     sign_in("cy")
     expect send("cy", "TRAY t2").contains(if has_hatcher { "=ordered " } else { "=stranded " })
+  })
+}
+
+// Once a sync has taken 30 seconds, the engine's log makes another, and no task runs until that
+// ends.
+test "a tray that falls due while the disk hangs is reported as soon as it answers" {
+  with_server(() => {
+    accept(["SETTER s1 8", "SET t1 a hen 9 2027-02-11T09:05:00Z s1"])
+    expect send("ann", "WATCH") == "OK"
+    sign_in("bo")
+    since = checkpoint()
+    set_disk_fault(:slow(10m))
+    expect send("bo", "TURNED s1") == ""
+    expect write_bytes("ann", "", 11m).bytes() == alert_for("t1", "2027-03-01T09:05:00Z") + "\n"
+    expect checkpoint().at - since.at < (30s + 10m + 2s).ms()
+  })
+}
+
+test "a tray that gets a hatcher isn't reported, even if the disk takes a few seconds to save that" {
+  with_server(() => {
+    accept(["SETTER s1 8", "HATCHER h1 8", "SET t1 a hen 9 2027-02-11T09:01:00Z s1"])
+    expect send("ann", "WATCH") == "OK"
+    set_disk_fault(:slow(3s))
+    expect write_bytes("ann", "", 2m).bytes().is_empty()
+    expect send("ann", "MACHINE s1") == "OK 1\nt1 ordered s1 h1"
   })
 }
 

@@ -316,7 +316,8 @@ fn Model.check_every_tray(edit self) {
     expect @has_place(unit, tray)
   }
 
-  expect lockdown.stranded_trays(@bench.state.floor, @bench.now).map(each => "{each.tray}").sorted()
+  forecast = lockdown.forecast(@bench.state.floor)
+  expect lockdown.stranded_trays(forecast, @bench.now).map(each => "{each.tray}").sorted()
     == @trays.filter(tray => tray.needs_hatcher(@bench.now)).map(tray => tray.name).sorted()
 }
 

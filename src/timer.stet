@@ -14,10 +14,15 @@ const poll_interval = 1s
 // Each round visits every tray, so a burst of commands shares one.
 const rest_between_rounds = 50ms
 
-pub fn run() {
+// A tick gets this many polls to find hatchers, and then alerts go out without it.
+const max_missed_polls = 5
+
+const alerts_published = tasks.Notify.new()
+
+pub fn run() { _ = tasks.all(run_rounds, cover_missed_rounds) }
+
+fn run_rounds() {
   while not tasks.is_canceled() {
-    // The tick and the alerts share one time, or a tray that fell due between them would be
-    // reported.
     now = minutes.now()
     tick(now)
     _ = state_machine.on_change().watch(changes => {
@@ -29,9 +34,31 @@ pub fn run() {
   }
 }
 
-fn publish(now: Minute) {
-  alerts.publish(engine.stranded_trays(now))
+fn publish(ticked_at: Minute) {
+  alerts.set_forecast(engine.forecast())
+
+  // A tray that has fallen due since the tick may yet get a hatcher, in the next round.
+  if minutes.now() == ticked_at {
+    alerts.publish(ticked_at)
+    alerts_published.wake_all()
+  }
+
   dispatch.recount()
+}
+
+// The engine answers nothing while a sync is slow or failing, but trays still fall due. This counts
+// polls and not time, so that the rounds get their chance after the whole process was paused.
+fn cover_missed_rounds() {
+  var polls_left = max_missed_polls
+  while not tasks.is_canceled() {
+    if alerts_published.wait(poll_interval) is :woke {
+      polls_left = max_missed_polls
+    } else if polls_left > 1 {
+      polls_left -= 1
+    } else {
+      alerts.publish(minutes.now())
+    }
+  }
 }
 
 fn tick(now: Minute) {

@@ -39,8 +39,13 @@ pub fn Tray.is_locked_down(self, now: Minute) -> Bool {
   }
 }
 
-pub fn Tray.needs_hatcher(self, now: Minute) -> Bool {
-  @stage is :incubating | :stranded and @is_locked_down(now)
+// Returns the first minute at which it counts as locked down, unless it has a hatcher already.
+pub fn Tray.needs_hatcher_from(self) -> Int? {
+  match @stage {
+    :incubating => @setting.lockdown()
+    :stranded => @setting.lockdown() - day
+    :ordered(_) | :hatching => none
+  }
 }
 
 // A lockdown stands if the clock is set back a little. But if it's now over a day away, the clock
