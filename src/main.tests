@@ -214,6 +214,14 @@ test "a worker who has waited into a tray's last quarter of an hour isn't told t
   })
 }
 
+test "a turning task that the disk holds up past the tray's lockdown isn't sent" {
+  with_server(() => {
+    accept(["SETTER s1 8", "SET t1 a hen 9 2027-02-11T09:15:00Z s1"])
+    set_disk_fault(:slow(16m))
+    expect write_bytes("ann", "NEXT turn\n", 20m).bytes() == "ERR try_later\n"
+  })
+}
+
 test "a task that can't be saved is refused, and is handed out once there's room" {
   with_server(() => {
     accept(["SETTER s1 8", "HATCHER h1 8", "SET t1 a hen 9 {lockdown_ago} s1"])
