@@ -1,5 +1,6 @@
 // These tests run the real main on a simulated network, disk and clock.
 import tasks
+import time
 import server/scenarios {
   checkpoint, close, day, kill, move_clock, power_loss, send_sigterm, set_disk_fault, start, wait,
   write_bytes,
@@ -219,6 +220,35 @@ test "a turning task that the disk holds up past the tray's lockdown isn't sent"
     accept(["SETTER s1 8", "SET t1 a hen 9 2027-02-11T09:15:00Z s1"])
     set_disk_fault(:slow(16m))
     expect write_bytes("ann", "NEXT turn\n", 20m).bytes() == "ERR try_later\n"
+  })
+}
+
+test "whatever holds up its reply, a task reaches its worker before it runs out, or not at all" {
+  (kind, set_at) = each(
+    ("move", lockdown_ago),
+    ("turn", "2027-02-11T09:15:00Z"),
+    ("candle", "2027-02-11T09:15:00Z"),
+  )
+  (fault, leap, is_in_time) = each<(scenarios.DiskFault, Duration, Bool)>(
+    (:slow(8m), 0s, true),
+    (:slow(15m), 0s, false),
+    (:slow(5s), 14m, true),
+    (:slow(5s), 15m, false),
+    (:slow(5s), day, false),
+  )
+  next_request = each("", "TURNED s1\n")
+  with_server(() => {
+    accept(["SETTER s1 8", "HATCHER h1 8", "SET t1 a hen 9 {set_at} s1"])
+    set_disk_fault(fault)
+    expect write_bytes("ann", "NEXT {kind}\n{next_request}", 1s).bytes().is_empty()
+    move_clock(leap)
+    reply = write_bytes("ann", "", 1h).bytes().utf8_lossy().lines()[0]
+    if is_in_time {
+      expect reply.starts_with("OK {kind} ") and reply.ends_with(" until=2027-03-01T09:15:00Z")
+      expect time.format(Moment.from_ms(checkpoint().at)) < "2027-03-01T09:15"
+    } else {
+      expect reply == "ERR try_later"
+    }
   })
 }
 
