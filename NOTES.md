@@ -20,6 +20,7 @@
 - A tray's name stands for one setting, and is never used again, even after it has hatched. Ended trays are kept for good.
 - A tray can be registered late, but not with a setting time in the future, or once its hatch day has come. It always begins in a setter.
 - Turning and candling tasks stop 15 minutes before a tray's lockdown, so that a worker isn't still holding one at that time.
+- A task that runs out while it's being saved isn't sent, and the worker gets `try_later`.
 - A setter is due an hour after its last reported turn, once one of the trays that need turning is an hour old.
 - A missed candling gives way to the next, and is dropped at lockdown. One that discards every egg discards the tray.
 - A tray may move between setters before its lockdown, and to any hatcher that can take it from then on, even if it was ordered to another. It never goes back. Reporting a move to where it already is changes nothing.

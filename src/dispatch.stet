@@ -81,5 +81,10 @@ fn try_to_take(kind: Kind) -> Taken? {
     }
   }
 
+  // Saving can take any length of time, and a task is only known to be right until it runs out.
+  if answer is :assigned(_, until) and minutes.now() >= until {
+    return :failed(error.unavailable("a task ran out while it was being saved"))
+  }
+
   :answered(answer)
 }

@@ -61,6 +61,7 @@ pub fn handle_connection(edit connection: listener.Connection, staff: config.Tok
     }
 
     connection.send("{reply}\n")
+    connection.flush()  // Otherwise a task could run out while the next request waits for the disk.
   }
 }
 
