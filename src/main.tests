@@ -204,6 +204,16 @@ test "workers who ask at once never get the same task" {
   })
 }
 
+test "a worker who loses one task to another is given the next kind" {
+  with_server(() => {
+    accept(["SETTER s1 8", "HATCHER h1 8", "SET young a hen 9 2027-02-20T00:00:00Z s1"])
+    accept(["SET due b hen 9 {lockdown_ago} s1"])
+    for i in 0..3 { sign_in("worker-{i}") }
+    replies = simulate(only: [], () => tasks.map_index(3, i => send("worker-{i}", "NEXT any")))
+    expect replies.map(reply => "{reply.words().list()[1]}").sorted() == ["candle", "move", "turn"]
+  })
+}
+
 test "a worker who has waited into a tray's last quarter of an hour isn't told to turn it" {
   with_server(() => {
     accept(["SETTER s1 8", "SET hen a hen 9 2027-02-11T10:14:00Z s1"])
