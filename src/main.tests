@@ -214,6 +214,33 @@ test "a worker who loses one task to another is given the next kind" {
   })
 }
 
+test "however workers ask at once, nobody is told there's no task while one of theirs is free" {
+  kinds = ["move", "turn", "candle"]
+  wanted = [each("any", "move", "turn"), each("any", "turn", "candle"), each("any", "candle")]
+  (seconds, is_disk_slow) = (each(0, 1), each(false, true))
+  with_server(() => {
+    // One task of each kind is due.
+    accept(["SETTER s1 8", "HATCHER h1 8", "SET young a hen 9 2027-02-20T00:00:00Z s1"])
+    accept(["SET due b hen 9 {lockdown_ago} s1"])
+    for i in 0..3 { sign_in("worker-{i}") }
+    if is_disk_slow { set_disk_fault(:slow(3s)) }
+    replies = tasks.map_index(3, i => {
+      write_bytes("worker-{i}", "NEXT {wanted[i]} {seconds}\n", 1m).bytes().utf8_lossy()
+    })
+
+    given: List<Text> = replies.map(reply => "{reply.words().list()[1]}")
+    for kind in kinds { expect given.count(each => each == kind) <= 1 }
+    for i in 0..3 {
+      suitable = kinds.filter(kind => wanted[i] == "any" or wanted[i] == kind)
+      if replies[i] == "OK none\n" {
+        expect suitable.all(kind => given.has(kind))
+      } else {
+        expect suitable.has(given[i])
+      }
+    }
+  })
+}
+
 test "a worker who has waited into a tray's last quarter of an hour isn't told to turn it" {
   with_server(() => {
     accept(["SETTER s1 8", "SET hen a hen 9 2027-02-11T10:14:00Z s1"])
