@@ -41,32 +41,40 @@ fn kind_of(key: [u8]) -> Kind {
   Kind.from_name(key.utf8_lossy()) else panic("each line is named after a kind")
 }
 
-// Counts the tasks that are on offer, and wakes as many workers.
-pub fn recount() {
+// Counts the tasks that are on offer, and wakes as many workers. Returns the counts.
+pub fn recount() -> Map<Kind, Size> {
   number = Dispatch.begin_count()
-  Dispatch.finish_count(number, engine.count_tasks(minutes.now()))
+  on_offer = engine.count_tasks(minutes.now())
+  Dispatch.finish_count(number, on_offer)
+  on_offer
 }
 
 // Waits for this worker's turn at a task of one of those kinds, and takes it. Returns none if the
-// time runs out first.
+// time runs out, and the engine then has no such task on offer.
 pub fn next_task(
   edit connection: listener.Connection,
   kinds: [Kind],
   patience: Duration,
 ) -> Answer? {
-  recount()
-  taken = try waiters.wait_in_queue(
-    edit connection,
-    kinds.map(kind => kind.name.bytes),
-    patience,
-    waiters.WaitOptions { max_keys: Kind.all.size },
-    query => Dispatch.answer_waiter(query),
-    key => try_to_take(kind_of(key)),
-  )
+  var time_left = patience
+  loop {
+    on_offer = recount()
+    if time_left == 0s and kinds.all(kind => on_offer.get(kind) == 0) { return none }
+    taken = waiters.wait_in_queue(
+      edit connection,
+      kinds.map(kind => kind.name.bytes),
+      time_left,
+      waiters.WaitOptions { max_keys: Kind.all.size },
+      query => Dispatch.answer_waiter(query),
+      key => try_to_take(kind_of(key)),
+    )
 
-  match taken {
-    :answered(answer) => answer
-    :failed(failure) => fail failure
+    match taken {
+      some(:answered(answer)) => return answer
+      some(:failed(failure)) => fail failure
+      // The wait went by a count that may be out of date, as when another worker got in first.
+      none => time_left = 0s
+    }
   }
 }
 

@@ -190,6 +190,20 @@ test "a wait holds back no earlier reply, and ends when its time is up or the se
   })
 }
 
+test "a shutdown answers the requests for tasks that have arrived" {
+  with_server(() => {
+    accept(["SETTER s1 8", "SET t1 a hen 9 2027-02-20T00:00:00Z s1"])
+    expect write_bytes("ann", "NEXT move 3600\nNEXT turn 3600\nNEXT turn 3600\n", 1s)
+      .bytes()
+      .is_empty()
+    since = checkpoint()
+    send_sigterm()
+    expect since.exit_codes() == [0]
+    expect receive("ann")
+      == "OK none\nOK turn setter=s1 trays=t1 until=2027-03-01T09:15:00Z\nOK none"
+  })
+}
+
 test "workers who ask at once never get the same task" {
   with_server(() => {
     accept(["SETTER s1 8", "HATCHER h1 8"])

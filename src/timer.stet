@@ -43,7 +43,7 @@ fn publish(ticked_at: Minute) {
     alerts_published.wake_all()
   }
 
-  dispatch.recount()
+  _ = dispatch.recount()
 }
 
 // The engine answers nothing while a sync is slow or failing, but trays still fall due. This counts
