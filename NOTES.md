@@ -4,10 +4,16 @@
 - **When does "day eighteen" begin?** Here it's 18 × 24 hours after setting, so the day of setting is day zero. A hatchery that counts from one would want lockdown a day earlier.
 - **What about a setter that still holds a tray past its lockdown?** The other trays still need turning, so a turning task lists its trays, and leaves that one out. That takes a setter whose trays can be turned separately.
 - **Which species, and on which days?** The spec gives only the hen's lockdown. The other days in README.md, and turning once an hour, are common practice, and the hatchery should confirm them.
-- **Should a held task outlast a clock that's set back?** Rule 6 can't be kept then without leaving the task undone until the clock catches up, which could be years. So after a step back of 15 minutes or more, a second worker may be given it.
-- **Should `CANDLED` name its day?** It reports whichever candling is due. So if an overdue one is reported, the reply is lost, and the next falls due before it's sent again, the repeat counts as that one too.
+- **Should `CANDLED` name its day?** It reports whichever candling is due. So if an overdue one is reported, the reply is lost, and the next falls due before it's sent again, the repeat counts as that one too. `CANDLED t1 4` twice ends a tray of 8 eggs for good, with 4 still in it. Naming the day would stop that, but every handheld would have to send it.
+- **Which clock is right, when it goes back by over a day?** Here it's the new one, so that a clock that leapt ahead doesn't leave every tray unturned. But if the new one is wrong, a tray that's really past its lockdown loses its order or its alert, and is turned again. The alternative is to keep every lockdown until a person lifts it.
+- **Should a held task outlast a clock that's set back?** After a step back of 15 minutes or more, it's free at once, so a second worker may be given it. The alternative is to hold it for 15 minutes from the step, which delays a task that was abandoned.
+- **Must alerts go out while the disk hangs?** Once one sync has taken 30 seconds, the whole server stops until the disk answers, and alerts wait too. Avoiding that would take serving handhelds on a different core from the engine.
+- **Should a tray's turns follow it to another setter?** Turns are recorded for the setter, so a tray that's moved just before its turn, to a setter that has just had one, lies for two hours. The alternative is to record them for each tray.
+- **Should staff be able to correct a tray?** A mistyped setting can only be discarded and registered under a new name. A stranded tray that hatches in its setter can't be recorded as hatched.
 
 ## Rules that must always hold
+These go by the server's clock. The questions above say where a wrong clock or a hung disk breaks one.
+
 1. Nobody is told to turn a tray at or after its lockdown time, measured to the minute from setting.
 2. A hatcher never holds trays that were set more than 24 hours apart.
 3. Every tray is in exactly one machine, or else recorded as hatched or discarded.
@@ -27,6 +33,7 @@
 - Trays get hatchers longest overdue first, and each goes to the fullest that can take it. Species may share a hatcher. Trays that fell due together go in order of name.
 - A stranded tray is ordered as soon as a place comes free. Its alert is sent once to each watcher, and again after a restart. A tray is also reported if its order can't be saved, or takes over five seconds to save. While the disk is failing, alerts go by the schedule as it was last read.
 - Within a kind, the task that has been due longest goes first, and ties go by the tray's or the setter's name. `NEXT any` prefers moves, then turns, then candlings.
+- A worker is told `OK none` only if no task of the kinds asked for is due and free.
 - Anyone may report work, whether or not they hold its task. A worker who disconnects still holds a task until it runs out.
 - Hatching isn't a task. A tray keeps its place until someone reports it as hatched or discarded.
 - A lockdown stands if the clock is set back, unless that puts it more than a day ahead. Then the clock is taken to have been wrong, and a tray that's still in its setter goes back to being turned, and can't be moved to a hatcher.
