@@ -507,6 +507,15 @@ test "the schedule comes back intact, with the turns that were made and the task
   })
 }
 
+test "a candling report that's sent again after the next has fallen due counts once" {
+  with_server(() => {
+    accept(["SETTER s1 48", "SET t3 a hen 150 2027-02-15T09:01:00Z s1", "CANDLED t3 10"])
+    move_clock(1m)
+    expect send("ann", "CANDLED t3 10") == "ERR nothing_due"
+    expect send("ann", "TRAY t3").contains(" eggs=140 candle=2027-03-01T09:01:00Z ")
+  })
+}
+
 test "whatever fails during a move, the tray is in exactly one machine, and a confirmed move is kept" {
   with_server(() => {
     accept(["SETTER s1 8", "HATCHER h1 8", "SET t1 a hen 9 {lockdown_ago} s1"])
