@@ -142,3 +142,25 @@ fn may_free_a_hatcher(command: Command) -> Bool {
       | :tick => false
   }
 }
+
+// ## What follows from the commands' claims
+
+// Once a candling report has been accepted, it's never accepted again, whatever comes in between
+// and whatever the clock says. This is only here to be proved.
+pub fn counts_candling_once(
+  take state: Hatchery,
+  report: Command,
+  now: Minute,
+  later: [(Command, Minute)],
+) -> Bool {
+  require report is :record_candling(..)
+  claim result
+
+  _ = execute(edit state, report, now) catch _ { return true }
+  for (command, at) in later {
+    _ = execute(edit state, command, at) catch _ { continue }
+    if command == report { return false }
+  }
+
+  true
+}
