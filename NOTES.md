@@ -4,7 +4,6 @@
 - **When does "day eighteen" begin?** Here it's 18 × 24 hours after setting, so the day of setting is day zero. A hatchery that counts from one would want lockdown a day earlier.
 - **What about a setter that still holds a tray past its lockdown?** The other trays still need turning, so a turning task lists its trays, and leaves that one out. That takes a setter whose trays can be turned separately.
 - **Which species, and on which days?** The spec gives only the hen's lockdown. The other days in README.md, and turning once an hour, are common practice, and the hatchery should confirm them.
-- **Should `CANDLED` name its day?** It reports whichever candling is due. So if an overdue one is reported, the reply is lost, and the next falls due before it's sent again, the repeat counts as that one too. `CANDLED t1 4` twice ends a tray of 8 eggs for good, with 4 still in it. Naming the day would stop that, but every handheld would have to send it.
 - **Which clock is right, when it goes back by over a day?** Here it's the new one, so that a clock that leapt ahead doesn't leave every tray unturned. But if the new one is wrong, a tray that's really past its lockdown loses its order or its alert, and is turned again. The alternative is to keep every lockdown until a person lifts it.
 - **Should a held task outlast a clock that's set back?** After a step back of 15 minutes or more, it's free at once, so a second worker may be given it. The alternative is to hold it for 15 minutes from the step, which delays a task that was abandoned.
 - **Must alerts go out while the disk hangs?** Once one sync has taken 30 seconds, the whole server stops until the disk answers, and alerts wait too. Avoiding that would take serving handhelds on a different core from the engine.
@@ -21,6 +20,7 @@ These go by the server's clock. The questions above say where a wrong clock or a
 5. At its lockdown, a tray is either ordered to a hatcher that has room for it, or reported at once.
 6. Two workers never hold the same task at the same time.
 7. Whatever the server has confirmed is still there after a restart.
+8. No candling of a tray is ever counted twice, however often or late its report is sent again, even across a restart.
 
 ## Other rules
 - A tray's name stands for one setting, and is never used again, even after it has hatched. Ended trays are kept for good.
@@ -28,7 +28,8 @@ These go by the server's clock. The questions above say where a wrong clock or a
 - Turning and candling tasks stop 15 minutes before a tray's lockdown, so that a worker isn't still holding one at that time.
 - A task that runs out while it's being saved isn't sent, and the worker gets `try_later`.
 - A setter is due an hour after its last reported turn, once one of the trays that need turning is an hour old.
-- A missed candling gives way to the next, and is dropped at lockdown. One that discards every egg discards the tray.
+- A candling task names only the latest day that has come. A missed day can still be reported, and `TRAY` lists it, until a later one is reported or the tray locks down. Reporting it leaves the later day due.
+- A report for a day that can't be reported gets `nothing_due`, which comes after `no_such_tray` and `tray_finished`, and before `more_than_eggs`. A candling that discards every egg discards the tray.
 - A tray may move between setters before its lockdown, and to any hatcher that can take it from then on, even if it was ordered to another. It never goes back. Reporting a move to where it already is changes nothing.
 - Trays get hatchers longest overdue first, and each goes to the fullest that can take it. Species may share a hatcher. Trays that fell due together go in order of name.
 - A stranded tray is ordered as soon as a place comes free. Its alert is sent once to each watcher, and again after a restart. A tray is also reported if its order can't be saved, or takes over five seconds to save. While the disk is failing, alerts go by the schedule as it was last read.

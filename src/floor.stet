@@ -97,11 +97,11 @@ pub fn Floor.set_tray(edit self, name: Name, setting: Setting, setter: Name, now
 }
 
 // A tray that has no eggs left is discarded.
-pub fn Floor.record_candling(edit self, name: Name, discarded: Eggs, now: Minute) {
+pub fn Floor.record_candling(edit self, name: Name, day: Int, discarded: Eggs, now: Minute) {
   claim rules.frees_no_hatcher(old self, self)
 
   tray = @tray(name)
-  candled_day = tray.candling_due(now) else fail Refusal.nothing_due
+  candled_day = tray.candlings_due(now).first_where(due => due == day) else fail Refusal.nothing_due
   if discarded > tray.eggs { fail Refusal.more_than_eggs }
   if discarded == tray.eggs { return @finish_tray(name, :discarded, now) }
   @trays[name] = Tray { ..tray, eggs: tray.eggs - discarded, candled_day }

@@ -27,7 +27,7 @@ pub type Command =
   | hatch_tray(name: Name, chicks: Eggs)
   | discard_tray(name: Name)
   | record_turn(setter: Name)
-  | record_candling(name: Name, discarded: Eggs)
+  | record_candling(name: Name, day: Int, discarded: Eggs)
   | take_task(schedule.Kind)
   | tick  // Time has passed.
 
@@ -70,6 +70,7 @@ pub fn execute(edit state: Hatchery, command: Command, now: Minute) -> Answer {
   claim if fails { identical(state, old state) }
   claim rules.keeps_every_tray(old state.floor, state.floor)
   claim rules.leaves_other_trays(old state.floor, state.floor, command)
+  claim rules.leaves_other_eggs(old state.floor, state.floor, command)
   claim if succeeds { rules.is_as_reported(old state.floor, state.floor, command) }
   claim rules.none_goes_back(old state.floor, state.floor)
   claim rules.none_enters_early(old state.floor, state.floor, now)
@@ -93,6 +94,13 @@ pub fn execute(edit state: Hatchery, command: Command, now: Minute) -> Answer {
     if tray.stage == :ordered(to) and rules.is_past_lockdown(tray, now) { succeeds }
   }
 
+  claim if command is :record_candling(name, day, discarded) {
+    succeeds
+      == ((old state.floor).trays.get(name) is some(tray)
+        and rules.awaits_candling(tray, day, now)
+        and discarded <= tray.eggs)
+  }
+
   // This holds of a new hatchery, and so of every later one. It isn't a claim on the type, since
   // that would be tested as a snapshot loads, for each pair of trays.
   claim if rules.strands_none_needlessly(old state.floor) {
@@ -107,7 +115,7 @@ pub fn execute(edit state: Hatchery, command: Command, now: Minute) -> Answer {
     :hatch_tray(name, chicks) => state.floor.hatch_tray(name, chicks, now)
     :discard_tray(name) => state.floor.discard_tray(name, now)
     :record_turn(setter) => state.floor.record_turn(setter, now)
-    :record_candling(name, discarded) => state.floor.record_candling(name, discarded, now)
+    :record_candling(name, day, discarded) => state.floor.record_candling(name, day, discarded, now)
     :take_task(kind) => {
       task = state.schedule.take_task(state.floor, kind, now) else fail Refusal.nothing_due
       return :assigned(task, now + schedule.time_allowed)
@@ -158,6 +166,10 @@ pub fn counts_candling_once(
 
   _ = execute(edit state, report, now) catch _ { return true }
   for (command, at) in later {
+    invariant report is :record_candling(name, day, _)
+      and (state.floor.records.has(name)
+        or (state.floor.trays.get(name) is some(tray) and tray.candled_day >= day))
+
     _ = execute(edit state, command, at) catch _ { continue }
     if command == report { return false }
   }

@@ -492,7 +492,7 @@ test "the schedule comes back intact, with the turns that were made and the task
       accept(["SET {tray} b hen 9 {lockdown_ago} s1"])
     }
 
-    accept(["CANDLED candled 2", "MOVED moved h1", "DISCARD dropped", "TURNED s1"])
+    accept(["CANDLED candled 7 2", "MOVED moved h1", "DISCARD dropped", "TURNED s1"])
     expect send("ann", "NEXT any").starts_with("OK move tray=ordered ")
     before = whole_schedule()
 
@@ -509,10 +509,38 @@ test "the schedule comes back intact, with the turns that were made and the task
 
 test "a candling report that's sent again after the next has fallen due counts once" {
   with_server(() => {
-    accept(["SETTER s1 48", "SET t3 a hen 150 2027-02-15T09:01:00Z s1", "CANDLED t3 10"])
+    accept(["SETTER s1 48", "SET t3 a hen 150 2027-02-15T09:01:00Z s1", "CANDLED t3 7 10"])
     move_clock(1m)
-    expect send("ann", "CANDLED t3 10") == "ERR nothing_due"
+    expect send("ann", "CANDLED t3 7 10") == "ERR nothing_due"
     expect send("ann", "TRAY t3").contains(" eggs=140 candle=2027-03-01T09:01:00Z ")
+  })
+}
+
+test "a candling report that's sent again after a restart counts once, and leaves the next due" {
+  with_server(() => {
+    accept(["SETTER s1 48", "SET t1 a hen 8 2027-02-15T09:01:00Z s1", "CANDLED t1 7 4"])
+    if each(true, false) { send_sigterm() } else { power_loss() }
+    move_clock(1m)
+    start_again()
+    expect send("ann", "CANDLED t1 7 4") == "ERR nothing_due"
+    expect send("ann", "TRAY t1").contains(" eggs=4 ")
+    expect send("ann", "NEXT candle")
+      == "OK candle tray=t1 setter=s1 day=14 until=2027-03-01T09:16:00Z"
+    accept(["CANDLED t1 14 1"])
+    expect send("ann", "TRAY t1").contains(" eggs=3 ")
+  })
+}
+
+test "whatever fails as two workers report one candling, it counts once when it's sent again" {
+  with_server(() => {
+    accept(["SETTER s1 8", "SET t1 a hen 8 2027-02-15T09:01:00Z s1"])
+    for i in 0..2 { sign_in("worker-{i}") }
+    replies = simulate(() => tasks.map_index(2, i => send("worker-{i}", "CANDLED t1 7 4")))
+
+    move_clock(1m)
+    sign_in("bo")
+    expect (replies + [send("bo", "CANDLED t1 7 4")]).count(reply => reply == "OK") <= 1
+    expect send("bo", "TRAY t1").contains(" eggs=4 candle=2027-03-01T09:01:00Z ")
   })
 }
 

@@ -45,6 +45,14 @@ table Age      | overdue: Int {
 
 type Job = move | turn | candle  // In order of urgency.
 
+// The day that a candling report names. Each is a hen's or a quail's.
+table ReportedDay | days: Int {
+  sixth           | 6
+  seventh         | 7
+  eleventh        | 11
+  fourteenth      | 14
+}
+
 type Pick = Int where 0 <= it < 6
 
 type Step =
@@ -55,7 +63,7 @@ type Step =
   | set_clock_back(Span)
   | shift_clock_unnoticed(Span, is_back: Bool)  // The next request gets in before the timer does.
   | move(Pick, Unit)
-  | candle(Pick)
+  | candle(Pick, ReportedDay)
   | hatch(Pick)
   | discard(Pick)
   | turn(Unit)
@@ -71,7 +79,7 @@ data Entry {
   order: Unit? = none,
   has_begun_lockdown: Bool = false,
   eggs: Int = 2,
-  candled: Int = 0,
+  candled: List<Int> = [],  // The days that have been reported.
 }
 
 data DueTask { job: Job, since: Int, subject: Text, wording: Text }
@@ -103,9 +111,12 @@ fn Entry.is_locked_down(self, now: Int) -> Bool {
 // After a lockdown that was begun in error, turning and candling wait for the timer to lift it.
 fn Entry.is_incubating(self, now: Int) -> Bool { not @has_begun_lockdown and now < @lockdown() }
 
-fn Entry.candling_due(self, now: Int) -> Int? {
-  if @place is none or not @is_incubating(now) { return none }
-  @bird.candlings.filter(days => days > @candled and @set_at + days * day <= now).max()
+fn Entry.may_report_candling(self, days: Int, now: Int) -> Bool {
+  @place is not none
+    and @is_incubating(now)
+    and @bird.candlings.has(days)
+    and @set_at + days * day <= now
+    and @candled.all(reported => reported < days)
 }
 
 fn Entry.needs_hatcher(self, now: Int) -> Bool {
@@ -188,7 +199,7 @@ fn Model.take_step(edit self, step: Step) {
     } else {
       span.minutes
     }
-    :move(pick, _) | :candle(pick) | :hatch(pick) | :discard(pick) => {
+    :move(pick, _) | :candle(pick, _) | :hatch(pick) | :discard(pick) => {
       if not @trays.is_empty() { @handle_tray(@trays.size - 1 - pick % @trays.size, step) }
     }
     :turn(unit) => {
@@ -214,10 +225,10 @@ fn Model.handle_tray(edit self, index: Int, step: Step) {
         and @has_place(to, tray)
       if @try_request("MOVED {tray.name} {to.name}", tray.place == to or may_go) { tray.place = to }
     }
-    :candle(_) => {
-      due = tray.candling_due(now)
-      _ = @try_request("CANDLED {tray.name} 1", due is not none)
-      tray.candled = due else return
+    :candle(_, named) => {
+      request = "CANDLED {tray.name} {named.days} 1"
+      if not @try_request(request, tray.may_report_candling(named.days, now)) { return }
+      tray.candled.push(named.days)
       tray.eggs -= 1
       if tray.eggs == 0 { tray.place = none }
     }
@@ -249,7 +260,8 @@ fn Model.due_tasks(self) -> List<DueTask> {
     }
 
     for tray in loose {
-      days = tray.candling_due(now) else continue
+      days = tray.bird.candlings.filter(days => tray.set_at + days * day <= now).max() else continue
+      if not tray.may_report_candling(days, now) { continue }
       due.push(DueTask {
         job: :candle,
         since: tray.set_at + days * day,

@@ -32,11 +32,9 @@ pub fn parse(line: [u8], now: Minute) -> Request {
     "WATCH" => if arguments.is_empty() { :watch } else { none }
     "NEXT" => parse_next(arguments)
     "TURNED" => parse_one_name(arguments).map(setter => Request.command(:record_turn(setter)))
-    "CANDLED" => parse_tray_and_count(arguments)
-      .map(((tray, discarded)) => Request.command(:record_candling(tray, discarded)))
+    "CANDLED" => parse_candling(arguments)
     "MOVED" => parse_move(arguments)
-    "HATCHED" => parse_tray_and_count(arguments)
-      .map(((tray, chicks)) => Request.command(:hatch_tray(tray, chicks)))
+    "HATCHED" => parse_hatch(arguments)
     "DISCARD" => parse_one_name(arguments).map(tray => Request.command(:discard_tray(tray)))
     else => fail Refusal.unknown_command
   }
@@ -79,14 +77,20 @@ fn parse_next(arguments: [Str]) -> Request? {
   :next_task(kinds, 1s * seconds)
 }
 
+// A day that isn't one of the tray's is left for the floor to refuse, however large it is.
+fn parse_candling(arguments: [Str]) -> Request? {
+  [tray, day, discarded] = arguments else return none
+  :command(:record_candling(try Name.of(tray), try day.parse_digits(10), try parse_eggs(discarded)))
+}
+
 fn parse_move(arguments: [Str]) -> Request? {
   [tray, to] = arguments else return none
   :command(:move_tray(try Name.of(tray), try Name.of(to)))
 }
 
-fn parse_tray_and_count(arguments: [Str]) -> (Name, Eggs)? {
-  [tray, count] = arguments else return none
-  (try Name.of(tray), try parse_eggs(count))
+fn parse_hatch(arguments: [Str]) -> Request? {
+  [tray, chicks] = arguments else return none
+  :command(:hatch_tray(try Name.of(tray), try parse_eggs(chicks)))
 }
 
 fn parse_one_name(arguments: [Str]) -> Name? {

@@ -7,7 +7,7 @@ test "a request with a word too many or too few is refused" {
     "REMOVE s1",
     "SET t1 a hen 9 now s1",
     "TURNED s1",
-    "CANDLED t1 2",
+    "CANDLED t1 7 2",
     "MOVED t1 h1",
     "HATCHED t1 7",
     "DISCARD t1",

@@ -17,4 +17,4 @@ pub type Refusal =
   | tray_finished     // It has hatched, or been discarded.
   | more_than_eggs    // The count is more than the tray has eggs.
   | machine_in_use    // It has a tray, or one has been ordered to it.
-  | nothing_due       // The tray has no candling due, or there is no task or lockdown to act on.
+  | nothing_due       // That candling isn't due, or there is no task or lockdown to act on.

@@ -78,12 +78,13 @@ spec fn names_tray(command: Command, name: Name) -> Bool {
       | :move_tray(tray, _)
       | :hatch_tray(tray, _)
       | :discard_tray(tray)
-      | :record_candling(tray, _) => tray == name
+      | :record_candling(tray, _, _) => tray == name
     else => false
   }
 }
 
-// The tray that an accepted command names is where it was reported to be.
+// The tray that an accepted command names is where it was reported to be, with the eggs that
+// were left in it.
 pub spec fn is_as_reported(before: Floor, after: Floor, command: Command) -> Bool {
   match command {
     :set_tray(name, setting, setter) =>
@@ -91,13 +92,36 @@ pub spec fn is_as_reported(before: Floor, after: Floor, command: Command) -> Boo
     :move_tray(name, to) => after.trays.get(name)?.machine == to
     :hatch_tray(name, chicks) => after.records.get(name)?.outcome == :hatched(chicks)
     :discard_tray(name) => after.records.get(name)?.outcome == :discarded
-    :record_candling(name, discarded) => before.trays.get(name) is some(tray)
+    :record_candling(name, day, discarded) => before.trays.get(name) is some(tray)
       and if discarded < tray.eggs {
         after.trays.get(name)?.machine == tray.machine
+          and after.trays.get(name)?.eggs == tray.eggs - discarded
+          and after.trays.get(name)?.candled_day == day
       } else {
         after.records.get(name)?.outcome == :discarded
       }
     else => true
+  }
+}
+
+// ## Candlings
+
+// The tray is incubating, the day is one of its species' and has come, and neither that day nor a
+// later one has been reported.
+pub spec fn awaits_candling(tray: Tray, day: Int, now: Int) -> Bool {
+  tray.stage is :incubating
+    and (day == tray.setting.species.first_candling or day == tray.setting.species.second_candling)
+    and tray.setting.at + day * 24 * 60 <= now < lockdown_of(tray)
+    and day > tray.candled_day
+}
+
+// A tray's eggs and its latest candling change only when a candling of it is reported.
+pub spec fn leaves_other_eggs(before: Floor, after: Floor, command: Command) -> Bool {
+  every name, was in before.trays {
+    (command is :record_candling(candled, _, _) and candled == name)
+      or if after.trays.get(name) is some(tray) {
+        tray.eggs == was.eggs and tray.candled_day == was.candled_day
+      }
   }
 }
 
@@ -138,12 +162,14 @@ pub spec fn needs_alert(tray: Tray, now: Int) -> Bool {
   is_past_lockdown(tray, now) and tray.stage is not :ordered(_) | :hatching
 }
 
-// The floor has the same machines, with the same trays in them, and the same records.
+// The floor has the same machines, with the same trays and eggs in them, and the same records.
 pub spec fn moves_nothing(before: Floor, after: Floor) -> Bool {
   identical(after.records, before.records) and every name: Name {
     after.machines.get(name)?.kind == before.machines.get(name)?.kind
       and after.trays.get(name)?.setting == before.trays.get(name)?.setting
       and after.trays.get(name)?.machine == before.trays.get(name)?.machine
+      and after.trays.get(name)?.eggs == before.trays.get(name)?.eggs
+      and after.trays.get(name)?.candled_day == before.trays.get(name)?.candled_day
       and is_in_hatcher(after, name) == is_in_hatcher(before, name)
   }
 }

@@ -121,10 +121,11 @@ fn may_handle(tray: Tray, now: Minute) -> Bool {
   tray.stage is :incubating and now + time_allowed <= tray.setting.lockdown()
 }
 
+// If a candling was missed, the next takes its place.
 fn candling_to_offer(tray: Tray, now: Minute) -> Days? {
   claim result == if rules.needs_care(tray, now) { rules.candling_day(tray, now) } else { none }
 
-  if may_handle(tray, now) { tray.candling_due(now) } else { none }
+  if may_handle(tray, now) { tray.candlings_due(now).last() } else { none }
 }
 
 // A setter is due once one of its trays has lain for an hour, since it was set or last turned.

@@ -1,4 +1,7 @@
-import ./helpers { bench_with, march_1 }
+import bytes
+import codec
+import ./hatchery { Hatchery }
+import ./helpers { Bench, bench_with, march_1 }
 import ./minutes { day, hour }
 
 test "a setter is turned an hour after it's loaded, and an hour after each turn" {
@@ -67,13 +70,13 @@ test "a tray is candled on each of its species' days, and the discarded eggs are
   for due in [first, second] {
     bench.wait(march_1 + due * day - 1 - bench.now)
     expect bench.send("NEXT candle") == "OK none"
-    expect bench.send("CANDLED t1 2") == "ERR nothing_due"
+    expect bench.send("CANDLED t1 {due} 2") == "ERR nothing_due"
     bench.wait(1)
     expect bench.send("NEXT candle").starts_with("OK candle tray=t1 setter=s1 day={due} ")
-    bench.accept(["CANDLED t1 2"])
+    bench.accept(["CANDLED t1 {due} 2"])
 
     // A report that's sent twice counts once.
-    expect bench.send("CANDLED t1 2") == "ERR nothing_due"
+    expect bench.send("CANDLED t1 {due} 2") == "ERR nothing_due"
   }
 
   expect bench.send("TRAY t1").contains(" eggs=5 lockdown=")
@@ -83,10 +86,67 @@ test "a candling that was missed gives way to the next, and one that leaves no e
   var bench = bench_with(["SETTER s1 9", "SET t1 a hen 9 2027-02-14T00:00:00Z s1"])
   expect bench.send("NEXT candle")
     == "OK candle tray=t1 setter=s1 day=14 until=2027-03-01T00:15:00Z"
-  expect bench.send("CANDLED t1 10") == "ERR more_than_eggs"
-  bench.accept(["CANDLED t1 9"])
+  expect bench.send("CANDLED t1 14 10") == "ERR more_than_eggs"
+  bench.accept(["CANDLED t1 14 9"])
   expect bench.send("TRAY t1").contains(" stage=discarded ")
   expect bench.send("MACHINE s1") == "OK 0"
+}
+
+test "a candling that's reported after the next has come counts as its own day" {
+  var bench = bench_with(["SETTER s1 48", "SET t1 a hen 150 2027-02-15T09:01:00Z s1"])
+  bench.wait(9 * hour)
+  expect bench.send("NEXT candle").contains(" day=7 ")
+  bench.wait(5)
+  expect bench.send("TRAY t1").contains(" candle=2027-02-22T09:01:00Z,2027-03-01T09:01:00Z ")
+  bench.accept(["CANDLED t1 7 10"])
+  expect bench.send("TRAY t1").contains(" eggs=140 candle=2027-03-01T09:01:00Z ")
+  bench.wait(10)
+  expect bench.send("NEXT candle").contains(" day=14 ")
+}
+
+test "a missed candling can't be reported once a later one has been" {
+  var bench = bench_with(["SETTER s1 48", "SET t1 a hen 150 2027-02-15T09:00:00Z s1"])
+  bench.wait(9 * hour)
+  bench.accept(["CANDLED t1 14 10"])
+  expect bench.send("CANDLED t1 7 10") == "ERR nothing_due"
+  expect bench.send("TRAY t1").contains(" eggs=140 lockdown=")
+}
+
+test "a candling report is checked for its form, its tray, its day and then its eggs" {
+  var bench = bench_with(["SETTER s1 48", "SET t1 a hen 150 2027-02-22T09:00:00Z s1"])
+  bench.wait(9 * hour)
+  for (request, reply) in [
+    ("CANDLED t1 10", "ERR bad_arguments"),
+    ("CANDLED t1 seven 10", "ERR bad_arguments"),
+    ("CANDLED t2 999 10", "ERR no_such_tray"),
+    ("CANDLED t1 14 10", "ERR nothing_due"),
+    ("CANDLED t1 6 10", "ERR nothing_due"),
+    ("CANDLED t1 0 10", "ERR nothing_due"),
+    ("CANDLED t1 9223372036854775807 10", "ERR nothing_due"),
+    ("CANDLED t1 14 151", "ERR nothing_due"),
+    ("CANDLED t1 7 151", "ERR more_than_eggs"),
+    ("CANDLED t1 7 150", "OK"),
+    ("CANDLED t1 7 150", "ERR tray_finished"),
+    ("CANDLED t1 999 1", "ERR tray_finished"),
+  ] {
+    expect (request, bench.send(request)) == (request, reply)
+  }
+
+  expect bench.send("TRAY t1").contains(" stage=discarded ")
+}
+
+test "a hatchery that was saved before reports named their day has the same candlings to do" {
+  // Three trays of 9 hen's eggs on their day 14, with none, the first and both candlings done.
+  saved = "gupl+rSBEWBgg4R1tpLn2mZEbm9uZYV3Eg1LbbfRyFHowG+hCUJzMYSZKa1CDUtOc0FhG8C+ygEJwLylAEVm"
+    + "aXJzdIV3Eg1LbbfRyFHowG+hB0JzMYSZKa1CDUtOc0FhG8C+ygEJwLylB0Rib3RohXcSDUttt9HIUejAb6EGQnMx"
+    + "hJkprUINS05zQWEbwL7KAQnAvKUOYGJCczGELC9QO8tXkaVmRG5vbmUbwL7KAUVmaXJzdBvAvsoBRGJvdGgbwL7K"
+    + "AcDwhuAJ"
+  state = bytes.try_decode<Hatchery>(codec.from_base64(saved) else panic("it's base64"))
+  var bench = Bench { state: state else panic("it can't be read"), now: march_1 + 14 * day }
+  for (tray, to_do) in [("none", 2), ("first", 1), ("both", 0)] {
+    expect bench.send("CANDLED {tray} 7 1") == if to_do == 2 { "OK" } else { "ERR nothing_due" }
+    expect bench.send("CANDLED {tray} 14 1") == if to_do > 0 { "OK" } else { "ERR nothing_due" }
+  }
 }
 
 test "the candlings that a tray missed are dropped at its lockdown" {
@@ -95,7 +155,7 @@ test "the candlings that a tray missed are dropped at its lockdown" {
   expect bench.send("NEXT candle") == "OK none"
   bench.accept(["MOVED t1 h1"])
   expect bench.send("NEXT candle") == "OK none"
-  expect bench.send("CANDLED t1 1") == "ERR nothing_due"
+  expect bench.send("CANDLED t1 14 1") == "ERR nothing_due"
   expect not bench.send("TRAY t1").contains("candle=")
 }
 
@@ -103,5 +163,5 @@ test "a missed candling can't be reported at lockdown, even before the timer has
   var bench = bench_with(["SETTER s1 9", "SET t1 a hen 9 now s1"])
   (after_lockdown, reply) = each((-1, "OK"), (0, "ERR nothing_due"))
   bench.now += 18 * day + after_lockdown
-  expect bench.send("CANDLED t1 1") == reply
+  expect bench.send("CANDLED t1 {each(7, 14)} 1") == reply
 }

@@ -62,10 +62,10 @@ pub fn Tray.candlings(self) -> List<Days> {
   )
 }
 
-// Returns the day of the candling that's due. If one was missed, the next takes its place.
-pub fn Tray.candling_due(self, now: Minute) -> Days? {
-  if @is_locked_down(now) { return none }
-  @candlings().filter(days => @setting.start_of_day(days) <= now).last()
+// Returns the days of the candlings that have come and can still be reported, in order.
+pub fn Tray.candlings_due(self, now: Minute) -> List<Days> {
+  if @is_locked_down(now) { return [] }
+  @candlings().filter(days => @setting.start_of_day(days) <= now)
 }
 
 pub type Outcome = hatched(chicks: Eggs) | discarded
