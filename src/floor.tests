@@ -1,5 +1,5 @@
-import ./helpers { bench_with }
-import ./minutes { day }
+import ./helpers { Bench, bench_with, march_1 }
+import ./minutes { day, hour }
 
 test "a tray is registered with its lot, species and setting time" {
   var bench = bench_with(["SETTER s1 2", "SET t1 lot-a hen 150 2027-02-28T10:30:00+01:00 s1"])
@@ -77,6 +77,20 @@ test "a tray ends as hatched or discarded, and its name is never used again" {
   expect bench.send("MACHINES") == "OK 2\ns1 setter 0/2\nh1 hatcher 0/1"
   expect bench.send("DISCARD t1") == "ERR tray_finished"
   expect bench.send("SET t1 b hen 9 now s1") == "ERR name_taken"
+}
+
+test "a stranded tray can be recorded as hatched from the minute of its hatch time" {
+  var bench = Bench { now: march_1 + 9 * hour }
+  bench.accept(["SETTER s1 48", "SET t1 a hen 150 2027-02-08T09:02:00Z s1"])
+  bench.wait(1)
+  expect bench.send("HATCHED t1 120") == "ERR not_in_hatcher"
+  bench.wait(1)
+  expect bench.send("HATCHED t1 151") == "ERR more_than_eggs"
+  bench.accept(["HATCHED t1 120"])
+  expect bench.send("TRAY t1")
+    == "OK t1 lot=a species=hen set=2027-02-08T09:02:00Z stage=hatched chicks=120"
+      + " ended=2027-03-01T09:02:00Z"
+  expect bench.send("MACHINE s1") == "OK 0"
 }
 
 test "only an empty machine can be removed" {
