@@ -74,6 +74,7 @@ pub fn execute(edit state: Hatchery, command: Command, now: Minute) -> Answer {
   claim if succeeds { rules.is_as_reported(old state.floor, state.floor, command) }
   claim rules.none_goes_back(old state.floor, state.floor)
   claim rules.none_enters_early(old state.floor, state.floor, now)
+  claim rules.none_hatches_early(old state.floor, state.floor, now)
   claim rules.none_locks_down_early(old state.floor, state.floor, now)
   claim rules.lockdowns_stand(old state.floor, state.floor, now)
 
@@ -92,6 +93,14 @@ pub fn execute(edit state: Hatchery, command: Command, now: Minute) -> Answer {
   // A worker who takes a tray to the hatcher that it was ordered to isn't turned away.
   claim if command is :move_tray(name, to) and (old state.floor).trays.get(name) is some(tray) {
     if tray.stage == :ordered(to) and rules.is_past_lockdown(tray, now) { succeeds }
+  }
+
+  // Chicks that are due can be recorded, whichever machine their tray is in.
+  claim if command is :hatch_tray(name, chicks) {
+    succeeds
+      == ((old state.floor).trays.get(name) is some(tray)
+        and (rules.is_in_hatcher(old state.floor, name) or now >= rules.hatch_of(tray))
+        and chicks <= tray.eggs)
   }
 
   claim if command is :record_candling(name, day, discarded) {

@@ -33,14 +33,15 @@ table Span | minutes: Int {
 }
 
 // How far a tray is past its lockdown when it's registered. Most are at the edge of some rule.
-table Age      | overdue: Int {
-  young        | -14_400
-  last_turn    | -15
-  too_late     | -14
-  due          | 0
-  day_over     | 1_440
-  over_a_day   | 1_441
-  due_to_hatch | 4_320
+table Age        | overdue: Int {
+  young          | -14_400
+  last_turn      | -15
+  too_late       | -14
+  due            | 0
+  day_over       | 1_440
+  over_a_day     | 1_441
+  nearly_hatched | 4_319
+  due_to_hatch   | 4_320
 }
 
 type Job = move | turn | candle  // In order of urgency.
@@ -232,8 +233,10 @@ fn Model.handle_tray(edit self, index: Int, step: Step) {
       tray.eggs -= 1
       if tray.eggs == 0 { tray.place = none }
     }
-    :hatch(_) => if @try_request("HATCHED {tray.name} 1", tray.place?.is_hatcher == true) {
-      tray.place = none
+    :hatch(_) => {
+      may_hatch =
+        tray.place is some(unit) and (unit.is_hatcher or now >= tray.set_at + tray.bird.hatch * day)
+      if @try_request("HATCHED {tray.name} 1", may_hatch) { tray.place = none }
     }
     else => if @try_request("DISCARD {tray.name}", tray.place is not none) { tray.place = none }
   }

@@ -20,6 +20,8 @@ pub spec fn lockdown_of(tray: Tray) -> Int {
   tray.setting.at + tray.setting.species.lockdown * 24 * 60
 }
 
+pub spec fn hatch_of(tray: Tray) -> Int { tray.setting.at + tray.setting.species.hatch * 24 * 60 }
+
 // The tray's lockdown has come, or it had begun and the clock has gone back by no more than a day.
 pub spec fn is_past_lockdown(tray: Tray, now: Int) -> Bool {
   now >= lockdown_of(tray) or (tray.stage is not :incubating and now >= lockdown_of(tray) - 24 * 60)
@@ -41,6 +43,15 @@ pub spec fn none_enters_early(before: Floor, after: Floor, now: Int) -> Bool {
   every name, _ in after.trays {
     if is_in_hatcher(after, name) and not is_in_hatcher(before, name) {
       before.trays.get(name) is some(tray) and is_past_lockdown(tray, now)
+    }
+  }
+}
+
+// A tray that's still in a setter isn't recorded as hatched before its hatch time.
+pub spec fn none_hatches_early(before: Floor, after: Floor, now: Int) -> Bool {
+  every name, tray in before.trays {
+    if after.records.get(name) is some(record) and record.outcome is :hatched(_) {
+      record.at == now and (is_in_hatcher(before, name) or now >= hatch_of(tray))
     }
   }
 }
