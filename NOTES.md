@@ -8,7 +8,7 @@
 - **Should a held task outlast a clock that's set back?** After a step back of 15 minutes or more, it's free at once, so a second worker may be given it. The alternative is to hold it for 15 minutes from the step, which delays a task that was abandoned.
 - **Must alerts go out while the disk hangs?** Once one sync has taken 30 seconds, the whole server stops until the disk answers, and alerts wait too. Avoiding that would take serving handhelds on a different core from the engine.
 - **Should a tray's turns follow it to another setter?** Turns are recorded for the setter, so a tray that's moved just before its turn, to a setter that has just had one, lies for two hours. The alternative is to record them for each tray.
-- **Should staff be able to correct a tray?** A mistyped setting can only be discarded and registered under a new name. A stranded tray that hatches in its setter can't be recorded as hatched.
+- **Should staff be able to correct a tray?** A mistyped setting can only be discarded and registered under a new name.
 
 ## Rules that must always hold
 These go by the server's clock. The questions above say where a wrong clock or a hung disk breaks one.
@@ -21,6 +21,7 @@ These go by the server's clock. The questions above say where a wrong clock or a
 6. Two workers never hold the same task at the same time.
 7. Whatever the server has confirmed is still there after a restart.
 8. No candling of a tray is ever counted twice, however often or late its report is sent again, even across a restart.
+9. A tray that's still in a setter is never recorded as hatched before its hatch time.
 
 ## Other rules
 - A tray's name stands for one setting, and is never used again, even after it has hatched. Ended trays are kept for good.
@@ -36,7 +37,7 @@ These go by the server's clock. The questions above say where a wrong clock or a
 - Within a kind, the task that has been due longest goes first, and ties go by the tray's or the setter's name. `NEXT any` prefers moves, then turns, then candlings.
 - A worker is told `OK none` only if no task of the kinds asked for is due and free.
 - Anyone may report work, whether or not they hold its task. A worker who disconnects still holds a task until it runs out.
-- Hatching isn't a task. A tray keeps its place until someone reports it as hatched or discarded.
+- Hatching isn't a task. A tray keeps its place until someone reports it as hatched or discarded. One that hatches in its setter then also gives up any place that a hatcher was keeping for it.
 - A lockdown stands if the clock is set back, unless that puts it more than a day ahead. Then the clock is taken to have been wrong, and a tray that's still in its setter goes back to being turned, and can't be moved to a hatcher.
 - If the clock is set back, a reported turn is ignored while it's an hour or more ahead, and a task is free again if it was taken 15 minutes or more ahead.
 - A connection that's silent for an hour is closed, unless it's watching.

@@ -177,9 +177,10 @@ pub fn Floor.move_tray(edit self, name: Name, to: Name, now: Minute) {
   }
 }
 
+// Chicks hatch on time even if their tray never got to a hatcher.
 pub fn Floor.hatch_tray(edit self, name: Name, chicks: Eggs, now: Minute) {
   tray = @tray(name)
-  if tray.stage is not :hatching { fail Refusal.not_in_hatcher }
+  if tray.stage is not :hatching and now < tray.setting.hatch() { fail Refusal.not_in_hatcher }
   if chicks > tray.eggs { fail Refusal.more_than_eggs }
   @finish_tray(name, :hatched(chicks), now)
 }

@@ -64,8 +64,9 @@ test "a hatcher takes trays that were set 24 hours apart, and not a minute more"
 test "a tray ends as hatched or discarded, and its name is never used again" {
   var bench =
     bench_with(["SETTER s1 2", "HATCHER h1 1", "SET t1 a hen 9 now s1", "SET t2 a hen 9 now s1"])
-  bench.now += 21 * day
+  bench.now += 21 * day - 1
   expect bench.send("HATCHED t1 8") == "ERR not_in_hatcher"
+  bench.now += 1
   bench.accept(["MOVED t1 h1"])
   expect bench.send("HATCHED t1 10") == "ERR more_than_eggs"
   bench.accept(["HATCHED t1 8", "DISCARD t2"])
@@ -91,6 +92,15 @@ test "a stranded tray can be recorded as hatched from the minute of its hatch ti
     == "OK t1 lot=a species=hen set=2027-02-08T09:02:00Z stage=hatched chicks=120"
       + " ended=2027-03-01T09:02:00Z"
   expect bench.send("MACHINE s1") == "OK 0"
+}
+
+test "a tray hatches in its setter on its species' day, even before the timer has locked it down" {
+  (kind, days) = each(("hen", 21), ("duck", 28), ("turkey", 28), ("goose", 30), ("quail", 17))
+  var bench = bench_with(["SETTER s1 1", "SET t1 a {kind} 9 now s1"])
+  bench.now += days * day - 1
+  expect bench.send("HATCHED t1 10") == "ERR not_in_hatcher"
+  bench.now += 1
+  bench.accept(["HATCHED t1 9"])
 }
 
 test "only an empty machine can be removed" {

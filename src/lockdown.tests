@@ -1,4 +1,4 @@
-import ./helpers { bench_with }
+import ./helpers { Bench, bench_with, march_1 }
 import ./minutes { day, hour }
 
 test "a tray is ordered to a hatcher at its species' lockdown, to the minute" {
@@ -44,6 +44,22 @@ test "a tray that's moved to another hatcher gives up the place that it was orde
   bench.wait(18 * day)
   bench.accept(["MOVED t1 h2"])
   expect bench.send("MACHINES") == "OK 3\ns1 setter 0/1\nh1 hatcher 0/1\nh2 hatcher 1/1"
+}
+
+test "a tray that hatches in its setter gives up its move, and its place goes to the next" {
+  var bench = Bench { now: march_1 + 9 * hour }
+  bench.accept([
+    "SETTER s1 48",
+    "HATCHER h1 1",
+    "SET t1 a hen 150 2027-02-08T09:02:00Z s1",
+    "SET t2 b hen 150 2027-02-11T09:00:00Z s1",
+  ])
+  expect bench.send("MACHINE s1") == "OK 2\nt1 ordered s1 h1\nt2 stranded"
+  bench.wait(2)
+  bench.accept(["HATCHED t1 100"])
+  expect bench.send("NEXT move") == "OK move tray=t2 from=s1 to=h1 until=2027-03-01T09:17:00Z"
+  expect bench.send("NEXT move") == "OK none"
+  expect bench.send("HATCHED t2 100") == "ERR not_in_hatcher"
 }
 
 test "the longest overdue tray goes first, and a hatcher is filled before another is begun" {

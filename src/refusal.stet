@@ -7,7 +7,7 @@ pub type Refusal =
   | no_such_machine
   | no_such_tray
   | not_a_setter
-  | not_in_hatcher
+  | not_in_hatcher  // The tray is in a setter, and its hatch time hasn't come.
   | machine_full
   | lots_too_far_apart  // The hatcher has a tray that was set over 24 hours from this one.
   | set_in_future
