@@ -400,6 +400,16 @@ test "a new watcher gets the alerts that still stand, even after a restart" {
   })
 }
 
+test "a new watcher is sent no alert for a tray that has just hatched in its setter" {
+  with_server(() => {
+    accept(["SETTER s1 48", "SET t1 a hen 150 2027-02-08T09:02:00Z s1"])
+    move_clock(2m)
+    wait(2s)
+    expect write_bytes("ann", "HATCHED t1 120\nWATCH\n", 1s).bytes() == "OK\nOK\n"
+    expect receive("ann") == ""
+  })
+}
+
 test "a tray is reported if the disk is too full to order it, and ordered once there's room" {
   with_server(() => {
     accept(["SETTER s1 8", "HATCHER h1 8", "SET t1 a hen 9 now s1"])
