@@ -410,6 +410,32 @@ test "a new watcher is sent no alert for a tray that has just hatched in its set
   })
 }
 
+test "however workers end trays at once, each is then sent the alerts that stand, and not its own" {
+  (verb, count) = each(("HATCHED", " 9"), ("DISCARD", ""))
+  is_disk_slow = each(false, true)
+  with_server(() => {
+    accept(["SETTER s1 8", "SET left a hen 9 {lockdown_ago} s1"])
+    for i in 0..3 {
+      accept(["SET t{i} a hen 9 2027-02-08T09:01:00Z s1"])
+      sign_in("worker-{i}")
+    }
+
+    move_clock(1m)
+    if is_disk_slow { set_disk_fault(:slow(300ms)) }
+    replies = simulate(only: [], () => tasks.map_index(3, i => {
+      // The turns stagger the endings, so that the timer reads the schedule among them.
+      var reply = send("worker-{i}", "TURNED s1\n".repeat(i) + "{verb} t{i}{count}\nWATCH")
+      for _ in 0..4 { reply.add(receive("worker-{i}")) }
+      reply
+    }))
+
+    for i, reply in replies {
+      expect reply.count("OK") == i + 2
+      expect reply.count("tray=left") == 1 and not reply.contains("tray=t{i}")
+    }
+  })
+}
+
 test "a tray is reported if the disk is too full to order it, and ordered once there's room" {
   with_server(() => {
     accept(["SETTER s1 8", "HATCHER h1 8", "SET t1 a hen 9 now s1"])
