@@ -33,7 +33,7 @@ These go by the server's clock. The questions above say where a wrong clock or a
 - A report for a day that can't be reported gets `nothing_due`, which comes after `no_such_tray` and `tray_finished`, and before `more_than_eggs`. A candling that discards every egg discards the tray.
 - A tray may move between setters before its lockdown, and to any hatcher that can take it from then on, even if it was ordered to another. It never goes back. Reporting a move to where it already is changes nothing.
 - Trays get hatchers longest overdue first, and each goes to the fullest that can take it. Species may share a hatcher. Trays that fell due together go in order of name.
-- A stranded tray is ordered as soon as a place comes free. Its alert is sent once to each watcher, and again after a restart. A tray is also reported if its order can't be saved, or takes over five seconds to save. While the disk is failing, alerts go by the schedule as it was last read.
+- A stranded tray is ordered as soon as a place comes free. Its alert is sent once to each watcher, and again after a restart. A tray is also reported if its order can't be saved, or takes over five seconds to save. While the disk is failing, alerts go by the schedule as it was last read. A tray gets no more alerts once `HATCHED` or `DISCARD` has been confirmed for it.
 - Within a kind, the task that has been due longest goes first, and ties go by the tray's or the setter's name. `NEXT any` prefers moves, then turns, then candlings.
 - A worker is told `OK none` only if no task of the kinds asked for is due and free.
 - Anyone may report work, whether or not they hold its task. A worker who disconnects still holds a task until it runs out.

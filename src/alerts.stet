@@ -10,12 +10,25 @@ import ./reports
 const batch_size = 100
 const alert_raised = tasks.Notify.new()
 
-pub shared port Alerts = Feed { set_forecast, stranded_at, update, last_number, batch_after }
+pub shared port Alerts = Feed {
+  set_forecast,
+  withdraw,
+  stranded_at,
+  update,
+  last_number,
+  batch_after,
+}
 
 data Alert { number: Int, about: Stranded }
 
 // Alerts are numbered in order, so a watcher only has to remember the last that it was sent.
-pub type Feed { forecast: List<Warning> = [], standing: List<Alert> = [], raised_count: Int = 0 }
+pub type Feed {
+  forecast: List<Warning> = [],
+  // The trays that have ended since the forecast was set. The next may have been read before then.
+  just_ended: Set<Name> = Set(),
+  standing: List<Alert> = [],
+  raised_count: Int = 0,
+}
   claim @raised_count >= 0
   claim every alert in @standing { 0 < alert.number <= @raised_count }
   claim every later in 0..@standing.size {
@@ -24,7 +37,17 @@ pub type Feed { forecast: List<Warning> = [], standing: List<Alert> = [], raised
 
 pub fn new() -> Feed { Feed {} }
 
-fn Feed.set_forecast(edit self, take forecast: List<Warning>) { @forecast = forecast }
+fn Feed.set_forecast(edit self, take forecast: List<Warning>) {
+  @forecast = forecast
+  @forecast.retain(warning => not @just_ended.has(warning.about.tray))
+  @just_ended.clear()
+}
+
+fn Feed.withdraw(edit self, tray: Name) {
+  @just_ended.add(tray)
+  @forecast.retain(warning => warning.about.tray != tray)
+  @standing.retain(alert => alert.about.tray != tray)
+}
 
 fn Feed.stranded_at(self, now: Minute) -> List<Stranded> { lockdown.stranded_trays(@forecast, now) }
 
@@ -66,6 +89,9 @@ fn Feed.batch_after(self, number: Int) -> List<Alert> {
 }
 
 pub fn set_forecast(take forecast: List<Warning>) { Alerts.set_forecast(forecast) }
+
+// Stops the alerts for a tray that has ended, without waiting for the next forecast.
+pub fn withdraw(tray: Name) { Alerts.withdraw(tray) }
 
 // Reports the trays that are stranded by the latest forecast. It never waits for the engine.
 pub fn publish(now: Minute) {

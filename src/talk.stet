@@ -29,8 +29,12 @@ pub fn handle_connection(edit connection: listener.Connection, staff: config.Tok
     auth_throttle.verify_token_text(tokens: staff) returned :valid(_)
   }
 
+  claim before alerts.withdraw(_) {
+    auth_throttle.verify_token_text(tokens: staff) returned :valid(_)
+  }
+
   claim never uses engine.Engine except [respond]
-  claim never uses alerts.Alerts except [alerts.watch]
+  claim never uses alerts.Alerts except [alerts.watch, alerts.withdraw]
 
   if not sign_in(edit connection, staff) { return }
 
@@ -90,7 +94,11 @@ fn sign_in(edit connection: listener.Connection, staff: config.Tokens) -> Bool {
 
 fn respond(edit connection: listener.Connection, request: Request) -> Text {
   match request {
-    :command(command) => reports.answer(engine.execute(command, minutes.now()))
+    :command(command) => {
+      answer = engine.execute(command, minutes.now())
+      if command is :hatch_tray(tray, _) | :discard_tray(tray) { alerts.withdraw(tray) }
+      reports.answer(answer)
+    }
     :next_task(kinds, patience) => {
       answer = dispatch.next_task(edit connection, kinds, patience) else return reports.no_task
       reports.answer(answer)
