@@ -1,34 +1,31 @@
 # Notes
 
 ## Open questions about the spec
-- **When does "day eighteen" begin?** Here it's 18 × 24 hours after setting, so the day of setting is day zero. A hatchery that counts from one would want lockdown a day earlier.
-- **What about a setter that still holds a tray past its lockdown?** The other trays still need turning, so a turning task lists its trays, and leaves that one out. That takes a setter whose trays can be turned separately.
-- **Which species, and on which days?** The spec gives only the hen's lockdown. The other days in README.md, and turning once an hour, are common practice, and the hatchery should confirm them.
-- **Which clock is right, when it goes back by over a day?** Here it's the new one, so that a clock that leapt ahead doesn't leave every tray unturned. But if the new one is wrong, a tray that's really past its lockdown loses its order or its alert, and is turned again. The alternative is to keep every lockdown until a person lifts it.
-- **Should a held task outlast a clock that's set back?** After a step back of 15 minutes or more, it's free at once, so a second worker may be given it. The alternative is to hold it for 15 minutes from the step, which delays a task that was abandoned.
-- **Must alerts go out while the disk hangs?** Once one sync has taken 30 seconds, the whole server stops until the disk answers, and alerts wait too. Avoiding that would take serving handhelds on a different core from the engine.
-- **Should a tray's turns follow it to another setter?** Turns are recorded for the setter, so a tray that's moved just before its turn, to a setter that has just had one, lies for two hours. The alternative is to record them for each tray.
-- **Should staff be able to correct a tray?** A mistyped setting can only be discarded and registered under a new name.
+None.
 
 ## Rules that must always hold
-These go by the server's clock. The questions above say where a wrong clock or a hung disk breaks one.
+These go by the server's clock. When it goes back by over a day, the new clock is believed.
 
 1. Nobody is told to turn a tray at or after its lockdown time, measured to the minute from setting.
 2. A hatcher never holds trays that were set more than 24 hours apart.
 3. Every tray is in exactly one machine, or else recorded as hatched or discarded.
 4. Nobody is told to candle a tray that has moved to a hatcher.
-5. At its lockdown, a tray is either ordered to a hatcher that has room for it, or reported at once.
-6. Two workers never hold the same task at the same time.
+5. At its lockdown, a tray is either ordered to a hatcher that has room for it, or reported at once. But alerts may wait while the disk has hung for over 30 seconds.
+6. Two workers never hold the same task at the same time. But when the clock goes back by 15 minutes or more, a held task may be offered again.
 7. Whatever the server has confirmed is still there after a restart.
 8. No candling of a tray is ever counted twice, however often or late its report is sent again, even across a restart.
 9. A tray that's still in a setter is never recorded as hatched before its hatch time.
 
 ## Other rules
+- The day of setting is day zero, so day eighteen begins 18 × 24 hours after setting. The species' days and hourly turning are as README.md has them.
 - A tray's name stands for one setting, and is never used again, even after it has hatched. Ended trays are kept for good.
+- A mistyped setting can't be corrected for now. It can only be discarded, and registered under a new name.
 - A tray can be registered late, but not with a setting time in the future, or once its hatch day has come. It always begins in a setter.
+- A turning task lists its trays, and leaves out those at lockdown.
 - Turning and candling tasks stop 15 minutes before a tray's lockdown, so that a worker isn't still holding one at that time.
 - A task that runs out while it's being saved isn't sent, and the worker gets `try_later`.
 - A setter is due an hour after its last reported turn, once one of the trays that need turning is an hour old.
+- Turns are recorded for the setter, so a tray that's moved between setters may miss one.
 - A candling task names only the latest day that has come. A missed day can still be reported, and `TRAY` lists it, until a later one is reported or the tray locks down. Reporting it leaves the later day due.
 - A report for a day that can't be reported gets `nothing_due`, which comes after `no_such_tray` and `tray_finished`, and before `more_than_eggs`. A candling that discards every egg discards the tray.
 - A tray may move between setters before its lockdown, and to any hatcher that can take it from then on, even if it was ordered to another. It never goes back. Reporting a move to where it already is changes nothing.
