@@ -95,10 +95,17 @@ def hand_out_tasks():
         assert len({reply.split()[2] for reply in replies}) == 100
 
 
+# These trays are all between their second candling and their lockdown.
+def report_candlings(day):
+    first = 15 * DAY
+    return ask_together([f"CANDLED {tray_name(i)} {day} 1" for i in range(first, first + 200)])
+
+
 server = start_server()
 try:
     fill()
     hand_out_tasks()
+    assert set(report_candlings(7) + report_candlings(14)) == {"OK"}
     before = whole_floor()
     for stop, exit_code in [(subprocess.Popen.kill, -9), (subprocess.Popen.terminate, 0)]:
         stop(server)
@@ -106,6 +113,7 @@ try:
         server = start_server()
         assert whole_floor() == before
         assert Handheld().ask("NEXT turn") == "OK none"
+        assert set(report_candlings(7) + report_candlings(14)) == {"ERR nothing_due"}
 finally:
     server.kill()
     server.wait()
