@@ -45,11 +45,12 @@ fn Feed.set_forecast(edit self, take forecast: List<Warning>) {
 
 fn Feed.withdraw(edit self, tray: Name) {
   @just_ended.add(tray)
-  @forecast.retain(warning => warning.about.tray != tray)
   @standing.retain(alert => alert.about.tray != tray)
 }
 
-fn Feed.stranded_at(self, now: Minute) -> List<Stranded> { lockdown.stranded_trays(@forecast, now) }
+fn Feed.stranded_at(self, now: Minute) -> List<Stranded> {
+  lockdown.stranded_trays(@forecast, now).filter(about => not @just_ended.has(about.tray))
+}
 
 // Drops the alerts of trays that are no longer stranded, and returns the trays that are new.
 fn Feed.update(edit self, stranded: [Stranded]) -> List<Stranded> {
