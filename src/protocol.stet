@@ -77,7 +77,7 @@ fn parse_next(arguments: [Str]) -> Request? {
   :next_task(kinds, 1s * seconds)
 }
 
-// A day that isn't one of the tray's is left for the floor to refuse, however large it is.
+// The day is any Int, since one that isn't a candling day gets `nothing_due` from the floor.
 fn parse_candling(arguments: [Str]) -> Request? {
   [tray, day, discarded] = arguments else return none
   :command(:record_candling(try Name.of(tray), try day.parse_digits(10), try parse_eggs(discarded)))
