@@ -11,10 +11,13 @@ These go by the server's clock. When it goes back by over a day, the new clock i
 3. Every tray is in exactly one machine, or else recorded as hatched or discarded.
 4. Nobody is told to candle a tray that has moved to a hatcher.
 5. At its lockdown, a tray is either ordered to a hatcher that has room for it, or reported at once. But alerts may wait while the disk has hung for over 30 seconds.
-6. Two workers never hold the same task at the same time. But when the clock goes back by 15 minutes or more, a held task may be offered again.
+6. Two workers never hold the same task at the same time. But when the clock goes back by a task's whole time or more (15 minutes, or two hours for a cleaning), a held task may be offered again.
 7. Whatever the server has confirmed is still there after a restart.
 8. No candling of a tray is ever counted twice, however often or late its report is sent again, even across a restart.
 9. A tray that's still in a setter is never recorded as hatched before its hatch time.
+10. Once a hatcher is dirty, no tray enters it or has a place kept in it until it has been emptied and reported clean, even across a restart.
+11. Nobody is told to pull a tray before its hatch time, or to clean a hatcher that holds a tray.
+12. A tray that loses its place in a hatcher is either ordered to another or reported at once, as at its lockdown.
 
 ## Other rules
 - The day of setting is day zero, so day eighteen begins 18 × 24 hours after setting. The species' days and hourly turning are as README.md has them.
@@ -23,6 +26,7 @@ These go by the server's clock. When it goes back by over a day, the new clock i
 - A tray can be registered late, but not with a setting time in the future, or once its hatch day has come. It always begins in a setter.
 - A turning task lists its trays, and leaves out those at lockdown.
 - Turning and candling tasks stop 15 minutes before a tray's lockdown, so that a worker isn't still holding one at that time.
+- Move tasks stop 15 minutes before a tray's hatch time, so that nobody is moving it while someone else pulls it. Its order and its alerts stand, and `MOVED` is still accepted.
 - A task that runs out while it's being saved isn't sent, and the worker gets `try_later`.
 - A setter is due an hour after its last reported turn, once one of the trays that need turning is an hour old.
 - Turns are recorded for the setter, so a tray that's moved between setters may miss one.
@@ -30,11 +34,16 @@ These go by the server's clock. When it goes back by over a day, the new clock i
 - A report for a day that can't be reported gets `nothing_due`, which comes after `no_such_tray` and `tray_finished`, and before `more_than_eggs`. A candling that discards every egg discards the tray.
 - A tray may move between setters before its lockdown, and to any hatcher that can take it from then on, even if it was ordered to another. It never goes back. Reporting a move to where it already is changes nothing.
 - Trays get hatchers longest overdue first, and each goes to the fullest that can take it. Species may share a hatcher. Trays that fell due together go in order of name.
-- A stranded tray is ordered as soon as a place comes free. Its alert is sent once to each watcher, and again after a restart. A tray is also reported if its order can't be saved, or takes over five seconds to save. While the disk is failing, alerts go by the schedule as it was last read. A tray gets no more alerts once `HATCHED` or `DISCARD` has been confirmed for it.
-- Within a kind, the task that has been due longest goes first, and ties go by the tray's or the setter's name. `NEXT any` prefers moves, then turns, then candlings.
+- A stranded tray is ordered as soon as a place comes free. Its alert is sent once to each watcher, and again after a restart, or if it gets a place and then loses it. A tray is also reported if its order can't be saved, or takes over five seconds to save. While the disk is failing, alerts go by the schedule as it was last read. A tray gets no more alerts once `HATCHED` or `DISCARD` has been confirmed for it.
+- Within a kind, the task that has been due longest goes first, and ties go by the tray's or the machine's name. `NEXT any` prefers moves, then turns, hatches, cleanings and candlings.
 - A worker is told `OK none` only if no task of the kinds asked for is due and free.
-- Anyone may report work, whether or not they hold its task. A worker who disconnects still holds a task until it runs out.
-- Hatching isn't a task. A tray keeps its place until someone reports it as hatched or discarded. One that hatches in its setter then also gives up any place that a hatcher was keeping for it.
+- Anyone may report work, whether or not they hold its task. A task is held until it runs out, even if its worker disconnects or the work is reported sooner. So a hatcher that's dirty again within two hours of a cleaning task waits that long for the next.
+- From the minute of its hatch time, every tray has a hatch task, in a hatcher or a setter, until someone reports it as hatched or discarded. One that hatches in its setter then also gives up any place that a hatcher was keeping for it, and leaves that hatcher clean.
+- A hatcher becomes dirty when a tray in it is recorded as hatched, however early, or is discarded or moved out at or after its hatch time. Setters never do.
+- Trays that are in a dirty hatcher may stay. Those that were ordered to it lose their places at once, and queue with the stranded trays. A move task that's held for one stays held.
+- `MOVED` into a dirty hatcher gets `needs_cleaning`, which comes after `before_lockdown`, and before `machine_full` and `lots_too_far_apart`. `REMOVE` gets `machine_in_use` while it holds a tray, and then `needs_cleaning`.
+- A dirty hatcher has a cleaning task from the minute that its last tray leaves. It stays dirty, and keeps that task, whatever the clock does.
+- `CLEANED` is refused with `no_such_machine`, `not_a_hatcher`, `nothing_due` if it isn't dirty, and `machine_in_use` if it holds a tray, in that order.
 - A lockdown stands if the clock is set back, unless that puts it more than a day ahead. Then the clock is taken to have been wrong, and a tray that's still in its setter goes back to being turned, and can't be moved to a hatcher.
-- If the clock is set back, a reported turn is ignored while it's an hour or more ahead, and a task is free again if it was taken 15 minutes or more ahead.
+- If the clock is set back, a reported turn is ignored while it's an hour or more ahead, and a task is free again if it was taken 15 minutes or more ahead, or two hours for a cleaning.
 - A connection that's silent for an hour is closed, unless it's watching.
