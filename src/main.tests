@@ -166,6 +166,18 @@ test "a waiting worker gets a task when the clock makes it due, or when another'
   })
 }
 
+test "workers wait in line to pull a hatch" {
+  with_server(() => {
+    accept(["SETTER s1 8", "HATCHER h1 8", "SET t1 a hen 9 2027-02-08T09:30:00Z s1", "MOVED t1 h1"])
+    for worker in ["first", "second"] { join_line(worker, "hatch") }
+    move_clock(29m)
+    expect receive("first") == ""
+    move_clock(1m)
+    expect receive("first") == "OK hatch tray=t1 machine=h1 until=2027-03-01T09:45:00Z"
+    expect receive("second") == ""
+  })
+}
+
 test "a worker who takes any task gets moves, then turns, then candlings" {
   with_server(() => {
     accept(["SETTER s1 8", "HATCHER h1 8", "SET young a hen 9 2027-02-20T00:00:00Z s1"])

@@ -40,11 +40,13 @@ table Age        | overdue: Int {
   due            | 0
   day_over       | 1_440
   over_a_day     | 1_441
+  last_move      | 4_305
+  past_moving    | 4_306
   nearly_hatched | 4_319
   due_to_hatch   | 4_320
 }
 
-type Job = move | turn | candle  // In order of urgency.
+type Job = move | turn | hatch | candle  // In order of urgency.
 
 // The day that a candling report names. Each is a hen's or a quail's.
 table ReportedDay | days: Int {
@@ -101,6 +103,8 @@ fn Unit.kind(self) -> Str {
 }
 
 fn Entry.lockdown(self) -> Int { @set_at + @bird.lockdown * day }
+
+fn Entry.hatch(self) -> Int { @set_at + @bird.hatch * day }
 
 fn Entry.is_in_setter(self) -> Bool { @place is some(unit) and not unit.is_hatcher }
 
@@ -186,8 +190,7 @@ fn Model.take_step(edit self, step: Step) {
         place: unit,
       }
 
-      is_allowed =
-        not unit.is_hatcher and @has_place(unit, tray) and now < tray.set_at + bird.hatch * day
+      is_allowed = not unit.is_hatcher and @has_place(unit, tray) and now < tray.hatch()
       request = "SET {tray.name} lot {bird.name} 2 {timestamp(tray.set_at)} {unit.name}"
       if @try_request(request, is_allowed) { @trays.push(tray) }
     }
@@ -234,8 +237,7 @@ fn Model.handle_tray(edit self, index: Int, step: Step) {
       if tray.eggs == 0 { tray.place = none }
     }
     :hatch(_) => {
-      may_hatch =
-        tray.place is some(unit) and (unit.is_hatcher or now >= tray.set_at + tray.bird.hatch * day)
+      may_hatch = tray.place is some(unit) and (unit.is_hatcher or now >= tray.hatch())
       if @try_request("HATCHED {tray.name} 1", may_hatch) { tray.place = none }
     }
     else => if @try_request("DISCARD {tray.name}", tray.place is not none) { tray.place = none }
@@ -273,9 +275,18 @@ fn Model.due_tasks(self) -> List<DueTask> {
       })
     }
 
+    for tray in inside.filter(tray => now >= tray.hatch()) {
+      due.push(DueTask {
+        job: :hatch,
+        since: tray.hatch(),
+        subject: tray.name,
+        wording: "hatch tray={tray.name} machine={unit.name}",
+      })
+    }
+
     for tray in inside {
       to = tray.order else continue
-      if not tray.is_locked_down(now) { continue }
+      if not tray.is_locked_down(now) or tray.hatch() - now < 15 { continue }
       due.push(DueTask {
         job: :move,
         since: tray.lockdown(),

@@ -20,7 +20,7 @@ test "a request with a word too many or too few is refused" {
 }
 
 test "the other requests take no more than their own words" {
-  request = each("MACHINES s1", "WATCH s1", "NEXT", "NEXT hatch", "NEXT any 1 2")
+  request = each("MACHINES s1", "WATCH s1", "NEXT", "NEXT pull", "NEXT any 1 2")
   expect parse(request, march_1) fails :bad_arguments
 }
 

@@ -36,6 +36,7 @@ pub fn answer(answer: Answer) -> Text {
   instruction = match task {
     :move(tray, from, to) => "move tray={tray} from={from} to={to}"
     :turn(setter, names) => "turn setter={setter} trays={names.sorted().join(",")}"
+    :hatch(tray, machine) => "hatch tray={tray} machine={machine}"
     :candle(tray, setter, day) => "candle tray={tray} setter={setter} day={day}"
   }
 

@@ -214,7 +214,9 @@ pub spec fn is_due(floor: Floor, kind: Kind, subject: Name, now: Int) -> Bool {
     :move => floor.trays.get(subject) is some(tray)
       and tray.stage is :ordered(_)
       and is_past_lockdown(tray, now)
+      and now + 15 <= hatch_of(tray)
     :turn => is_turn_due(floor, subject, now)
+    :hatch => floor.trays.get(subject) is some(tray) and now >= hatch_of(tray)
     :candle => floor.trays.get(subject) is some(tray)
       and needs_care(tray, now)
       and candling_day(tray, now) is not none
@@ -227,10 +229,13 @@ pub spec fn is_right_task(task: Task, floor: Floor, now: Int) -> Bool {
     :move(name, from, to) => floor.trays.get(name) is some(tray)
       and tray.machine == from
       and is_past_lockdown(tray, now)
+      and now + 15 <= hatch_of(tray)
       and floor.machines.get(to) is some(hatcher)
       and hatcher.kind is :hatcher
       and hatcher.places.has(name)
     :turn(setter, names) => names.size > 0 and lists_trays_to_turn(names, floor, setter, now)
+    :hatch(name, machine) =>
+      floor.trays.get(name) is some(tray) and tray.machine == machine and now >= hatch_of(tray)
     :candle(name, setter, day) => floor.trays.get(name) is some(tray)
       and tray.machine == setter
       and floor.machines.get(setter)?.kind == :setter

@@ -12,11 +12,12 @@ const turn_interval = hour
 // A worker has this many minutes for a task, and then it's offered again if it's still due.
 pub const time_allowed = 15
 
-pub type Kind = move | turn | candle  // In order of urgency.
+pub type Kind = move | turn | hatch | candle  // In order of urgency.
 
 pub type Task =
   | move(tray: Name, from: Name, to: Name)
   | turn(setter: Name, trays: List<Name>)
+  | hatch(tray: Name, machine: Name)
   | candle(tray: Name, setter: Name, day: Days)
 
 // A task is known by its kind and its subject, which is a setter for a turn, and otherwise a tray.
@@ -24,6 +25,7 @@ pub fn Task.key(self) -> (Kind, Name) {
   match self {
     :move(tray, _, _) => (:move, tray)
     :turn(setter, _) => (:turn, setter)
+    :hatch(tray, _) => (:hatch, tray)
     :candle(tray, _, _) => (:candle, tray)
   }
 }
@@ -75,10 +77,12 @@ fn Schedule.offers(self, floor: Floor, kind: Kind, now: Minute) -> List<(Int, Na
 
   var due: List<(Int, Name)> = match kind {
     :move => floor.trays.filter_map((name, tray) => {
-      is_due = tray.stage is :ordered(_) and tray.is_locked_down(now)
-      if is_due { (tray.setting.lockdown(), name) } else { none }
+      if may_move(tray, now) { (tray.setting.lockdown(), name) } else { none }
     })
     :turn => floor.machines.filter_map((name, _) => (try turn_due_since(floor, name, now), name))
+    :hatch => floor.trays.filter_map((name, tray) => {
+      if tray.setting.hatch() <= now { (tray.setting.hatch(), name) } else { none }
+    })
     :candle => floor.trays.filter_map((name, tray) => {
       (tray.setting.start_of_day(try candling_to_offer(tray, now)), name)
     })
@@ -109,11 +113,19 @@ fn describe(floor: Floor, kind: Kind, subject: Name, now: Minute) -> Task? {
     :turn => :turn(subject, floor.trays.filter_map((name, tray) => {
       if tray.machine == subject and may_handle(tray, now) { name } else { none }
     }))
+    :hatch => :hatch(subject, (try floor.trays.get(subject)).machine)
     :candle => {
       tray = try floor.trays.get(subject)
       :candle(subject, tray.machine, try candling_to_offer(tray, now))
     }
   }
+}
+
+// A move has to be over by the hatch time, when another worker may be sent to pull the tray.
+fn may_move(tray: Tray, now: Minute) -> Bool {
+  tray.stage is :ordered(_)
+    and tray.is_locked_down(now)
+    and now + time_allowed <= tray.setting.hatch()
 }
 
 // A tray is left alone unless the worker would be done with it by its lockdown.

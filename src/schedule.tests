@@ -63,6 +63,46 @@ test "each order is a move task, longest overdue first, until the move is report
   expect bench.send("NEXT move") == "OK none"
 }
 
+test "a tray is pulled from the minute of its hatch time, wherever it is, until that's reported" {
+  (kind, days) = each(("hen", 21), ("duck", 28), ("turkey", 28), ("goose", 30), ("quail", 17))
+  (machine, report) = (each("s1", "h1"), each("HATCHED t1 9", "DISCARD t1"))
+  var bench = bench_with(["SETTER s1 1", "HATCHER h1 1", "SET t1 a {kind} 9 now s1"])
+  bench.now += days * day - 1
+  bench.accept(["MOVED t1 {machine}"])
+  expect bench.send("NEXT hatch") == "OK none"
+
+  for wait in [1, 15] {
+    bench.wait(wait)
+    expect bench.send("NEXT hatch")
+      == "OK hatch tray=t1 machine={machine} until={minutes.format(bench.now + 15)}"
+    expect bench.send("NEXT hatch") == "OK none"
+  }
+
+  bench.accept([report])
+  bench.wait(15)
+  expect bench.send("NEXT hatch") == "OK none"
+}
+
+test "no move task outlasts a tray's hatch time, and the longest overdue hatch is pulled first" {
+  var bench = Bench { now: march_1 + 9 * hour }
+  bench.accept([
+    "SETTER s1 48",
+    "HATCHER h1 2",
+    "SET t1 a hen 150 2027-02-08T09:15:00Z s1",
+    "SET t2 a hen 150 2027-02-08T09:14:00Z s1",
+  ])
+  expect bench.send("MACHINE h1") == "OK 2\nt1 ordered s1 h1\nt2 ordered s1 h1"
+  expect bench.send("NEXT move") == "OK move tray=t1 from=s1 to=h1 until=2027-03-01T09:15:00Z"
+  expect bench.send("NEXT move") == "OK none"
+
+  bench.wait(15)
+  expect bench.send("NEXT any") == "OK hatch tray=t2 machine=s1 until=2027-03-01T09:30:00Z"
+  expect bench.send("NEXT any") == "OK hatch tray=t1 machine=s1 until=2027-03-01T09:30:00Z"
+  bench.accept(["HATCHED t1 100", "HATCHED t2 100"])
+  expect bench.send("MACHINES") == "OK 2\ns1 setter 0/48\nh1 hatcher 0/2"
+  expect bench.send("NEXT any") == "OK none"
+}
+
 test "a tray is candled on each of its species' days, and the discarded eggs are taken off" {
   (kind, first, second) =
     each(("hen", 7, 14), ("duck", 7, 21), ("turkey", 10, 21), ("goose", 10, 21), ("quail", 6, 11))
