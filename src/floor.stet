@@ -27,8 +27,8 @@ pub type Floor {
   claim every method {
     every name, record in old @records { @records.get(name) == record }
   }
-  // Each tray has a place in its machine, and in any hatcher that it's ordered to. There are no
-  // others.
+  // Each tray has a place in its machine, and in any hatcher that it's ordered to, which is clean.
+  // There are no others.
   claim every name, tray in @trays {
     @machines.get(tray.machine) is some(machine)
       and machine.places.get(name) == tray.setting.at
@@ -38,6 +38,7 @@ pub type Floor {
     if tray.stage is :ordered(to) {
       @machines.get(to) is some(machine)
         and machine.kind is :hatcher
+        and machine.condition is :clean
         and machine.places.get(name) == tray.setting.at
     }
   }
@@ -65,6 +66,7 @@ pub fn Floor.remove_machine(edit self, name: Name) {
 
   machine = @machines.get(name) else fail Refusal.no_such_machine
   if not machine.places.is_empty() { fail Refusal.machine_in_use }
+  if machine.condition is :dirty(_) { fail Refusal.needs_cleaning }
   @machines.swap_remove(name)
 }
 
@@ -73,6 +75,34 @@ pub fn Floor.record_turn(edit self, setter: Name, now: Minute) {
 
   edit machine = @machines.get(setter) else fail Refusal.no_such_machine
   machine.record_turn(now)
+}
+
+pub fn Floor.record_cleaning(edit self, hatcher: Name) {
+  edit machine = @machines.get(hatcher) else fail Refusal.no_such_machine
+  machine.record_cleaning()
+}
+
+// A tray has just left that machine. If it leaves a hatcher dirty, the trays that were ordered
+// there are stranded.
+fn Floor.record_exit(edit self, from: Name, has_hatched: Bool, now: Minute) {
+  require @machines.has(from)
+
+  machine = @machines[from]
+  if machine.kind is :setter or (machine.condition is :clean and not has_hatched) { return }
+  for name in @trays_ordered_to(from) {
+    @machines[from].release(name)
+    @trays[name].stage = :stranded
+  }
+
+  @machines[from].make_dirty(now)
+}
+
+fn Floor.trays_ordered_to(self, machine: Name) -> List<Name> {
+  require @machines.has(machine)
+
+  @machines[machine].places.filter_map((name, _) => {
+    if @trays[name].machine != machine { name } else { none }
+  })
 }
 
 // ## Trays
@@ -175,6 +205,8 @@ pub fn Floor.move_tray(edit self, name: Name, to: Name, now: Minute) {
     machine: to,
     stage: if is_hatcher { :hatching } else { :incubating },
   }
+
+  @record_exit(tray.machine, now >= tray.setting.hatch(), now)
 }
 
 // Chicks hatch on time even if their tray never got to a hatcher.
@@ -195,6 +227,7 @@ fn Floor.finish_tray(edit self, name: Name, outcome: Outcome, now: Minute) {
   if tray.stage is :ordered(hatcher) { @machines[hatcher].release(name) }
   @trays.swap_remove(name)
   @records[name] = Record { setting: tray.setting, outcome, at: now }
+  @record_exit(tray.machine, outcome is :hatched(_) or now >= tray.setting.hatch(), now)
 }
 
 // ## What follows from the floor's claims

@@ -58,7 +58,7 @@ test "a hatcher takes trays that were set 24 hours apart, and not a minute more"
     "MOVED first h1",
   ])
   expect bench.send("MOVED last h1") == "ERR lots_too_far_apart"
-  bench.accept(["HATCHED first 9", "MOVED last h1"])
+  bench.accept(["DISCARD first", "MOVED last h1"])
 }
 
 test "a tray ends as hatched or discarded, and its name is never used again" {
@@ -75,7 +75,7 @@ test "a tray ends as hatched or discarded, and its name is never used again" {
   expect bench.send("TRAY t1")
     == "OK t1 {setting} stage=hatched chicks=8 ended=2027-03-22T00:00:00Z"
   expect bench.send("TRAY t2") == "OK t2 {setting} stage=discarded ended=2027-03-22T00:00:00Z"
-  expect bench.send("MACHINES") == "OK 2\ns1 setter 0/2\nh1 hatcher 0/1"
+  expect bench.send("MACHINES") == "OK 2\ns1 setter 0/2\nh1 hatcher 0/1 dirty"
   expect bench.send("DISCARD t1") == "ERR tray_finished"
   expect bench.send("SET t1 b hen 9 now s1") == "ERR name_taken"
 }
@@ -108,4 +108,55 @@ test "only an empty machine can be removed" {
   expect bench.send("REMOVE s1") == "ERR machine_in_use"
   bench.accept(["DISCARD t1", "REMOVE s1"])
   expect bench.send("REMOVE s1") == "ERR no_such_machine"
+}
+
+// ## Dirty hatchers
+
+test "a hatcher is dirty after any hatch, and after a discard or a move from the tray's hatch time" {
+  (request, is_always_dirty) =
+    each(("HATCHED t1 0", true), ("DISCARD t1", false), ("MOVED t1 h2", false))
+  after_hatch = each(-3 * day, -1, 0)
+  var bench = bench_with(["SETTER s1 1", "HATCHER h1 1", "HATCHER h2 1", "SET t1 a hen 9 now s1"])
+  bench.wait(21 * day + after_hatch)
+  bench.accept(["MOVED t1 h1", "MOVED t1 h1", request])
+  bench.wait(each(0, -400 * day, 400 * day))
+
+  flag = if is_always_dirty or after_hatch == 0 { " dirty" } else { "" }
+  listing = bench.send("MACHINES")
+  expect listing.starts_with("OK 3\ns1 setter 0/1\nh1 hatcher 0/1{flag}\nh2 ")
+  expect not listing.ends_with("dirty")
+}
+
+test "a dirty hatcher keeps its trays and takes no others, until it's emptied and cleaned" {
+  var bench = bench_with([
+    "SETTER s1 9",
+    "HATCHER h1 2",
+    "SET t1 a hen 9 2027-02-08T01:00:00Z s1",
+    "SET t2 a hen 9 2027-02-08T01:00:00Z s1",
+    "SET far b hen 9 2027-02-11T00:00:00Z s1",
+    "SET young c hen 9 now s1",
+    "MOVED t1 h1",
+    "MOVED t2 h1",
+  ])
+  for (request, reply) in [
+    ("CLEANED h9", "ERR no_such_machine"),
+    ("CLEANED s1", "ERR not_a_hatcher"),
+    ("CLEANED h1", "ERR nothing_due"),
+    ("HATCHED t1 9", "OK"),
+    ("MOVED young h1", "ERR before_lockdown"),
+    ("MOVED far h1", "ERR needs_cleaning"),
+    ("MOVED t2 h1", "OK"),
+    ("REMOVE h1", "ERR machine_in_use"),
+    ("CLEANED h1", "ERR machine_in_use"),
+    ("DISCARD t2", "OK"),
+    ("REMOVE h1", "ERR needs_cleaning"),
+    ("MACHINE h1", "OK 0"),
+    ("CLEANED h1", "OK"),
+    ("MACHINE h1", "OK 1\nfar ordered s1 h1"),
+    ("CLEANED h1", "ERR nothing_due"),
+    ("DISCARD far", "OK"),
+    ("REMOVE h1", "OK"),
+  ] {
+    expect (request, bench.send(request)) == (request, reply)
+  }
 }

@@ -28,6 +28,7 @@ pub type Command =
   | discard_tray(name: Name)
   | record_turn(setter: Name)
   | record_candling(name: Name, day: Int, discarded: Eggs)
+  | record_cleaning(hatcher: Name)
   | take_task(schedule.Kind)
   | tick  // Time has passed.
 
@@ -125,6 +126,7 @@ pub fn execute(edit state: Hatchery, command: Command, now: Minute) -> Answer {
     :discard_tray(name) => state.floor.discard_tray(name, now)
     :record_turn(setter) => state.floor.record_turn(setter, now)
     :record_candling(name, day, discarded) => state.floor.record_candling(name, day, discarded, now)
+    :record_cleaning(hatcher) => state.floor.record_cleaning(hatcher)
     :take_task(kind) => {
       task = state.schedule.take_task(state.floor, kind, now) else fail Refusal.nothing_due
       return :assigned(task, now + schedule.time_allowed)
@@ -150,7 +152,8 @@ pub fn execute(edit state: Hatchery, command: Command, now: Minute) -> Answer {
 
 fn may_free_a_hatcher(command: Command) -> Bool {
   match command {
-    :add_machine(..) | :move_tray(..) | :hatch_tray(..) | :discard_tray(_) => true
+    :add_machine(..) | :move_tray(..) | :hatch_tray(..) | :discard_tray(_) | :record_cleaning(_) =>
+      true
     :remove_machine(_)
       | :set_tray(..)
       | :record_turn(_)

@@ -33,7 +33,7 @@ test "a stranded tray is ordered as soon as a place comes free" {
   (requests, hatcher) = each<(List<Text>, Text)>(
     (["HATCHER h2 1"], "h2"),
     (["DISCARD t1"], "h1"),
-    (["MOVED t1 h1", "HATCHED t1 9"], "h1"),
+    (["MOVED t1 h1", "HATCHED t1 9", "CLEANED h1"], "h1"),
   )
   for request in requests { bench.accept([request]) }
   expect bench.send("TRAY t2").contains("stage=ordered machine=s1 to={hatcher} ")
@@ -74,6 +74,33 @@ test "the longest overdue tray goes first, and a hatcher is filled before anothe
     "SET third c hen 9 2027-02-10T07:00:00Z s1",
   ])
   expect bench.send("MACHINE h2") == "OK 2\nlater ordered s1 h2\nthird ordered s1 h2"
+}
+
+test "trays that lose their places queue with the stranded, longest overdue first" {
+  var bench = bench_with([
+    "SETTER s1 9",
+    "HATCHER h1 3",
+    "SET inside a hen 9 2027-02-10T00:00:00Z s1",
+    "MOVED inside h1",
+    "SET third a hen 9 2027-02-10T03:00:00Z s1",
+    "SET first a hen 9 2027-02-10T01:00:00Z s1",
+    "SET second a hen 9 2027-02-10T02:00:00Z s1",
+    "HATCHED inside 9",
+  ])
+  for tray in ["first", "second", "third"] {
+    expect bench.send("TRAY {tray}").contains(" stage=stranded ")
+    bench.accept(["HATCHER for-{tray} 1"])
+    expect bench.send("MACHINE for-{tray}") == "OK 1\n{tray} ordered s1 for-{tray}"
+  }
+}
+
+test "a tray that loses its place is ordered to another hatcher at once, and its move stays held" {
+  var bench = bench_with(["SETTER s1 9", "HATCHER h1 2", "SET t1 a hen 9 2027-02-10T00:00:00Z s1"])
+  bench.accept(["MOVED t1 h1", "SET t2 a hen 9 2027-02-10T00:00:00Z s1", "HATCHER h2 2"])
+  expect bench.send("NEXT move") == "OK move tray=t2 from=s1 to=h1 until=2027-03-01T00:15:00Z"
+  bench.accept(["HATCHED t1 9"])
+  expect bench.send("MACHINE s1") == "OK 1\nt2 ordered s1 h2"
+  expect bench.send("NEXT move") == "OK none"
 }
 
 test "a lockdown stands if the clock is set back by up to a day" {

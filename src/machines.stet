@@ -7,13 +7,18 @@ import ./refusal { Refusal }
 pub type Kind = setter | hatcher
 pub type Capacity = Int where 1 <= it <= 2_000  // In trays.
 
+// A dirty hatcher keeps the time when a tray last left it, since its cleaning is due from then.
+pub type Condition = clean | dirty(last_exit: Minute)
+
 pub type Machine {
   pub readonly kind: Kind,
   pub readonly capacity: Capacity,
   // The setting time of each tray that's here, or that has been ordered here.
   pub readonly places: Map<Name, Minute> = Map(),
   pub readonly turned_at: Minute? = none,
+  pub readonly condition: Condition = :clean,
 }
+  claim if @kind is :setter { @condition is :clean }
   claim @places.size <= @capacity
   // allow(slow-guard): a machine has at most 2,000 places.
   claim if @kind is :hatcher {
@@ -28,6 +33,7 @@ pub fn Machine.new(kind: Kind, capacity: Capacity) -> Machine { Machine { kind, 
 
 // Says why there's no place for one more tray that was set at that time, if there isn't.
 pub fn Machine.refusal(self, set_at: Minute) -> Refusal? {
+  if @condition is :dirty(_) { return :needs_cleaning }
   if @places.size >= @capacity { return :machine_full }
   if @kind is :hatcher and @places.any((_, other) => (other - set_at).abs() > day) {
     return :lots_too_far_apart
@@ -48,4 +54,17 @@ pub fn Machine.release(edit self, tray: Name) { @places.swap_remove(tray) }
 pub fn Machine.record_turn(edit self, now: Minute) {
   if @kind is not :setter { fail Refusal.not_a_setter }
   @turned_at = now
+}
+
+pub fn Machine.make_dirty(edit self, last_exit: Minute) {
+  require @kind is :hatcher
+
+  @condition = :dirty(last_exit)
+}
+
+pub fn Machine.record_cleaning(edit self) {
+  if @kind is not :hatcher { fail Refusal.not_a_hatcher }
+  if @condition is :clean { fail Refusal.nothing_due }
+  if not @places.is_empty() { fail Refusal.machine_in_use }
+  @condition = :clean
 }

@@ -645,3 +645,49 @@ test "when lots too far apart are moved to one hatcher at once, only one gets in
     expect replies.sorted() == ["ERR lots_too_far_apart", "OK"]
   })
 }
+
+// ## Dirty hatchers
+
+// A hen's tray that was set then is due to hatch half an hour into the scene.
+const nearly_hatched = "2027-02-08T09:30:00Z"
+
+// The first leaves a snapshot, and the second only a log.
+fn restart() {
+  if each(true, false) { send_sigterm() } else { power_loss() }
+  start_again()
+}
+
+test "a hatcher is still dirty after a restart, and a waiting worker gets a move once it's cleaned" {
+  with_server(() => {
+    accept(["SETTER s1 48", "HATCHER h1 2", "SET t1 a hen 150 {nearly_hatched} s1", "MOVED t1 h1"])
+    accept(["SET t2 b hen 150 {lockdown_ago} s1", "HATCHED t1 120"])
+    restart()
+    expect send("ann", "TRAY t2").contains(" stage=stranded ")
+    expect send("ann", "MOVED t2 h1") == "ERR needs_cleaning"
+    expect send("ann", "REMOVE h1") == "ERR needs_cleaning"
+
+    join_line("bo", "move")
+    accept(["CLEANED h1"])
+    expect receive("bo") == "OK move tray=t2 from=s1 to=h1 until=2027-03-01T09:15:00Z"
+  })
+}
+
+test "whatever fails as one worker pulls a hatch and another moves a tray in, no place is kept" {
+  with_server(() => {
+    accept(["SETTER s1 8", "HATCHER h1 8", "SET t1 a hen 9 {nearly_hatched} s1", "MOVED t1 h1"])
+    accept(["SET t2 a hen 9 {nearly_hatched} s1"])
+    requests = ["HATCHED t1 9", "MOVED t2 h1"]
+    for i in 0..2 { sign_in("worker-{i}") }
+    replies = simulate(() => tasks.map_index(2, i => send("worker-{i}", requests[i])))
+
+    sign_in("bo")
+    was_pulled = send("bo", "TRAY t1").contains(" stage=hatched ")
+    tray = send("bo", "TRAY t2")
+    expect send("bo", "MACHINES").ends_with(" dirty") == was_pulled
+    expect tray.contains(" stage=hatching ")
+      or tray.contains(if was_pulled { " stage=stranded " } else { " stage=ordered " })
+    if replies[0] == "OK" { expect was_pulled }
+    if replies[1] == "OK" { expect tray.contains(" stage=hatching ") }
+    if replies[1] == "ERR needs_cleaning" { expect tray.contains(" stage=stranded ") }
+  })
+}

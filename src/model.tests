@@ -70,6 +70,7 @@ type Step =
   | hatch(Pick)
   | discard(Pick)
   | turn(Unit)
+  | clean(Unit)
   | take_task(Job)
   | take_all_tasks
   | restart
@@ -93,6 +94,7 @@ data Model {
   units: Set<Unit> = Set(),     // Those that are on the floor.
   trays: List<Entry> = [],
   turned_at: Map<Unit, Int> = Map(),
+  dirty: Set<Unit> = Set(),
   taken_at: Map<(Job, Text), Int> = Map(),
 }
 
@@ -136,6 +138,7 @@ fn Model.occupants(self, unit: Unit) -> List<Entry> {
 fn Model.has_place(self, unit: Unit, tray: Entry) -> Bool {
   others = @occupants(unit).filter(other => other.name != tray.name)
   @units.has(unit)
+    and (tray.place == unit or not @dirty.has(unit))
     and others.size < unit.capacity
     and (not unit.is_hatcher or others.all(other => (other.set_at - tray.set_at).abs() <= day))
 }
@@ -177,7 +180,8 @@ fn Model.take_step(edit self, step: Step) {
       if @try_request(request, not @units.has(unit)) { @units.add(unit) }
     }
     :remove(unit) => {
-      if @try_request("REMOVE {unit.name}", @units.has(unit) and @occupants(unit).is_empty()) {
+      is_allowed = @units.has(unit) and @occupants(unit).is_empty() and not @dirty.has(unit)
+      if @try_request("REMOVE {unit.name}", is_allowed) {
         @units.swap_remove(unit)
         @turned_at.swap_remove(unit)
       }
@@ -209,6 +213,10 @@ fn Model.take_step(edit self, step: Step) {
     :turn(unit) => {
       is_allowed = @units.has(unit) and not unit.is_hatcher
       if @try_request("TURNED {unit.name}", is_allowed) { @turned_at[unit] = now }
+    }
+    :clean(unit) => {
+      is_allowed = @dirty.has(unit) and @occupants(unit).is_empty()
+      if @try_request("CLEANED {unit.name}", is_allowed) { @dirty.swap_remove(unit) }
     }
     :take_task(job) => _ = @take_task(job)
     :take_all_tasks => while @take_task(none) {}
@@ -244,7 +252,14 @@ fn Model.handle_tray(edit self, index: Int, step: Step) {
   }
 
   if not tray.is_in_setter() { tray.order = none }
-  @trays[index] = tray
+  origin = replace(edit @trays[index], tray).place
+  if origin is some(unit) and unit.is_hatcher and tray.place != unit {
+    if step is :hatch(_) or now >= tray.hatch() { @dirty.add(unit) }
+  }
+
+  for edit other in @trays {
+    if other.order is some(unit) and @dirty.has(unit) { other.order = none }
+  }
 }
 
 fn Model.due_tasks(self) -> List<DueTask> {
@@ -348,7 +363,11 @@ fn Model.check_every_tray(edit self) {
 }
 
 fn Model.check_every_machine(edit self) {
-  rows = @units.map(unit => "{unit.name} {unit.kind()} {@occupants(unit).size}/{unit.capacity}")
+  rows = @units.map(unit => {
+    row = "{unit.name} {unit.kind()} {@occupants(unit).size}/{unit.capacity}"
+    if @dirty.has(unit) { "{row} dirty" } else { row }
+  })
+
   expect @bench.send("MACHINES").split('\n').map(row => "{row}").sorted()
     == (rows + ["OK {rows.size}"]).sorted()
 }

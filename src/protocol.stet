@@ -36,6 +36,7 @@ pub fn parse(line: [u8], now: Minute) -> Request {
     "MOVED" => parse_move(arguments)
     "HATCHED" => parse_hatch(arguments)
     "DISCARD" => parse_one_name(arguments).map(tray => Request.command(:discard_tray(tray)))
+    "CLEANED" => parse_one_name(arguments).map(name => Request.command(:record_cleaning(name)))
     else => fail Refusal.unknown_command
   }
 

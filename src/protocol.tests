@@ -11,6 +11,7 @@ test "a request with a word too many or too few is refused" {
     "MOVED t1 h1",
     "HATCHED t1 7",
     "DISCARD t1",
+    "CLEANED h1",
     "TRAY t1",
     "MACHINE s1",
   )

@@ -12,7 +12,8 @@ pub type Report = machines | machine(Name) | tray(Name)
 pub fn write(floor: Floor, report: Report) -> Text {
   match report {
     :machines => listing(floor.machines.map((name, machine) => {
-      "{name} {machine.kind.name} {machine.places.size}/{machine.capacity}"
+      flag = if machine.condition is :dirty(_) { " dirty" } else { "" }
+      "{name} {machine.kind.name} {machine.places.size}/{machine.capacity}{flag}"
     }))
     :machine(name) => {
       machine = floor.machines.get(name) else return refusal(:no_such_machine)

@@ -146,10 +146,12 @@ pub spec fn lockdowns_match_clock(floor: Floor, now: Int) -> Bool {
   }
 }
 
-// The machine is a hatcher with a free place, and has no tray that was set over 24 hours away.
+// The machine is a clean hatcher with a free place, and has no tray that was set over 24 hours
+// away.
 pub spec fn has_room(floor: Floor, hatcher: Name, set_at: Int) -> Bool {
   floor.machines.get(hatcher) is some(machine)
     and machine.kind is :hatcher
+    and machine.condition is :clean
     and machine.places.size < machine.capacity
     and every _, other in machine.places { other - 24 * 60 <= set_at <= other + 24 * 60 }
 }
