@@ -59,7 +59,7 @@ pub fn execute(edit state: Hatchery, command: Command, now: Minute) -> Answer {
       and identical(state.floor, old state.floor)
       and rules.is_due(state.floor, task.key().0, task.key().1, now)
       and rules.is_right_task(task, state.floor, now)
-      and until == now + 15
+      and until == now + rules.hold_of(task.key().0)
   }
 
   // Whoever asks gets a task if one is due and nobody has it.
@@ -83,7 +83,7 @@ pub fn execute(edit state: Hatchery, command: Command, now: Minute) -> Answer {
   claim rules.keeps_held_tasks(old state.schedule, state.schedule, now)
   claim if succeeds and result is :assigned(task, _) {
     state.schedule.taken_at.get(task.key()) == now
-      and not rules.is_held((old state.schedule).taken_at.get(task.key()), now)
+      and not rules.is_held(task.key().0, (old state.schedule).taken_at.get(task.key()), now)
   }
 
   // After a tick or any other change to the floor, no tray's lockdown has been overlooked.
@@ -129,7 +129,7 @@ pub fn execute(edit state: Hatchery, command: Command, now: Minute) -> Answer {
     :record_cleaning(hatcher) => state.floor.record_cleaning(hatcher)
     :take_task(kind) => {
       task = state.schedule.take_task(state.floor, kind, now) else fail Refusal.nothing_due
-      return :assigned(task, now + schedule.time_allowed)
+      return :assigned(task, now + kind.time_allowed)
     }
     :tick => {}
   }

@@ -657,6 +657,80 @@ fn restart() {
   start_again()
 }
 
+test "a hatch is pulled, and its hatcher's cleaning is held for two hours, even across a restart" {
+  with_server(() => {
+    accept(["SETTER s1 48", "HATCHER h1 2", "SET t1 a hen 150 {nearly_hatched} s1", "MOVED t1 h1"])
+    move_clock(29m)
+    expect send("ann", "NEXT hatch") == "OK none"
+    move_clock(1m)
+    expect send("ann", "NEXT hatch") == "OK hatch tray=t1 machine=h1 until=2027-03-01T09:45:00Z"
+    expect send("ann", "NEXT hatch") == "OK none"
+    accept(["HATCHED t1 120"])
+    expect send("ann", "MACHINES") == "OK 2\ns1 setter 0/48\nh1 hatcher 0/2 dirty"
+    expect send("ann", "NEXT any") == "OK clean hatcher=h1 until=2027-03-01T11:30:00Z"
+
+    move_clock(119m)
+    restart()
+    expect send("ann", "NEXT clean") == "OK none"
+    move_clock(1m)
+    expect send("ann", "NEXT clean") == "OK clean hatcher=h1 until=2027-03-01T13:30:00Z"
+    accept(["CLEANED h1"])
+    expect send("ann", "MACHINES") == "OK 2\ns1 setter 0/48\nh1 hatcher 0/2"
+    expect send("ann", "CLEANED h1") == "ERR nothing_due"
+  })
+}
+
+test "workers wait in line to clean a hatcher, until its last tray has left" {
+  with_server(() => {
+    accept(["SETTER s1 8", "HATCHER h1 8"])
+    for tray in ["t1", "t2"] {
+      accept(["SET {tray} a hen 9 {lockdown_ago} s1", "MOVED {tray} h1"])
+    }
+
+    for worker in ["first", "second"] { join_line(worker, "clean") }
+    accept(["HATCHED t1 9"])
+    expect receive("first") == ""
+    accept(["HATCHED t2 9"])
+    expect receive("first") == "OK clean hatcher=h1 until=2027-03-01T11:00:00Z"
+    expect receive("second") == ""
+  })
+}
+
+// Leaves a turn, a hatch, a cleaning and a candling due, at 09:01.
+fn begin_busy_minute() {
+  accept(["SETTER s1 48"])
+  expect send("ann", "CLEANED h9") == "ERR no_such_machine"
+  expect send("ann", "CLEANED s1") == "ERR not_a_hatcher"
+  accept(["HATCHER h1 1", "SET t1 a hen 150 2027-02-08T09:01:00Z s1", "MOVED t1 h1"])
+  accept(["HATCHED t1 120", "SET t2 a hen 150 2027-02-08T09:01:00Z s1"])
+  accept(["SET t3 b hen 150 2027-02-22T09:00:00Z s1"])
+  move_clock(1m)
+}
+
+const busy_minute_replies: List<Text> = [
+  "OK turn setter=s1 trays=t3 until=2027-03-01T09:16:00Z",
+  "OK hatch tray=t2 machine=s1 until=2027-03-01T09:16:00Z",
+  "OK clean hatcher=h1 until=2027-03-01T11:01:00Z",
+  "OK candle tray=t3 setter=s1 day=7 until=2027-03-01T09:16:00Z",
+  "OK none",
+]
+
+test "a worker who takes any task gets hatches and then cleanings, between turns and candlings" {
+  with_server(() => {
+    begin_busy_minute()
+    for reply in busy_minute_replies { expect send("ann", "NEXT any") == reply }
+  })
+}
+
+test "workers who ask at once never get the same hatch or cleaning" {
+  with_server(() => {
+    begin_busy_minute()
+    for i in 0..5 { sign_in("worker-{i}") }
+    replies = simulate(only: [], () => tasks.map_index(5, i => send("worker-{i}", "NEXT any")))
+    expect replies.sorted() == busy_minute_replies.sorted()
+  })
+}
+
 test "a hatcher is still dirty after a restart, and a waiting worker gets a move once it's cleaned" {
   with_server(() => {
     accept(["SETTER s1 48", "HATCHER h1 2", "SET t1 a hen 150 {nearly_hatched} s1", "MOVED t1 h1"])

@@ -46,7 +46,14 @@ table Age        | overdue: Int {
   due_to_hatch   | 4_320
 }
 
-type Job = move | turn | hatch | candle  // In order of urgency.
+// These are in order of urgency, with the minutes that each is held for.
+table Job | hold: Int {
+  move    | 15
+  turn    | 15
+  hatch   | 15
+  clean   | 120
+  candle  | 15
+}
 
 // The day that a candling report names. Each is a hen's or a quail's.
 table ReportedDay | days: Int {
@@ -95,6 +102,7 @@ data Model {
   trays: List<Entry> = [],
   turned_at: Map<Unit, Int> = Map(),
   dirty: Set<Unit> = Set(),
+  left_at: Map<Unit, Int> = Map(),  // When a tray last left each hatcher.
   taken_at: Map<(Job, Text), Int> = Map(),
 }
 
@@ -254,6 +262,7 @@ fn Model.handle_tray(edit self, index: Int, step: Step) {
   if not tray.is_in_setter() { tray.order = none }
   origin = replace(edit @trays[index], tray).place
   if origin is some(unit) and unit.is_hatcher and tray.place != unit {
+    @left_at[unit] = now
     if step is :hatch(_) or now >= tray.hatch() { @dirty.add(unit) }
   }
 
@@ -290,6 +299,15 @@ fn Model.due_tasks(self) -> List<DueTask> {
       })
     }
 
+    if @dirty.has(unit) and inside.is_empty() {
+      due.push(DueTask {
+        job: :clean,
+        since: @left_at[unit],
+        subject: unit.name,
+        wording: "clean hatcher={unit.name}",
+      })
+    }
+
     for tray in inside.filter(tray => now >= tray.hatch()) {
       due.push(DueTask {
         job: :hatch,
@@ -319,7 +337,7 @@ fn Model.take_task(edit self, wanted: Job?) -> Bool {
   now = @bench.now
   reply = @bench.send("NEXT {wanted?.name else "any"}")
   var held = @taken_at
-  held.retain((_, taken) => taken - 15 < now < taken + 15)
+  held.retain(((job, _), taken) => taken - job.hold < now < taken + job.hold)
   on_offer = @due_tasks().filter(
     task => (wanted is none or wanted == task.job) and not held.has((task.job, task.subject))
   )
@@ -329,7 +347,7 @@ fn Model.take_task(edit self, wanted: Job?) -> Bool {
     return false
   }
 
-  expect reply == "OK {first.wording} until={timestamp(now + 15)}"
+  expect reply == "OK {first.wording} until={timestamp(now + first.job.hold)}"
   @taken_at = held
   @taken_at[(first.job, first.subject)] = now
   true
@@ -372,7 +390,7 @@ fn Model.check_every_machine(edit self) {
     == (rows + ["OK {rows.size}"]).sorted()
 }
 
-test "the hatchery agrees with a plain list of trays" (steps: List<Step>) {
+fn check_shift(steps: [Step]) {
   var model = Model {}
   for unit in [Unit.s1, :s2, :h1, :h2] { model.take_step(:add(unit)) }
 
@@ -383,4 +401,22 @@ test "the hatchery agrees with a plain list of trays" (steps: List<Step>) {
   }
 
   model.take_step(:take_all_tasks)
+}
+
+test "the hatchery agrees with a plain list of trays" (steps: List<Step>) { check_shift(steps) }
+
+// Few random shifts get as far as a hatch, so this one begins with a tray in each hatcher, and two
+// more that are ordered to the larger.
+test "it agrees from the eve of a hatch too" (age: Age, steps: List<Step>) {
+  check_shift(
+    [
+      Step.set(:hen, :nearly_hatched, :s1),
+      :move(0, :h2),
+      :set(:hen, :nearly_hatched, :s1),
+      :move(0, :h1),
+      :set(:hen, :last_move, :s1),
+      :set(:hen, :past_moving, :s2),
+      :set(:hen, age, :s2),
+    ] + steps
+  )
 }

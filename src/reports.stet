@@ -38,6 +38,7 @@ pub fn answer(answer: Answer) -> Text {
     :move(tray, from, to) => "move tray={tray} from={from} to={to}"
     :turn(setter, names) => "turn setter={setter} trays={names.sorted().join(",")}"
     :hatch(tray, machine) => "hatch tray={tray} machine={machine}"
+    :clean(hatcher) => "clean hatcher={hatcher}"
     :candle(tray, setter, day) => "candle tray={tray} setter={setter} day={day}"
   }
 

@@ -31,6 +31,10 @@ pub spec fn is_in_hatcher(floor: Floor, name: Name) -> Bool {
   floor.trays.get(name) is some(tray) and floor.machines.get(tray.machine)?.kind == :hatcher
 }
 
+pub spec fn holds_no_tray(floor: Floor, machine: Name) -> Bool {
+  every _, tray in floor.trays { tray.machine != machine }
+}
+
 // A tray leaves the hatchers only by being hatched or discarded.
 pub spec fn none_goes_back(before: Floor, after: Floor) -> Bool {
   every name, _ in before.trays {
@@ -219,6 +223,9 @@ pub spec fn is_due(floor: Floor, kind: Kind, subject: Name, now: Int) -> Bool {
       and now + 15 <= hatch_of(tray)
     :turn => is_turn_due(floor, subject, now)
     :hatch => floor.trays.get(subject) is some(tray) and now >= hatch_of(tray)
+    :clean => floor.machines.get(subject) is some(machine)
+      and machine.condition is :dirty(_)
+      and machine.places.size == 0
     :candle => floor.trays.get(subject) is some(tray)
       and needs_care(tray, now)
       and candling_day(tray, now) is not none
@@ -238,6 +245,8 @@ pub spec fn is_right_task(task: Task, floor: Floor, now: Int) -> Bool {
     :turn(setter, names) => names.size > 0 and lists_trays_to_turn(names, floor, setter, now)
     :hatch(name, machine) =>
       floor.trays.get(name) is some(tray) and tray.machine == machine and now >= hatch_of(tray)
+    :clean(hatcher) =>
+      floor.machines.get(hatcher)?.kind == :hatcher and holds_no_tray(floor, hatcher)
     :candle(name, setter, day) => floor.trays.get(name) is some(tray)
       and tray.machine == setter
       and floor.machines.get(setter)?.kind == :setter
@@ -253,13 +262,19 @@ spec fn lists_trays_to_turn(names: [Name], floor: Floor, setter: Name, now: Int)
   }
 }
 
-// A task that was taken at `taken` is that worker's for 15 minutes, even if the clock has been set
-// back by less than that.
-pub spec fn is_held(taken: Int?, now: Int) -> Bool { taken is some(at) and at - 15 < now < at + 15 }
+pub spec fn hold_of(kind: Kind) -> Int {
+  if kind is :clean { 2 * 60 } else { 15 }
+}
+
+// A task that was taken at `taken` is that worker's for its whole hold, even if the clock has been
+// set back by less than that.
+pub spec fn is_held(kind: Kind, taken: Int?, now: Int) -> Bool {
+  taken is some(at) and at - hold_of(kind) < now < at + hold_of(kind)
+}
 
 pub spec fn keeps_held_tasks(before: Schedule, after: Schedule, now: Int) -> Bool {
   every key, taken in before.taken_at {
-    if is_held(taken, now) { after.taken_at.get(key) == taken }
+    if is_held(key.0, taken, now) { after.taken_at.get(key) == taken }
   }
 }
 
@@ -270,7 +285,8 @@ pub spec fn is_on_offer(
   subject: Name,
   now: Int,
 ) -> Bool {
-  is_due(floor, kind, subject, now) and not is_held(schedule.taken_at.get((kind, subject)), now)
+  is_due(floor, kind, subject, now)
+    and not is_held(kind, schedule.taken_at.get((kind, subject)), now)
 }
 
 pub spec fn has_offer(schedule: Schedule, floor: Floor, kind: Kind, now: Int) -> Bool {

@@ -1,6 +1,7 @@
 // Works out which tasks are due from what's on the floor, and remembers which have been handed out.
 import bytes { Bytes }
 import ./floor { Floor }
+import ./machines { Machine }
 import ./minutes { Minute, hour }
 import ./names { Name }
 import ./rules
@@ -9,23 +10,30 @@ import ./trays { Tray }
 
 const turn_interval = hour
 
-// A worker has this many minutes for a task, and then it's offered again if it's still due.
-pub const time_allowed = 15
-
-pub type Kind = move | turn | hatch | candle  // In order of urgency.
+// These are in order of urgency. A worker has that many minutes for a task, and then it's offered
+// again if it's still due.
+pub table Kind | time_allowed: Int {
+  move         | 15
+  turn         | 15
+  hatch        | 15
+  clean        | 120
+  candle       | 15
+}
 
 pub type Task =
   | move(tray: Name, from: Name, to: Name)
   | turn(setter: Name, trays: List<Name>)
   | hatch(tray: Name, machine: Name)
+  | clean(hatcher: Name)
   | candle(tray: Name, setter: Name, day: Days)
 
-// A task is known by its kind and its subject, which is a setter for a turn, and otherwise a tray.
+// A task is known by its kind and its subject, which is a tray or a machine.
 pub fn Task.key(self) -> (Kind, Name) {
   match self {
     :move(tray, _, _) => (:move, tray)
     :turn(setter, _) => (:turn, setter)
     :hatch(tray, _) => (:hatch, tray)
+    :clean(hatcher) => (:clean, hatcher)
     :candle(tray, _, _) => (:candle, tray)
   }
 }
@@ -54,14 +62,15 @@ pub fn Schedule.take_task(edit self, floor: Floor, kind: Kind, now: Minute) -> T
 
   // Nobody else has the task, and the tasks that others do have stay theirs.
   claim if result is some(task) {
-    @taken_at.get(task.key()) == now and not rules.is_held((old @taken_at).get(task.key()), now)
+    @taken_at.get(task.key()) == now
+      and not rules.is_held(kind, (old @taken_at).get(task.key()), now)
   }
 
   claim rules.keeps_held_tasks(old self, self, now)
 
   (_, subject) = try @offers(floor, kind, now).min()
   task = describe(floor, kind, subject, now) else panic("a task that's on offer is due")
-  @taken_at.retain((_, taken) => is_running(taken, now))
+  @taken_at.retain((key, taken) => is_running(key.0, taken, now))
   @taken_at[(kind, subject)] = now
   task
 }
@@ -83,6 +92,7 @@ fn Schedule.offers(self, floor: Floor, kind: Kind, now: Minute) -> List<(Int, Na
     :hatch => floor.trays.filter_map((name, tray) => {
       if tray.setting.hatch() <= now { (tray.setting.hatch(), name) } else { none }
     })
+    :clean => floor.machines.filter_map((name, machine) => (try cleaning_due_since(machine), name))
     :candle => floor.trays.filter_map((name, tray) => {
       (tray.setting.start_of_day(try candling_to_offer(tray, now)), name)
     })
@@ -93,11 +103,13 @@ fn Schedule.offers(self, floor: Floor, kind: Kind, now: Minute) -> List<(Int, Na
 }
 
 fn Schedule.is_taken(self, kind: Kind, subject: Name, now: Minute) -> Bool {
-  @taken_at.get((kind, subject)) is some(taken) and is_running(taken, now)
+  @taken_at.get((kind, subject)) is some(taken) and is_running(kind, taken, now)
 }
 
 // If the clock was set back, `taken` may be far ahead, and the task mustn't be held until then.
-fn is_running(taken: Minute, now: Minute) -> Bool { (now - taken).abs() < time_allowed }
+fn is_running(kind: Kind, taken: Minute, now: Minute) -> Bool {
+  (now - taken).abs() < kind.time_allowed
+}
 
 fn describe(floor: Floor, kind: Kind, subject: Name, now: Minute) -> Task? {
   claim if rules.is_due(floor, kind, subject, now) {
@@ -111,9 +123,10 @@ fn describe(floor: Floor, kind: Kind, subject: Name, now: Minute) -> Task? {
       :move(subject, tray.machine, hatcher)
     }
     :turn => :turn(subject, floor.trays.filter_map((name, tray) => {
-      if tray.machine == subject and may_handle(tray, now) { name } else { none }
+      if tray.machine == subject and may_handle(tray, :turn, now) { name } else { none }
     }))
     :hatch => :hatch(subject, (try floor.trays.get(subject)).machine)
+    :clean => :clean(subject)
     :candle => {
       tray = try floor.trays.get(subject)
       :candle(subject, tray.machine, try candling_to_offer(tray, now))
@@ -125,19 +138,19 @@ fn describe(floor: Floor, kind: Kind, subject: Name, now: Minute) -> Task? {
 fn may_move(tray: Tray, now: Minute) -> Bool {
   tray.stage is :ordered(_)
     and tray.is_locked_down(now)
-    and now + time_allowed <= tray.setting.hatch()
+    and now + Kind.move.time_allowed <= tray.setting.hatch()
 }
 
 // A tray is left alone unless the worker would be done with it by its lockdown.
-fn may_handle(tray: Tray, now: Minute) -> Bool {
-  tray.stage is :incubating and now + time_allowed <= tray.setting.lockdown()
+fn may_handle(tray: Tray, kind: Kind, now: Minute) -> Bool {
+  tray.stage is :incubating and now + kind.time_allowed <= tray.setting.lockdown()
 }
 
 // If a candling was missed, the next takes its place.
 fn candling_to_offer(tray: Tray, now: Minute) -> Days? {
   claim result == if rules.needs_care(tray, now) { rules.candling_day(tray, now) } else { none }
 
-  if may_handle(tray, now) { tray.candlings_due(now).last() } else { none }
+  if may_handle(tray, :candle, now) { tray.candlings_due(now).last() } else { none }
 }
 
 // A setter is due once one of its trays has lain for an hour, since it was set or last turned.
@@ -147,7 +160,11 @@ fn turn_due_since(floor: Floor, setter: Name, now: Minute) -> Int? {
 
   machine = floor.machines[setter]
   first_set = try machine.places
-    .filter_map((name, set_at) => if may_handle(floor.trays[name], now) { set_at } else { none })
+    .filter_map((name, set_at) => if may_handle(floor.trays[name], :turn, now) {
+      set_at
+    } else {
+      none
+    })
     .min()
   lying_since = match machine.turned_at {
     // A turn that's further ahead was timed by a clock that has since been set back.
@@ -157,4 +174,10 @@ fn turn_due_since(floor: Floor, setter: Name, now: Minute) -> Int? {
 
   due = lying_since + turn_interval
   if due <= now { due } else { none }
+}
+
+// This doesn't ask the clock, so that setting it back can't leave a hatcher idle.
+fn cleaning_due_since(machine: Machine) -> Int? {
+  :dirty(last_exit) = machine.condition else return none
+  if machine.places.is_empty() { last_exit } else { none }
 }

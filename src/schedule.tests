@@ -205,3 +205,113 @@ test "a missed candling can't be reported at lockdown, even before the timer has
   bench.now += 18 * day + after_lockdown
   expect bench.send("CANDLED t1 {each(7, 14)} 1") == reply
 }
+
+// ## Cleaning
+
+test "a hatcher that a tray leaves from its hatch time is cleaned, and ties go by name" {
+  var bench = Bench { now: march_1 + 9 * hour }
+  bench.accept(["SETTER s1 48", "HATCHER h1 2"])
+  bench.accept(["SET t1 a hen 150 2027-02-08T09:30:00Z s1", "MOVED t1 h1"])
+  bench.wait(29)
+  bench.accept(["DISCARD t1"])
+  expect bench.send("MACHINES") == "OK 2\ns1 setter 0/48\nh1 hatcher 0/2"
+
+  bench.accept(["SET t2 a hen 150 2027-02-08T09:30:00Z s1", "MOVED t2 h1", "HATCHER h2 2"])
+  bench.wait(1)
+  bench.accept(["MOVED t2 h2"])
+  expect bench.send("MACHINES").ends_with("\nh1 hatcher 0/2 dirty\nh2 hatcher 1/2")
+  bench.accept(["DISCARD t2"])
+  expect bench.send("MACHINES").ends_with("\nh1 hatcher 0/2 dirty\nh2 hatcher 0/2 dirty")
+  expect bench.send("NEXT clean") == "OK clean hatcher=h1 until=2027-03-01T11:30:00Z"
+  expect bench.send("NEXT clean") == "OK clean hatcher=h2 until=2027-03-01T11:30:00Z"
+}
+
+test "a cleaning is due from when the last tray left, however it left, even if the clock goes back" {
+  var bench = bench_with(["SETTER s1 9", "HATCHER h1 2", "HATCHER h2 1", "HATCHER spare 1"])
+  for (tray, hatcher) in [("t1", "h1"), ("t2", "h1"), ("t3", "h2")] {
+    bench.accept(["SET {tray} a hen 9 2027-02-10T00:00:00Z s1", "MOVED {tray} {hatcher}"])
+  }
+
+  bench.accept(["HATCHED t1 9"])
+  expect bench.send("NEXT clean") == "OK none"
+  for request in ["HATCHED t3 9", each("HATCHED t2 9", "DISCARD t2", "MOVED t2 spare")] {
+    bench.wait(1)
+    bench.accept([request])
+  }
+
+  bench.wait(each(0, -400 * day))
+  expect bench.send("NEXT clean").starts_with("OK clean hatcher=h2 ")
+  expect bench.send("NEXT clean").starts_with("OK clean hatcher=h1 ")
+}
+
+test "a cleaning is held for two hours, while other tasks come and go and if it's reported sooner" {
+  var bench = bench_with(["SETTER s1 9", "HATCHER h1 1"])
+  for tray in ["t1", "t2"] { bench.accept(["SET {tray} a hen 9 2027-02-10T00:00:00Z s1"]) }
+  bench.accept(["MOVED t1 h1", "HATCHED t1 9"])
+  expect bench.send("NEXT clean") == "OK clean hatcher=h1 until=2027-03-01T02:00:00Z"
+
+  bench.wait(hour)
+  bench.accept(["CLEANED h1"])
+  expect bench.send("NEXT any").starts_with("OK move tray=t2 ")
+  bench.accept(["MOVED t2 h1", "HATCHED t2 9"])
+  bench.wait(hour - 1)
+  expect bench.send("NEXT clean") == "OK none"
+  bench.wait(1)
+  expect bench.send("NEXT clean") == "OK clean hatcher=h1 until=2027-03-01T04:00:00Z"
+}
+
+test "a hatchery that was saved before hatchers were cleaned has none dirty, and its tasks held" {
+  // A tray has hatched in h2. A move, a turn and a candling were all taken at 09:00.
+  saved = "gupl+rSBEWBmYsBfGENkdWUb3MDKAWLAMUNCczEb3MDKAWLAQaVFeW91bmcb3MDKAYOEdbaS59pkQ2R1ZYV3"
+    + "Eg1LbbfRyFHowd9OQmgxCUJzMYSZKa1CDUtOc0FhG5xbygEJwLylAEV5b3VuZ4V3Eg1LbbfRyFHowG+hCUJzMYSZKa1C"
+    + "DUtOc0FiG3yZygEJwLylAGJEZG9uZYOtQgiB0cgb3MDKAcHMfAmEmSmtQg1LTnNBYRvaSsoBCcC8pWZCczGELC9QO8tX"
+    + "kaVkQ2R1ZRucW8oBRXlvdW5nG3yZygHA8IbgGDBCaDGELC9QO8tXkaViQ2R1ZRucW8oBwG4g4AJCaDKELC9QO8tXkaVg"
+    + "wG4g4AE="
+  state = bytes.try_decode<Hatchery>(codec.from_base64(saved) else panic("it's base64"))
+  var bench = Bench { state: state else panic("it can't be read"), now: march_1 + 9 * hour + 14 }
+  expect bench.send("MACHINES") == "OK 3\ns1 setter 2/48\nh1 hatcher 1/2\nh2 hatcher 0/1"
+  expect bench.send("NEXT any") == "OK none"
+  bench.wait(1)
+  for task in ["move tray=due ", "turn setter=s1 ", "candle tray=young ", "none"] {
+    expect bench.send("NEXT any").starts_with("OK {task}")
+  }
+}
+
+// Does each task that's on offer, and returns the trays that were pulled.
+fn do_every_task(edit bench: Bench) -> List<Text> {
+  var pulled = List<Text>()
+  loop {
+    reply = bench.send("NEXT any")
+    report = match reply.words().map(word => word.cut('=').1 else word) {
+      ["OK", "move", tray, _, to, _] => "MOVED {tray} {to}"
+      ["OK", "turn", setter, _, _] => "TURNED {setter}"
+      ["OK", "candle", tray, _, days, _] => "CANDLED {tray} {days} 1"
+      ["OK", "clean", hatcher, _] => "CLEANED {hatcher}"
+      ["OK", "hatch", tray, _, _] => {
+        pulled.push(tray)
+        "HATCHED {tray} 100"
+      }
+      else => return pulled
+    }
+
+    bench.accept([report])
+  }
+}
+
+fn lot_set_at(hours: Int) -> List<Text> { List.filled_by(4, i => "t{hours}-{i}") }
+
+test "over six weeks with every task done, each tray hatches on its day and none is stranded" {
+  var bench = bench_with(["SETTER s1 48", "HATCHER h1 4", "HATCHER h2 4"])
+  for hours in 0..42 * 24 {
+    // A lot of four trays is set every other day.
+    if hours % 48 == 0 {
+      for tray in lot_set_at(hours) { bench.accept(["SET {tray} a hen 150 now s1"]) }
+    }
+
+    set_at = hours - 21 * 24
+    is_hatch = set_at >= 0 and set_at % 48 == 0
+    expect do_every_task(edit bench) == if is_hatch { lot_set_at(set_at) } else { [] }
+    expect not bench.send("MACHINE s1").contains("stranded")
+    bench.wait(hour)
+  }
+}
