@@ -11,8 +11,11 @@ const batch_size = 100
 const alert_raised = tasks.Notify.new()
 
 pub shared port Alerts = Feed {
+  begin_reading,
   set_forecast,
   withdraw,
+  count_raised,
+  renew,
   stranded_at,
   update,
   last_number,
@@ -26,6 +29,8 @@ pub type Feed {
   forecast: List<Warning> = [],
   // The trays that have ended since the forecast was set. The next may have been read before then.
   just_ended: Set<Name> = Set(),
+  // The trays that have lost their places since the latest reading began, so it may miss them.
+  just_displaced: Map<Name, Warning> = Map(),
   standing: List<Alert> = [],
   raised_count: Int = 0,
 }
@@ -37,10 +42,19 @@ pub type Feed {
 
 pub fn new() -> Feed { Feed {} }
 
+fn Feed.begin_reading(edit self) { @just_displaced.clear() }
+
 fn Feed.set_forecast(edit self, take forecast: List<Warning>) {
   @forecast = forecast
+  @add_displaced_to_forecast()
   @forecast.retain(warning => not @just_ended.has(warning.about.tray))
   @just_ended.clear()
+}
+
+fn Feed.add_displaced_to_forecast(edit self) {
+  if @just_displaced.is_empty() { return }
+  @forecast.retain(warning => not @just_displaced.has(warning.about.tray))
+  @forecast.append(@just_displaced.values())
 }
 
 fn Feed.withdraw(edit self, tray: Name) {
@@ -48,8 +62,23 @@ fn Feed.withdraw(edit self, tray: Name) {
   @standing.retain(alert => alert.about.tray != tray)
 }
 
-fn Feed.stranded_at(self, now: Minute) -> List<Stranded> {
-  lockdown.stranded_trays(@forecast, now).filter(about => not @just_ended.has(about.tray))
+fn Feed.stranded_at(self, now: Minute) -> List<Stranded> { @stranded_among(@forecast, now) }
+
+fn Feed.stranded_among(self, warnings: [Warning], now: Minute) -> List<Stranded> {
+  lockdown.stranded_trays(warnings, now).filter(about => not @just_ended.has(about.tray))
+}
+
+fn Feed.count_raised(self) -> Int { @raised_count }
+
+// Raises alerts for trays that a command has displaced, and returns those that are new. One of the
+// first `raised_before` is from before its tray had the place, so it doesn't count.
+fn Feed.renew(edit self, displaced: [Warning], raised_before: Int, now: Minute) -> List<Stranded> {
+  for warning in displaced { @just_displaced[warning.about.tray] = warning }
+  @add_displaced_to_forecast()
+
+  names = Set<Name>.of(displaced.map(warning => warning.about.tray))
+  @standing.retain(alert => alert.number > raised_before or not names.has(alert.about.tray))
+  @raise(@stranded_among(displaced, now))
 }
 
 // Drops the alerts of trays that are no longer stranded, and returns the trays that are new.
@@ -66,7 +95,11 @@ fn Feed.update(edit self, stranded: [Stranded]) -> List<Stranded> {
 
   current = Set<Name>.of(stranded.map(each => each.tray))
   @standing.retain(alert => current.has(alert.about.tray))
+  @raise(stranded)
+}
 
+// Gives an alert to each of those trays that has none standing, and returns them.
+fn Feed.raise(edit self, stranded: [Stranded]) -> List<Stranded> {
   known = Set<Name>.of(@standing.map(alert => alert.about.tray))
   fresh = stranded.filter(each => not known.has(each.tray))
   for index, about in fresh {
@@ -89,14 +122,28 @@ fn Feed.batch_after(self, number: Int) -> List<Alert> {
   copy @standing[first..].first_items(batch_size)
 }
 
+// Call this before reading a forecast from the engine.
+pub fn begin_reading() { Alerts.begin_reading() }
+
 pub fn set_forecast(take forecast: List<Warning>) { Alerts.set_forecast(forecast) }
 
 // Stops the alerts for a tray that has ended, without waiting for the next forecast.
 pub fn withdraw(tray: Name) { Alerts.withdraw(tray) }
 
+// Call this before a command, to pass to `report_displaced` after it.
+pub fn count_raised() -> Int { Alerts.count_raised() }
+
+// Reports trays that have lost their places. The next forecast won't do for that: the disk may fail
+// first, and it can't show that a tray that was stranded in the last has had a place in between.
+pub fn report_displaced(displaced: [Warning], raised_before: Int, now: Minute) {
+  if not displaced.is_empty() { log(Alerts.renew(displaced, raised_before, now)) }
+}
+
 // Reports the trays that are stranded by the latest forecast. It never waits for the engine.
-pub fn publish(now: Minute) {
-  for about in Alerts.update(Alerts.stranded_at(now)) { Log.line("{reports.alert(about)}") }
+pub fn publish(now: Minute) { log(Alerts.update(Alerts.stranded_at(now))) }
+
+fn log(stranded: [Stranded]) {
+  for about in stranded { Log.line("{reports.alert(about)}") }
 }
 
 // Sends the alerts that stand, and then each new one, until the client sends a line. Returns that.

@@ -83,18 +83,20 @@ pub fn Floor.record_cleaning(edit self, hatcher: Name) {
 }
 
 // A tray has just left that machine. If it leaves a hatcher dirty, the trays that were ordered
-// there are stranded.
-fn Floor.record_exit(edit self, from: Name, has_hatched: Bool, now: Minute) {
+// there are stranded, and their names are returned.
+fn Floor.record_exit(edit self, from: Name, has_hatched: Bool, now: Minute) -> List<Name> {
   require @machines.has(from)
 
   machine = @machines[from]
-  if machine.kind is :setter or (machine.condition is :clean and not has_hatched) { return }
-  for name in @trays_ordered_to(from) {
+  if machine.kind is :setter or (machine.condition is :clean and not has_hatched) { return [] }
+  displaced = @trays_ordered_to(from)
+  for name in displaced {
     @machines[from].release(name)
     @trays[name].stage = :stranded
   }
 
   @machines[from].make_dirty(now)
+  displaced
 }
 
 fn Floor.trays_ordered_to(self, machine: Name) -> List<Name> {
@@ -133,8 +135,11 @@ pub fn Floor.record_candling(edit self, name: Name, day: Int, discarded: Eggs, n
   tray = @tray(name)
   candled_day = tray.candlings_due(now).first_where(due => due == day) else fail Refusal.nothing_due
   if discarded > tray.eggs { fail Refusal.more_than_eggs }
-  if discarded == tray.eggs { return @finish_tray(name, :discarded, now) }
-  @trays[name] = Tray { ..tray, eggs: tray.eggs - discarded, candled_day }
+  if discarded == tray.eggs {
+    _ = @finish_tray(name, :discarded, now)  // It's in a setter, so it displaces no others.
+  } else {
+    @trays[name] = Tray { ..tray, eggs: tray.eggs - discarded, candled_day }
+  }
 }
 
 // Each tray whose lockdown has come is stranded, until it's ordered to a hatcher.
@@ -185,13 +190,16 @@ pub fn Floor.lift_lockdown(edit self, name: Name) {
   tray.stage = :incubating
 }
 
+// ## Trays that leave a machine
+// Each of these returns the trays that lost their places, if it made a hatcher dirty.
+
 // A tray goes to a setter only before its lockdown, and to a hatcher only from then on.
-pub fn Floor.move_tray(edit self, name: Name, to: Name, now: Minute) {
+pub fn Floor.move_tray(edit self, name: Name, to: Name, now: Minute) -> List<Name> {
   claim rules.none_goes_back(old self, self)
   claim rules.none_enters_early(old self, self, now)
 
   tray = @tray(name)
-  if tray.machine == to { return }
+  if tray.machine == to { return [] }
   edit machine = @machines.get(to) else fail Refusal.no_such_machine
   is_hatcher = machine.kind is :hatcher
   if is_hatcher and not tray.is_locked_down(now) { fail Refusal.before_lockdown }
@@ -210,18 +218,18 @@ pub fn Floor.move_tray(edit self, name: Name, to: Name, now: Minute) {
 }
 
 // Chicks hatch on time even if their tray never got to a hatcher.
-pub fn Floor.hatch_tray(edit self, name: Name, chicks: Eggs, now: Minute) {
+pub fn Floor.hatch_tray(edit self, name: Name, chicks: Eggs, now: Minute) -> List<Name> {
   tray = @tray(name)
   if tray.stage is not :hatching and now < tray.setting.hatch() { fail Refusal.not_in_hatcher }
   if chicks > tray.eggs { fail Refusal.more_than_eggs }
   @finish_tray(name, :hatched(chicks), now)
 }
 
-pub fn Floor.discard_tray(edit self, name: Name, now: Minute) {
+pub fn Floor.discard_tray(edit self, name: Name, now: Minute) -> List<Name> {
   @finish_tray(name, :discarded, now)
 }
 
-fn Floor.finish_tray(edit self, name: Name, outcome: Outcome, now: Minute) {
+fn Floor.finish_tray(edit self, name: Name, outcome: Outcome, now: Minute) -> List<Name> {
   tray = @tray(name)
   @machines[tray.machine].release(name)
   if tray.stage is :ordered(hatcher) { @machines[hatcher].release(name) }

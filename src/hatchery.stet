@@ -2,7 +2,7 @@
 // nothing here reads the clock or waits.
 import bytes { Bytes }
 import ./floor { Floor }
-import ./lockdown
+import ./lockdown { Warning }
 import ./machines { Capacity, Kind }
 import ./minutes { Minute }
 import ./names { Name }
@@ -32,7 +32,9 @@ pub type Command =
   | take_task(schedule.Kind)
   | tick  // Time has passed.
 
-pub type Answer = done | assigned(task: Task, until: Int)
+pub type Answer =
+  | done(displaced: List<Warning>)  // The trays that lost their places, and got no others.
+  | assigned(task: Task, until: Int)
 
 // Refuses a command that has nothing to do, which keeps it out of the log.
 pub fn precheck(state: Hatchery, command: Command, now: Minute) {
@@ -117,13 +119,14 @@ pub fn execute(edit state: Hatchery, command: Command, now: Minute) -> Answer {
     rules.strands_none_needlessly(state.floor)
   }
 
+  var displaced = List<Name>()
   match command {
     :add_machine(name, kind, capacity) => state.floor.add_machine(name, kind, capacity)
     :remove_machine(name) => state.floor.remove_machine(name)
     :set_tray(name, setting, setter) => state.floor.set_tray(name, setting, setter, now)
-    :move_tray(name, to) => state.floor.move_tray(name, to, now)
-    :hatch_tray(name, chicks) => state.floor.hatch_tray(name, chicks, now)
-    :discard_tray(name) => state.floor.discard_tray(name, now)
+    :move_tray(name, to) => displaced = state.floor.move_tray(name, to, now)
+    :hatch_tray(name, chicks) => displaced = state.floor.hatch_tray(name, chicks, now)
+    :discard_tray(name) => displaced = state.floor.discard_tray(name, now)
     :record_turn(setter) => state.floor.record_turn(setter, now)
     :record_candling(name, day, discarded) => state.floor.record_candling(name, day, discarded, now)
     :record_cleaning(hatcher) => state.floor.record_cleaning(hatcher)
@@ -147,7 +150,7 @@ pub fn execute(edit state: Hatchery, command: Command, now: Minute) -> Answer {
     lockdown.settle(edit state.floor, now)
   }
 
-  :done
+  :done(lockdown.forecast_of(state.floor, displaced))
 }
 
 fn may_free_a_hatcher(command: Command) -> Bool {

@@ -3,6 +3,7 @@ import ./floor { Floor }
 import ./minutes { Minute }
 import ./names { Name }
 import ./rules
+import ./trays { Tray }
 
 // Says whether the clock has left anything for `settle` to do.
 pub fn is_due(floor: Floor, now: Minute) -> Bool {
@@ -133,7 +134,18 @@ pub fn forecast(floor: Floor) -> List<Warning> {
       and every now: Minute { (warning.from <= now) == rules.needs_alert(tray, now) }
   }
 
-  floor.trays.filter_map((name, tray) => Warning {
+  floor.trays.filter_map((name, tray) => warning_for(name, tray))
+}
+
+// Returns the part of the forecast that's about those trays.
+pub fn forecast_of(floor: Floor, names: [Name]) -> List<Warning> {
+  require names.all(name => floor.trays.has(name))
+
+  names.filter_map(name => warning_for(name, floor.trays[name]))
+}
+
+fn warning_for(name: Name, tray: Tray) -> Warning? {
+  Warning {
     from: try tray.needs_hatcher_from(),
     about: Stranded {
       tray: name,
@@ -141,7 +153,7 @@ pub fn forecast(floor: Floor) -> List<Warning> {
       setter: tray.machine,
       lockdown: tray.setting.lockdown(),
     },
-  })
+  }
 }
 
 pub fn stranded_trays(warnings: [Warning], now: Minute) -> List<Stranded> {

@@ -765,3 +765,104 @@ test "whatever fails as one worker pulls a hatch and another moves a tray in, no
     if replies[1] == "ERR needs_cleaning" { expect tray.contains(" stage=stranded ") }
   })
 }
+
+// t1 and t2 are in h1, and t3 is ordered to it.
+fn fill_hatcher() {
+  accept(["SETTER s1 48", "HATCHER h1 3"])
+  for tray in ["t1", "t2"] { accept(["SET {tray} a hen 150 {nearly_hatched} s1"]) }
+  accept(["SET t3 a hen 150 2027-02-09T09:00:00Z s1", "MOVED t1 h1", "MOVED t2 h1"])
+}
+
+fn watch_as(watcher: Str) {
+  sign_in(watcher)
+  expect send(watcher, "WATCH") == "OK"
+}
+
+test "a tray that loses its place is reported, and its move stays held when it gets another" {
+  with_server(() => {
+    fill_hatcher()
+    watch_as("bo")
+    expect send("ann", "NEXT move") == "OK move tray=t3 from=s1 to=h1 until=2027-03-01T09:15:00Z"
+    accept(["HATCHED t1 120"])
+    expect receive("bo") == alert_for("t3", "2027-02-27T09:00:00Z")
+    expect send("ann", "MACHINES") == "OK 2\ns1 setter 1/48\nh1 hatcher 1/3 dirty"
+    expect send("ann", "MOVED t3 h1") == "ERR needs_cleaning"
+    expect send("ann", "MOVED t2 h1") == "OK"
+    expect send("ann", "NEXT clean") == "OK none"
+    expect send("ann", "CLEANED h1") == "ERR machine_in_use"
+
+    accept(["HATCHER h2 3"])
+    expect send("ann", "MACHINE s1") == "OK 1\nt3 ordered s1 h2"
+    expect send("ann", "NEXT move") == "OK none"
+    move_clock(15m)
+    expect send("ann", "NEXT move") == "OK move tray=t3 from=s1 to=h2 until=2027-03-01T09:30:00Z"
+    expect receive("bo") == ""
+  })
+}
+
+test "a tray that loses its place isn't reported if another hatcher can take it" {
+  with_server(() => {
+    fill_hatcher()
+    watch_as("bo")
+    accept(["HATCHER h2 3", "HATCHED t1 120"])
+    expect receive("bo") == ""
+  })
+}
+
+test "a stranded tray is reported again if it loses a place, however briefly it had it" {
+  with_server(() => {
+    fill_hatcher()
+    watch_as("bo")
+    alert = alert_for("t3", "2027-02-27T09:00:00Z")
+    accept(["HATCHED t1 120"])
+    expect receive("bo") == alert
+
+    requests = "HATCHER h2 3\nMOVED t2 h2\nHATCHED t2 120\n"
+    expect write_bytes("ann", requests, 1s).bytes() == "OK\nOK\nOK\n"
+    expect receive("bo") == alert
+    expect write_bytes("bo", "", 1m).bytes().is_empty()
+  })
+}
+
+test "a tray that loses its place is reported once, even if the disk fails straight afterwards" {
+  fault = each<scenarios.DiskFault>(:full, :error, :slow(20s))
+  with_server(() => {
+    fill_hatcher()
+    watch_as("bo")
+    sign_in("turner")
+    since = checkpoint()
+    _ = tasks.all(
+      () => accept(["HATCHED t1 120"]),
+      () => {
+        _ = tasks.sleep(10ms)  // The hatch has been saved, and the timer has yet to read it.
+        set_disk_fault(fault)
+        _ = write_bytes("turner", "TURNED s1\n", 10ms)
+      },
+    )
+
+    alert = alert_for("t3", "2027-02-27T09:00:00Z")
+    expect receive("bo") == alert and since.was_logged("tray=t3")
+    wait(10s)
+    sign_in("cy")
+    expect send("cy", "WATCH") == "OK\n{alert}"
+    set_disk_fault(:ok)
+    expect write_bytes("bo", "", 2m).bytes().is_empty()
+  })
+}
+
+test "however workers empty a hatcher at once, a tray that loses its place is reported once" {
+  is_disk_slow = each(false, true)
+  with_server(() => {
+    fill_hatcher()
+    watch_as("bo")
+    for i in 1..=2 { sign_in("worker-{i}") }
+    if is_disk_slow { set_disk_fault(:slow(300ms)) }
+    _ = simulate(only: [], () => tasks.map([1, 2], i => {
+      // The turns stagger the hatches, so that the timer reads the schedule among them.
+      send("worker-{i}", "TURNED s1\n".repeat(i) + "HATCHED t{i} 120")
+    }))
+
+    wait(5s)
+    expect receive("bo") == alert_for("t3", "2027-02-27T09:00:00Z")
+  })
+}

@@ -33,8 +33,21 @@ pub fn handle_connection(edit connection: listener.Connection, staff: config.Tok
     auth_throttle.verify_token_text(tokens: staff) returned :valid(_)
   }
 
+  claim before alerts.count_raised() {
+    auth_throttle.verify_token_text(tokens: staff) returned :valid(_)
+  }
+
+  claim before alerts.report_displaced(_, _, _) {
+    auth_throttle.verify_token_text(tokens: staff) returned :valid(_)
+  }
+
   claim never uses engine.Engine except [respond]
-  claim never uses alerts.Alerts except [alerts.watch, alerts.withdraw]
+  claim never uses alerts.Alerts except [
+    alerts.watch,
+    alerts.withdraw,
+    alerts.count_raised,
+    alerts.report_displaced,
+  ]
 
   if not sign_in(edit connection, staff) { return }
 
@@ -95,8 +108,10 @@ fn sign_in(edit connection: listener.Connection, staff: config.Tokens) -> Bool {
 fn respond(edit connection: listener.Connection, request: Request) -> Text {
   match request {
     :command(command) => {
-      answer = engine.execute(command, minutes.now())
+      (now, raised_before) = (minutes.now(), alerts.count_raised())
+      answer = engine.execute(command, now)
       if command is :hatch_tray(tray, _) | :discard_tray(tray) { alerts.withdraw(tray) }
+      if answer is :done(displaced) { alerts.report_displaced(displaced, raised_before, now) }
       reports.answer(answer)
     }
     :next_task(kinds, patience) => {

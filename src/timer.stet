@@ -35,6 +35,7 @@ fn run_rounds() {
 }
 
 fn publish(ticked_at: Minute) {
+  alerts.begin_reading()
   alerts.set_forecast(engine.forecast())
 
   // A tray that has fallen due since the tick may yet get a hatcher, in the next round.
