@@ -101,11 +101,35 @@ def report_candlings(day):
     return ask_together([f"CANDLED {tray_name(i)} {day} 1" for i in range(first, first + 200)])
 
 
+# Hatches one tray in each of 100 hatchers, which displaces the rest, and cleans half of them.
+def turn_hatchers_around():
+    handheld = Handheld()
+    lots = {
+        f"h{i}": [row.split()[0] for row in handheld.listing(f"MACHINE h{i}")] for i in range(100)
+    }
+    assert set(ask_together([f"MOVED {lot[0]} {name}" for name, lot in lots.items()])) == {"OK"}
+    assert set(ask_together([f"HATCHED {lot[0]} 1" for lot in lots.values()])) == {"OK"}
+    dirty = {row for row in handheld.listing("MACHINES") if row.endswith(" dirty")}
+    assert dirty == {f"{name} hatcher 0/4 dirty" for name in lots}
+
+    # Before the hatches, 100 trays were stranded. Now the 300 that were displaced are too.
+    watcher = Handheld()
+    assert watcher.ask("WATCH") == "OK"
+    stranded = {row.split()[0] for row in handheld.listing("MACHINE s0") if "stranded" in row}
+    assert len(stranded) == 400
+    assert {watcher.read().split()[2] for _ in stranded} == {f"tray={name}" for name in stranded}
+
+    tasks = [reply.split()[2] for reply in ask_together(["NEXT clean 60"] * 100)]
+    assert sorted(tasks) == sorted(f"hatcher={name}" for name in lots)
+    assert set(ask_together([f"CLEANED h{i}" for i in range(50)])) == {"OK"}
+
+
 server = start_server()
 try:
     fill()
     hand_out_tasks()
     assert set(report_candlings(7) + report_candlings(14)) == {"OK"}
+    turn_hatchers_around()
     before = whole_floor()
     for stop, exit_code in [(subprocess.Popen.kill, -9), (subprocess.Popen.terminate, 0)]:
         stop(server)
@@ -113,6 +137,7 @@ try:
         server = start_server()
         assert whole_floor() == before
         assert Handheld().ask("NEXT turn") == "OK none"
+        assert Handheld().ask("NEXT clean") == "OK none"
         assert set(report_candlings(7) + report_candlings(14)) == {"ERR nothing_due"}
 finally:
     server.kill()
