@@ -73,12 +73,34 @@ fn Feed.count_raised(self) -> Int { @raised_count }
 // Raises alerts for trays that a command has displaced, and returns those that are new. One of the
 // first `raised_before` is from before its tray had the place, so it doesn't count.
 fn Feed.renew(edit self, displaced: [Warning], raised_before: Int, now: Minute) -> List<Stranded> {
+  claim every warning in displaced {
+    if warning.from <= now
+        and not @just_ended.has(warning.about.tray)
+        and raised_before <= old @raised_count {
+      any alert in @standing {
+        alert.about.tray == warning.about.tray and alert.number > raised_before
+      }
+    }
+  }
+
   for warning in displaced { @just_displaced[warning.about.tray] = warning }
   @add_displaced_to_forecast()
 
   names = Set<Name>.of(displaced.map(warning => warning.about.tray))
   @standing.retain(alert => alert.number > raised_before or not names.has(alert.about.tray))
-  @raise(@stranded_among(displaced, now))
+  stranded = @stranded_among(displaced, now)
+  prove every warning in displaced { names.has(warning.about.tray) }
+  prove every warning in displaced {
+    if warning.from <= now and not @just_ended.has(warning.about.tray) {
+      stranded.has(warning.about)
+    }
+  }
+
+  prove every alert in @standing {
+    if names.has(alert.about.tray) { alert.number > raised_before }
+  }
+
+  @raise(stranded)
 }
 
 // Drops the alerts of trays that are no longer stranded, and returns the trays that are new.
@@ -100,6 +122,15 @@ fn Feed.update(edit self, stranded: [Stranded]) -> List<Stranded> {
 
 // Gives an alert to each of those trays that has none standing, and returns them.
 fn Feed.raise(edit self, stranded: [Stranded]) -> List<Stranded> {
+  claim every about in stranded {
+    any alert in @standing { alert.about.tray == about.tray }
+  }
+
+  claim @raised_count >= old @raised_count
+  claim every alert in @standing {
+    (old @standing).has(alert) or alert.number > old @raised_count
+  }
+
   known = Set<Name>.of(@standing.map(alert => alert.about.tray))
   fresh = stranded.filter(each => not known.has(each.tray))
   for index, about in fresh {

@@ -78,6 +78,9 @@ pub fn Floor.record_turn(edit self, setter: Name, now: Minute) {
 }
 
 pub fn Floor.record_cleaning(edit self, hatcher: Name) {
+  claim succeeds == rules.awaits_cleaning(old self, hatcher)
+
+  proof dirty_hatcher_has_only_its_own_trays(self, hatcher)
   edit machine = @machines.get(hatcher) else fail Refusal.no_such_machine
   machine.record_cleaning()
 }
@@ -86,25 +89,57 @@ pub fn Floor.record_cleaning(edit self, hatcher: Name) {
 // there are stranded, and their names are returned.
 fn Floor.record_exit(edit self, from: Name, has_hatched: Bool, now: Minute) -> List<Name> {
   require @machines.has(from)
+  claim never panics
+  claim identical(@records, old @records)
+  claim rules.strands_just(old self, self, result, none)
+  claim rules.dirties_just(old self, self, from, has_hatched)
+  claim if (old @machines)[from].kind is :setter { identical(self, old self) and result.is_empty() }
 
   machine = @machines[from]
   if machine.kind is :setter or (machine.condition is :clean and not has_hatched) { return [] }
-  displaced = @trays_ordered_to(from)
-  for name in displaced {
-    @machines[from].release(name)
-    @trays[name].stage = :stranded
-  }
-
+  displaced = @cancel_orders_to(from)
   @machines[from].make_dirty(now)
   displaced
 }
 
-fn Floor.trays_ordered_to(self, machine: Name) -> List<Name> {
-  require @machines.has(machine)
+fn Floor.cancel_orders_to(edit self, hatcher: Name) -> List<Name> {
+  require @machines.has(hatcher)
+  claim never panics
+  claim rules.moves_nothing(old self, self)
+  claim rules.strands_just(old self, self, result, none)
+  claim every _, tray in @trays { tray.stage != :ordered(hatcher) }
 
-  @machines[machine].places.filter_map((name, _) => {
-    if @trays[name].machine != machine { name } else { none }
+  ordered: List<Name> = @machines[hatcher].places.filter_map((name, _) => {
+    if @trays[name].stage is :ordered(_) { name } else { none }
   })
+
+  prove every name in ordered { @trays.get(name) is some(tray) and tray.stage is :ordered(_) }
+  prove every name, tray in @trays {
+    if tray.stage == :ordered(hatcher) { ordered.has(name) }
+  }
+
+  for index, name in ordered {
+    invariant rules.moves_nothing(old self, self)
+    invariant rules.strands_just(old self, self, ordered[..index], none)
+
+    @cancel_order(name)
+  }
+
+  ordered
+}
+
+fn Floor.cancel_order(edit self, name: Name) {
+  require @trays.has(name) and @trays[name].stage is not :hatching
+  claim never panics
+  claim rules.moves_nothing(old self, self)
+  claim @trays.get(name) == Tray { ..(old @trays)[name], stage: :stranded }
+  claim every other: Name {
+    other == name or @trays.get(other) == (old @trays).get(other)
+  }
+
+  edit tray = @trays[name]
+  if tray.stage is :ordered(hatcher) { @machines[hatcher].release(name) }
+  tray.stage = :stranded
 }
 
 // ## Trays
@@ -131,6 +166,7 @@ pub fn Floor.set_tray(edit self, name: Name, setting: Setting, setter: Name, now
 // A tray that has no eggs left is discarded.
 pub fn Floor.record_candling(edit self, name: Name, day: Int, discarded: Eggs, now: Minute) {
   claim rules.frees_no_hatcher(old self, self)
+  claim every other: Name { not rules.is_displaced(old self, self, other) }
 
   tray = @tray(name)
   candled_day = tray.candlings_due(now).first_where(due => due == day) else fail Refusal.nothing_due
@@ -197,6 +233,22 @@ pub fn Floor.lift_lockdown(edit self, name: Name) {
 pub fn Floor.move_tray(edit self, name: Name, to: Name, now: Minute) -> List<Name> {
   claim rules.none_goes_back(old self, self)
   claim rules.none_enters_early(old self, self, now)
+  claim never panics
+  claim if fails { identical(self, old self) }
+  claim identical(@records, old @records)
+  claim if succeeds { rules.strands_just(old self, self, result, name) }
+  claim if succeeds {
+    (old @trays).get(name) is some(was)
+      and @trays.get(name) is some(tray)
+      and tray == Tray { ..was, machine: to, stage: tray.stage }
+      and (to == was.machine or not rules.is_dirty(old self, to))
+      and rules.dirties_just(
+        old self,
+        self,
+        was.machine,
+        to != was.machine and now >= rules.hatch_of(was),
+      )
+  }
 
   tray = @tray(name)
   if tray.machine == to { return [] }
@@ -206,6 +258,8 @@ pub fn Floor.move_tray(edit self, name: Name, to: Name, now: Minute) -> List<Nam
   if not is_hatcher and tray.is_locked_down(now) { fail Refusal.locked_down }
 
   machine.admit(name, tray.setting.at)
+  prove @machines.has(tray.machine)
+  prove if tray.stage is :ordered(hatcher) { @machines.has(hatcher) }
   @machines[tray.machine].release(name)
   if tray.stage is :ordered(hatcher) and hatcher != to { @machines[hatcher].release(name) }
   @trays[name] = Tray {
@@ -230,6 +284,27 @@ pub fn Floor.discard_tray(edit self, name: Name, now: Minute) -> List<Name> {
 }
 
 fn Floor.finish_tray(edit self, name: Name, outcome: Outcome, now: Minute) -> List<Name> {
+  claim never panics
+  claim if (old @trays).get(name) is some(was) {
+    succeeds
+      and not @trays.has(name)
+      and @records.get(name) == Record { setting: was.setting, outcome, at: now }
+      and rules.strands_just(old self, self, result, name)
+      and rules.dirties_just(
+        old self,
+        self,
+        was.machine,
+        outcome is :hatched(_) or now >= rules.hatch_of(was),
+      )
+  } else {
+    fails and identical(self, old self)
+  }
+
+  claim if succeeds and not rules.is_in_hatcher(old self, name) { result.is_empty() }
+  claim every other: Name {
+    other == name or @records.get(other) == (old @records).get(other)
+  }
+
   tray = @tray(name)
   @machines[tray.machine].release(name)
   if tray.stage is :ordered(hatcher) { @machines[hatcher].release(name) }
@@ -245,4 +320,17 @@ pub proof fn no_hatcher_mixes_lots(floor: Floor, first: Name, second: Name) {
   require floor.trays[first].machine == floor.trays[second].machine
   require floor.machines.get(floor.trays[first].machine)?.kind == :hatcher
   claim floor.trays[first].setting.at - floor.trays[second].setting.at <= 24 * 60
+}
+
+// No place is kept in a dirty hatcher, so its places say whether it's empty.
+pub proof fn dirty_hatcher_has_only_its_own_trays(floor: Floor, hatcher: Name) {
+  claim if rules.is_dirty(floor, hatcher) {
+    floor.machines[hatcher].places.is_empty() == rules.holds_no_tray(floor, hatcher)
+  }
+
+  if rules.is_dirty(floor, hatcher)
+      and floor.machines[hatcher].places.keys().first() is some(name) {
+    prove floor.machines[hatcher].places.has(name)
+    prove floor.trays.get(name)?.machine == hatcher
+  }
 }

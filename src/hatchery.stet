@@ -113,6 +113,26 @@ pub fn execute(edit state: Hatchery, command: Command, now: Minute) -> Answer {
         and discarded <= tray.eggs)
   }
 
+  claim if command is :record_cleaning(hatcher) {
+    succeeds == rules.awaits_cleaning(old state.floor, hatcher)
+  }
+
+  claim if succeeds {
+    rules.dirt_is_as_reported(old state.floor, state.floor, command, now)
+  }
+
+  claim rules.dirt_stays_until_cleaned(old state.floor, state.floor, command)
+  claim rules.none_is_sent_into_dirt(old state.floor, state.floor)
+
+  // Each tray that's left without its place is in the answer, with an alert that's due now.
+  claim every name: Name {
+    if rules.is_displaced(old state.floor, state.floor, name) {
+      succeeds
+        and result is :done(warnings)
+        and any warning in warnings { warning.about.tray == name and warning.from <= now }
+    }
+  }
+
   // This holds of a new hatchery, and so of every later one. It isn't a claim on the type, since
   // that would be tested as a snapshot loads, for each pair of trays.
   claim if rules.strands_none_needlessly(old state.floor) {
@@ -142,12 +162,32 @@ pub fn execute(edit state: Hatchery, command: Command, now: Minute) -> Answer {
   prove rules.none_goes_back(old state.floor, state.floor)
   prove rules.none_enters_early(old state.floor, state.floor, now)
   prove rules.none_locks_down_early(old state.floor, state.floor, now)
+  prove rules.lockdowns_stand(old state.floor, state.floor, now)
+  prove rules.dirt_is_as_reported(old state.floor, state.floor, command, now)
+  prove rules.dirt_stays_until_cleaned(old state.floor, state.floor, command)
+  prove rules.none_is_sent_into_dirt(old state.floor, state.floor)
+  prove every name in displaced { state.floor.trays.has(name) }
+  prove every name: Name {
+    if rules.is_displaced(old state.floor, state.floor, name) { displaced.has(name) }
+  }
+
+  prove every name, was in (old state.floor).trays {
+    if was.stage is :ordered(_) and state.floor.trays.get(name)?.stage == :incubating {
+      now < rules.lockdown_of(was)
+    }
+  }
 
   // Looking for hatchers is slow, and after the other commands it would find none.
   prove if not may_free_a_hatcher(command) { rules.frees_no_hatcher(old state.floor, state.floor) }
 
   if may_free_a_hatcher(command) or lockdown.is_due(state.floor, now) {
     lockdown.settle(edit state.floor, now)
+  }
+
+  prove every name: Name {
+    if rules.is_displaced(old state.floor, state.floor, name) {
+      displaced.has(name) and rules.needs_alert(state.floor.trays[name], now)
+    }
   }
 
   :done(lockdown.forecast_of(state.floor, displaced))

@@ -25,6 +25,7 @@ pub fn settle(edit floor: Floor, now: Minute) {
   claim rules.moves_nothing(old floor, floor)
   claim rules.none_locks_down_early(old floor, floor, now)
   claim rules.lockdowns_stand(old floor, floor, now)
+  claim every name: Name { not rules.is_displaced(old floor, floor, name) }
 
   lift_mistaken_lockdowns(edit floor, now)
   floor.begin_lockdowns(now)
@@ -37,6 +38,10 @@ fn lift_mistaken_lockdowns(edit floor: Floor, now: Minute) {
   claim rules.none_locks_down_early(old floor, floor, now)
   claim rules.lockdowns_stand(old floor, floor, now)
   claim every _, tray in floor.trays { not tray.was_locked_down_in_error(now) }
+  claim every name, was in (old floor).trays {
+    floor.trays.get(name)?.stage
+      == if was.was_locked_down_in_error(now) { :incubating } else { was.stage }
+  }
 
   mistaken: List<Name> = floor.trays.filter_map((name, tray) => {
     if tray.was_locked_down_in_error(now) { name } else { none }
@@ -45,6 +50,11 @@ fn lift_mistaken_lockdowns(edit floor: Floor, now: Minute) {
   for index, name in mistaken {
     invariant every other, tray in floor.trays {
       if tray.was_locked_down_in_error(now) { mistaken[index..].has(other) }
+    }
+
+    invariant every other, was in (old floor).trays {
+      floor.trays.get(other)?.stage
+        == if mistaken[..index].has(other) { :incubating } else { was.stage }
     }
 
     floor.lift_lockdown(name)
@@ -56,6 +66,7 @@ fn order_stranded_trays(edit floor: Floor) {
   claim never panics
   claim rules.strands_none_needlessly(floor)
   claim rules.moves_nothing(old floor, floor)
+  claim every name: Name { not rules.is_displaced(old floor, floor, name) }
   claim every name: Name {
     (floor.trays.get(name)?.stage == :incubating)
       == ((old floor).trays.get(name)?.stage == :incubating)
@@ -140,6 +151,13 @@ pub fn forecast(floor: Floor) -> List<Warning> {
 // Returns the part of the forecast that's about those trays.
 pub fn forecast_of(floor: Floor, names: [Name]) -> List<Warning> {
   require names.all(name => floor.trays.has(name))
+  claim every name in names {
+    every now: Minute {
+      if rules.needs_alert(floor.trays[name], now) {
+        any warning in result { warning.about.tray == name and warning.from <= now }
+      }
+    }
+  }
 
   names.filter_map(name => warning_for(name, floor.trays[name]))
 }

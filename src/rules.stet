@@ -179,15 +179,98 @@ pub spec fn needs_alert(tray: Tray, now: Int) -> Bool {
   is_past_lockdown(tray, now) and tray.stage is not :ordered(_) | :hatching
 }
 
-// The floor has the same machines, with the same trays and eggs in them, and the same records.
+// The floor has the same machines, as clean as they were, with the same trays and eggs in them, and
+// the same records.
 pub spec fn moves_nothing(before: Floor, after: Floor) -> Bool {
   identical(after.records, before.records) and every name: Name {
     after.machines.get(name)?.kind == before.machines.get(name)?.kind
+      and is_dirty(after, name) == is_dirty(before, name)
       and after.trays.get(name)?.setting == before.trays.get(name)?.setting
       and after.trays.get(name)?.machine == before.trays.get(name)?.machine
       and after.trays.get(name)?.eggs == before.trays.get(name)?.eggs
       and after.trays.get(name)?.candled_day == before.trays.get(name)?.candled_day
       and is_in_hatcher(after, name) == is_in_hatcher(before, name)
+  }
+}
+
+// ## Dirty hatchers
+
+pub spec fn is_dirty(floor: Floor, name: Name) -> Bool {
+  floor.machines.get(name) is some(machine) and machine.condition is :dirty(_)
+}
+
+pub spec fn awaits_cleaning(floor: Floor, name: Name) -> Bool {
+  is_dirty(floor, name) and holds_no_tray(floor, name)
+}
+
+// After an accepted command, the dirty machines are those that were, unless it cleaned them, and
+// any hatcher that it dirtied.
+pub spec fn dirt_is_as_reported(before: Floor, after: Floor, command: Command, now: Int) -> Bool {
+  every name: Name {
+    is_dirty(after, name)
+      == (dirties(before, command, name, now)
+        or (is_dirty(before, name) and command != :record_cleaning(name)))
+  }
+}
+
+spec fn dirties(floor: Floor, command: Command, hatcher: Name, now: Int) -> Bool {
+  floor.machines.get(hatcher)?.kind == :hatcher and match command {
+    :hatch_tray(name, _) => floor.trays.get(name)?.machine == hatcher
+    :discard_tray(name) => is_hatching_in(floor, name, hatcher, now)
+    :move_tray(name, to) => to != hatcher and is_hatching_in(floor, name, hatcher, now)
+    else => false
+  }
+}
+
+spec fn is_hatching_in(floor: Floor, name: Name, machine: Name, now: Int) -> Bool {
+  floor.trays.get(name) is some(tray) and tray.machine == machine and now >= hatch_of(tray)
+}
+
+// A dirty hatcher can't be removed or forgotten. Only a report that finds it empty makes it clean.
+pub spec fn dirt_stays_until_cleaned(before: Floor, after: Floor, command: Command) -> Bool {
+  every name: Name {
+    if is_dirty(before, name) and not is_dirty(after, name) {
+      command == :record_cleaning(name) and holds_no_tray(before, name)
+    }
+  }
+}
+
+// No tray has entered a hatcher that was dirty, and none is ordered to one that is.
+pub spec fn none_is_sent_into_dirt(before: Floor, after: Floor) -> Bool {
+  every name, tray in after.trays {
+    (if is_dirty(before, tray.machine) { before.trays.get(name)?.machine == tray.machine })
+      and if tray.stage is :ordered(hatcher) { not is_dirty(after, hatcher) }
+  }
+}
+
+// The tray had a place kept for it, and is now stranded.
+pub spec fn is_displaced(before: Floor, after: Floor, name: Name) -> Bool {
+  before.trays.get(name) is some(was)
+    and was.stage is :ordered(_)
+    and after.trays.get(name)?.stage == :stranded
+}
+
+// Those trays have lost their places, and nothing else has happened to any tray but `moved`.
+pub spec fn strands_just(before: Floor, after: Floor, names: [Name], moved: Name?) -> Bool {
+  every name: Name {
+    if names.has(name) {
+      name != moved
+        and before.trays.get(name) is some(was)
+        and was.stage is :ordered(_)
+        and after.trays.get(name) == Tray { ..was, stage: :stranded }
+    } else {
+      name == moved or after.trays.get(name) == before.trays.get(name)
+    }
+  }
+}
+
+// The machines are as they were, except that `from` is dirty if it's a hatcher and `has_hatched`.
+pub spec fn dirties_just(before: Floor, after: Floor, from: Name, has_hatched: Bool) -> Bool {
+  every name: Name {
+    after.machines.get(name)?.kind == before.machines.get(name)?.kind
+      and is_dirty(after, name)
+        == (is_dirty(before, name)
+          or (name == from and has_hatched and before.machines.get(name)?.kind == :hatcher))
   }
 }
 
@@ -223,9 +306,7 @@ pub spec fn is_due(floor: Floor, kind: Kind, subject: Name, now: Int) -> Bool {
       and now + 15 <= hatch_of(tray)
     :turn => is_turn_due(floor, subject, now)
     :hatch => floor.trays.get(subject) is some(tray) and now >= hatch_of(tray)
-    :clean => floor.machines.get(subject) is some(machine)
-      and machine.condition is :dirty(_)
-      and machine.places.size == 0
+    :clean => awaits_cleaning(floor, subject)
     :candle => floor.trays.get(subject) is some(tray)
       and needs_care(tray, now)
       and candling_day(tray, now) is not none

@@ -1,7 +1,6 @@
 // Works out which tasks are due from what's on the floor, and remembers which have been handed out.
 import bytes { Bytes }
-import ./floor { Floor }
-import ./machines { Machine }
+import ./floor { Floor, dirty_hatcher_has_only_its_own_trays }
 import ./minutes { Minute, hour }
 import ./names { Name }
 import ./rules
@@ -92,10 +91,18 @@ fn Schedule.offers(self, floor: Floor, kind: Kind, now: Minute) -> List<(Int, Na
     :hatch => floor.trays.filter_map((name, tray) => {
       if tray.setting.hatch() <= now { (tray.setting.hatch(), name) } else { none }
     })
-    :clean => floor.machines.filter_map((name, machine) => (try cleaning_due_since(machine), name))
+    :clean => floor.machines.filter_map((name, _) => (try cleaning_due_since(floor, name), name))
     :candle => floor.trays.filter_map((name, tray) => {
       (tray.setting.start_of_day(try candling_to_offer(tray, now)), name)
     })
+  }
+
+  prove every subject: Name {
+    if rules.is_due(floor, kind, subject, now) {
+      any offer in due { offer.1 == subject }
+    }
+  } by {
+    cases kind
   }
 
   due.retain(((_, subject)) => not @is_taken(kind, subject, now))
@@ -177,7 +184,12 @@ fn turn_due_since(floor: Floor, setter: Name, now: Minute) -> Int? {
 }
 
 // This doesn't ask the clock, so that setting it back can't leave a hatcher idle.
-fn cleaning_due_since(machine: Machine) -> Int? {
+fn cleaning_due_since(floor: Floor, hatcher: Name) -> Int? {
+  require floor.machines.has(hatcher)
+  claim (result is not none) == rules.awaits_cleaning(floor, hatcher)
+
+  proof dirty_hatcher_has_only_its_own_trays(floor, hatcher)
+  machine = floor.machines[hatcher]
   :dirty(last_exit) = machine.condition else return none
   if machine.places.is_empty() { last_exit } else { none }
 }
