@@ -80,7 +80,6 @@ pub fn Floor.record_turn(edit self, setter: Name, now: Minute) {
 pub fn Floor.record_cleaning(edit self, hatcher: Name) {
   claim succeeds == rules.awaits_cleaning(old self, hatcher)
 
-  proof dirty_hatcher_has_only_its_own_trays(self, hatcher)
   edit machine = @machines.get(hatcher) else fail Refusal.no_such_machine
   machine.record_cleaning()
 }
@@ -320,17 +319,4 @@ pub proof fn no_hatcher_mixes_lots(floor: Floor, first: Name, second: Name) {
   require floor.trays[first].machine == floor.trays[second].machine
   require floor.machines.get(floor.trays[first].machine)?.kind == :hatcher
   claim floor.trays[first].setting.at - floor.trays[second].setting.at <= 24 * 60
-}
-
-// No place is kept in a dirty hatcher, so its places say whether it's empty.
-pub proof fn dirty_hatcher_has_only_its_own_trays(floor: Floor, hatcher: Name) {
-  claim if rules.is_dirty(floor, hatcher) {
-    floor.machines[hatcher].places.is_empty() == rules.holds_no_tray(floor, hatcher)
-  }
-
-  if rules.is_dirty(floor, hatcher)
-      and floor.machines[hatcher].places.keys().first() is some(name) {
-    prove floor.machines[hatcher].places.has(name)
-    prove floor.trays.get(name)?.machine == hatcher
-  }
 }

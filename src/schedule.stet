@@ -1,6 +1,6 @@
 // Works out which tasks are due from what's on the floor, and remembers which have been handed out.
 import bytes { Bytes }
-import ./floor { Floor, dirty_hatcher_has_only_its_own_trays }
+import ./floor { Floor }
 import ./minutes { Minute, hour }
 import ./names { Name }
 import ./rules
@@ -167,10 +167,8 @@ fn turn_due_since(floor: Floor, setter: Name, now: Minute) -> Int? {
 
   machine = floor.machines[setter]
   first_set = try machine.places
-    .filter_map((name, set_at) => if may_handle(floor.trays[name], :turn, now) {
-      set_at
-    } else {
-      none
+    .filter_map((name, set_at) => {
+      if may_handle(floor.trays[name], :turn, now) { set_at } else { none }
     })
     .min()
   lying_since = match machine.turned_at {
@@ -188,7 +186,6 @@ fn cleaning_due_since(floor: Floor, hatcher: Name) -> Int? {
   require floor.machines.has(hatcher)
   claim (result is not none) == rules.awaits_cleaning(floor, hatcher)
 
-  proof dirty_hatcher_has_only_its_own_trays(floor, hatcher)
   machine = floor.machines[hatcher]
   :dirty(last_exit) = machine.condition else return none
   if machine.places.is_empty() { last_exit } else { none }
