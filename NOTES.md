@@ -1,7 +1,7 @@
 # Notes
 
 ## Open questions about the spec
-None.
+- Should `CLEANED` wait for the worker who holds the cleaning? Anyone may send it, so trays can be moved in while that worker's two hours are still running, and nothing tells them. For now it doesn't wait, and rule 11 is about the minute that a task is given.
 
 ## Rules that must always hold
 These go by the server's clock. When it goes back by over a day, the new clock is believed.
@@ -34,7 +34,7 @@ These go by the server's clock. When it goes back by over a day, the new clock i
 - A report for a day that can't be reported gets `nothing_due`, which comes after `no_such_tray` and `tray_finished`, and before `more_than_eggs`. A candling that discards every egg discards the tray.
 - A tray may move between setters before its lockdown, and to any hatcher that can take it from then on, even if it was ordered to another. It never goes back. Reporting a move to where it already is changes nothing.
 - Trays get hatchers longest overdue first, and each goes to the fullest that can take it. Species may share a hatcher. Trays that fell due together go in order of name.
-- A stranded tray is ordered as soon as a place comes free. Its alert is sent once to each watcher, and again after a restart, or if it gets a place and then loses it. A tray is also reported if its order can't be saved, or takes over five seconds to save. While the disk is failing, alerts go by the schedule as it was last read. A tray gets no more alerts once `HATCHED` or `DISCARD` has been confirmed for it.
+- A stranded tray is ordered as soon as a place comes free. Its alert is sent once to each watcher, and again after a restart, or if it gets a place and then loses it. A tray is also reported if its order can't be saved, or takes over five seconds to save. While the disk is failing, alerts go by the schedule as it was last read, and by the places that have been lost since. A tray gets no more alerts once `HATCHED` or `DISCARD` has been confirmed for it.
 - Within a kind, the task that has been due longest goes first, and ties go by the tray's or the machine's name. `NEXT any` prefers moves, then turns, hatches, cleanings and candlings.
 - A worker is told `OK none` only if no task of the kinds asked for is due and free.
 - Anyone may report work, whether or not they hold its task. A task is held until it runs out, even if its worker disconnects or the work is reported sooner. So a hatcher that's dirty again within two hours of a cleaning task waits that long for the next.
