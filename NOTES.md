@@ -1,10 +1,13 @@
 # Notes
 
 ## Open questions about the spec
-- Should `CLEANED` wait for the worker who holds the cleaning? Anyone may send it, so trays can be moved in while that worker's two hours are still running, and nothing tells them. For now it doesn't wait, and rule 11 is about the minute that a task is given.
+- What should `CORRECT` do when the new time is over 24 hours from another tray's in the same hatcher? The ticket has it work anywhere and keep the tray's machine and place, but that would break rule 2, which comes first. For now:
+  - If both trays are in the hatcher, it's refused with `lots_too_far_apart`, after the other refusals. Move one of them to another hatcher first. A whole lot that was mistyped by over a day can be corrected where it is, in steps of up to 24 hours.
+  - If the corrected tray is only ordered there, it's corrected and loses its place.
+  - If it's in the hatcher and the others are only ordered there, it's corrected, and those that are too far from it lose their places.
 
 ## Rules that must always hold
-These go by the server's clock. When it goes back by over a day, the new clock is believed.
+These go by the server's clock. When it goes back by over a day, the new clock is believed. Rules 1, 4 and 11 are about the minute that a task is given, and a tray's times are those that it has then.
 
 1. Nobody is told to turn a tray at or after its lockdown time, measured to the minute from setting.
 2. A hatcher never holds trays that were set more than 24 hours apart.
@@ -18,12 +21,18 @@ These go by the server's clock. When it goes back by over a day, the new clock i
 10. Once a hatcher is dirty, no tray enters it or has a place kept in it until it has been emptied and reported clean, even across a restart.
 11. Nobody is told to pull a tray before its hatch time, or to clean a hatcher that holds a tray.
 12. A tray that loses its place in a hatcher is either ordered to another or reported at once, as at its lockdown.
+13. A tray's species and setting time change only by a correction that names it, and never once it has ended.
+14. A correction never moves or ends a tray, or changes how many eggs it has.
 
 ## Other rules
 - The day of setting is day zero, so day eighteen begins 18 × 24 hours after setting. The species' days and hourly turning are as README.md has them.
 - A tray's name stands for one setting, and is never used again, even after it has hatched. Ended trays are kept for good.
-- A mistyped setting can't be corrected for now. It can only be discarded, and registered under a new name.
 - A tray can be registered late, but not with a setting time in the future, or once its hatch day has come. It always begins in a setter.
+- `CORRECT` is refused with `bad_arguments`, `no_such_tray`, `tray_finished` and `set_in_future`, in that order. The corrected hatch time may have passed. Giving the species and time that the tray has changes nothing, even if the clock has been set back.
+- A corrected tray keeps its machine, its lot, its eggs and any place kept for it, and its dates and tasks follow at once. Reported candlings stay reported, and those still booked are the corrected species' days after the last that was reported.
+- A stranded or ordered tray whose corrected lockdown is still ahead, by however little, is incubating again, and gives up its alert or its place. One that's in a hatcher stays there, and isn't turned or candled.
+- A tray that's still stranded after a correction isn't reported again, but any alert that's sent for it afterwards gives the corrected lockdown.
+- A task that was handed out before a correction stays held until it runs out, and its worker isn't told.
 - A turning task lists its trays, and leaves out those at lockdown.
 - Turning and candling tasks stop 15 minutes before a tray's lockdown, so that a worker isn't still holding one at that time.
 - Move tasks stop 15 minutes before a tray's hatch time, so that nobody is moving it while someone else pulls it. Its order and its alerts stand, and `MOVED` is still accepted.
@@ -34,7 +43,7 @@ These go by the server's clock. When it goes back by over a day, the new clock i
 - A report for a day that can't be reported gets `nothing_due`, which comes after `no_such_tray` and `tray_finished`, and before `more_than_eggs`. A candling that discards every egg discards the tray.
 - A tray may move between setters before its lockdown, and to any hatcher that can take it from then on, even if it was ordered to another. It never goes back. Reporting a move to where it already is changes nothing.
 - Trays get hatchers longest overdue first, and each goes to the fullest that can take it. Species may share a hatcher. Trays that fell due together go in order of name.
-- A stranded tray is ordered as soon as a place comes free. Its alert is sent once to each watcher, and again after a restart, or if it gets a place and then loses it. A tray is also reported if its order can't be saved, or takes over five seconds to save. While the disk is failing, alerts go by the schedule as it was last read, and by the places that have been lost since. A tray gets no more alerts once `HATCHED` or `DISCARD` has been confirmed for it.
+- A stranded tray is ordered as soon as a place comes free. Its alert is sent once to each watcher, and again after a restart, or if it gets a place and then loses it. A tray is also reported if its order can't be saved, or takes over five seconds to save. While the disk is failing, alerts go by the schedule as it was last read, and by the corrections and lost places since. A tray gets no more alerts once `HATCHED` or `DISCARD` has been confirmed for it.
 - Within a kind, the task that has been due longest goes first, and ties go by the tray's or the machine's name. `NEXT any` prefers moves, then turns, hatches, cleanings and candlings.
 - A worker is told `OK none` only if no task of the kinds asked for is due and free.
 - Anyone may report work, whether or not they hold its task. A task is held until it runs out, even if its worker disconnects or the work is reported sooner. So a hatcher that's dirty again within two hours of a cleaning task waits that long for the next.
@@ -43,7 +52,7 @@ These go by the server's clock. When it goes back by over a day, the new clock i
 - Trays that are in a dirty hatcher may stay. Those that were ordered to it lose their places at once, and queue with the stranded trays. A move task that's held for one stays held.
 - `MOVED` into a dirty hatcher gets `needs_cleaning`, which comes after `before_lockdown`, and before `machine_full` and `lots_too_far_apart`. `REMOVE` gets `machine_in_use` while it holds a tray, and then `needs_cleaning`.
 - A dirty hatcher has a cleaning task from the minute that its last tray leaves. It stays dirty, and keeps that task, whatever the clock does.
-- `CLEANED` is refused with `no_such_machine`, `not_a_hatcher`, `nothing_due` if it isn't dirty, and `machine_in_use` if it holds a tray, in that order.
+- `CLEANED` is refused with `no_such_machine`, `not_a_hatcher`, `nothing_due` if it isn't dirty, and `machine_in_use` if it holds a tray, in that order. It doesn't wait for a worker who holds the cleaning, so trays may be moved in while those two hours are still running.
 - A lockdown stands if the clock is set back, unless that puts it more than a day ahead. Then the clock is taken to have been wrong, and a tray that's still in its setter goes back to being turned, and can't be moved to a hatcher.
 - If the clock is set back, a reported turn is ignored while it's an hour or more ahead, and a task is free again if it was taken 15 minutes or more ahead, or two hours for a cleaning.
 - A connection that's silent for an hour is closed, unless it's watching.
