@@ -5,6 +5,7 @@ import ./names { Name }
 import ./minutes { Minute }
 import ./refusal { Refusal }
 import ./rules
+import ./species { Species }
 import ./trays { Eggs, Outcome, Record, Setting, Tray }
 
 const max_machines = 500
@@ -117,14 +118,17 @@ fn Floor.cancel_orders_to(edit self, hatcher: Name) -> List<Name> {
     if tray.stage == :ordered(hatcher) { ordered.has(name) }
   }
 
-  for index, name in ordered {
+  @cancel_orders(ordered)
+  ordered
+}
+
+fn Floor.cancel_orders(edit self, names: [Name]) {
+  for index, name in names {
     invariant rules.moves_nothing(old self, self)
-    invariant rules.strands_just(old self, self, ordered[..index], none)
+    invariant rules.strands_just(old self, self, names[..index], none)
 
     @cancel_order(name)
   }
-
-  ordered
 }
 
 fn Floor.cancel_order(edit self, name: Name) {
@@ -223,6 +227,46 @@ pub fn Floor.lift_lockdown(edit self, name: Name) {
   edit tray = @trays[name]
   if tray.stage is :ordered(hatcher) { @machines[hatcher].release(name) }
   tray.stage = :incubating
+}
+
+// ## Corrections
+
+// Returns the trays that lost their places, because a hatcher would have mixed lots.
+pub fn Floor.correct_tray(
+  edit self,
+  name: Name,
+  species: Species,
+  set_at: Minute,
+  now: Minute,
+) -> List<Name> {
+  tray = @tray(name)
+  if set_at > now { fail Refusal.set_in_future }
+  setting = Setting { ..tray.setting, species, at: set_at }
+  if setting == tray.setting { return [] }
+
+  var displaced = List<Name>()
+  if tray.stage is :hatching {
+    displaced = @machines[tray.machine].clashes(name, set_at)
+
+    // A tray that's only ordered there can give way, but a correction can't move one out.
+    if displaced.any(other => @trays[other].stage is :hatching) { fail Refusal.lots_too_far_apart }
+    @cancel_orders(displaced)
+  } else if now < setting.lockdown() {
+    @lift_lockdown(name)
+  } else if tray.stage is :ordered(to) and not @machines[to].clashes(name, set_at).is_empty() {
+    displaced = [name]
+    @cancel_order(name)
+  }
+
+  @replace_setting(name, setting)
+  displaced
+}
+
+fn Floor.replace_setting(edit self, name: Name, setting: Setting) {
+  edit tray = @trays[name]
+  @machines[tray.machine].correct_time(name, setting.at)
+  if tray.stage is :ordered(hatcher) { @machines[hatcher].correct_time(name, setting.at) }
+  tray.setting = setting
 }
 
 // ## Trays that leave a machine

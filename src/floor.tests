@@ -160,3 +160,154 @@ test "a dirty hatcher keeps its trays and takes no others, until it's emptied an
     expect (request, bench.send(request)) == (request, reply)
   }
 }
+
+// ## Corrections
+
+// Returns a bench at 09:00 that has a setter, and has then accepted these requests.
+fn morning_with(requests: [Str]) -> Bench {
+  var bench = Bench { now: march_1 + 9 * hour }
+  bench.accept(["SETTER s1 48"])
+  bench.accept(requests)
+  bench
+}
+
+test "a correction is checked for its form, its tray and then its time" {
+  var bench = morning_with(["SET t1 a hen 150 2027-02-28T09:00:00Z s1"])
+  before = bench.send("TRAY t1")
+  for (request, reason) in [
+    ("CORRECT t1 hen", "bad_arguments"),
+    ("CORRECT t9 emu now", "bad_arguments"),
+    ("CORRECT t1 hen 2027-02-28T09:00:30Z", "bad_arguments"),
+    ("CORRECT t9 hen 2027-03-01T09:01:00Z", "no_such_tray"),
+    ("CORRECT t1 quail 2027-03-01T09:01:00Z", "set_in_future"),
+  ] {
+    expect (request, bench.send(request)) == (request, "ERR {reason}")
+    expect bench.send("TRAY t1") == before
+  }
+
+  bench.accept(["CORRECT t1 quail now"])
+  expect bench.send("TRAY t1")
+    == "OK t1 lot=a species=quail set=2027-03-01T09:00:00Z stage=incubating machine=s1 eggs=150"
+      + " candle=2027-03-07T09:00:00Z,2027-03-12T09:00:00Z"
+      + " lockdown=2027-03-15T09:00:00Z hatch=2027-03-18T09:00:00Z"
+}
+
+test "a tray whose corrected hatch time has passed is pulled, and then can't be corrected" {
+  var bench = morning_with(["SET t1 a duck 150 2027-02-08T08:00:00Z s1"])
+  expect bench.send("HATCHED t1 120") == "ERR not_in_hatcher"
+  bench.accept(["CORRECT t1 hen 2027-02-08T08:00:00Z"])
+  expect bench.send("NEXT any") == "OK hatch tray=t1 machine=s1 until=2027-03-01T09:15:00Z"
+  bench.accept(["HATCHED t1 120"])
+  expect bench.send("TRAY t1")
+    == "OK t1 lot=a species=hen set=2027-02-08T08:00:00Z stage=hatched chicks=120"
+      + " ended=2027-03-01T09:00:00Z"
+  expect bench.send("CORRECT t1 duck 2027-03-01T09:01:00Z") == "ERR tray_finished"
+}
+
+test "a corrected tray keeps its place, unless its lockdown is ahead again" {
+  var bench = morning_with([
+    "HATCHER h1 1",
+    "SET t1 a hen 150 2027-02-11T08:00:00Z s1",
+    "SET t2 a hen 150 2027-02-11T08:30:00Z s1",
+  ])
+  for time in ["08:45", "09:00"] {
+    bench.accept(["CORRECT t1 hen 2027-02-11T{time}:00Z"])
+    expect bench.send("MACHINE s1") == "OK 2\nt1 ordered s1 h1\nt2 stranded"
+  }
+
+  bench.accept(["CORRECT t1 hen 2027-02-11T09:20:00Z"])
+  expect bench.send("NEXT any") == "OK move tray=t2 from=s1 to=h1 until=2027-03-01T09:15:00Z"
+  expect bench.send("NEXT any") == "OK turn setter=s1 trays=t1 until=2027-03-01T09:15:00Z"
+  expect bench.send("MOVED t1 h1") == "ERR before_lockdown"
+  bench.wait(19)
+  expect bench.send("TRAY t1").contains(" stage=incubating ")
+  bench.wait(1)
+  expect bench.send("TRAY t1").contains(" stage=stranded ")
+}
+
+test "giving a tray the setting that it has doesn't lift a lockdown that the clock went back over" {
+  var bench = morning_with(["SET t1 a duck 9 2027-02-04T09:00:00Z s1"])
+  bench.wait(-1)
+  (kind, stage) = each(("duck", "stranded"), ("turkey", "incubating"))
+  bench.accept(["CORRECT t1 {kind} 2027-02-04T09:00:00Z"])
+  expect bench.send("MACHINE s1") == "OK 1\nt1 {stage}"
+}
+
+test "the candlings that are booked after a correction are those later than the last reported" {
+  var bench = morning_with(["SET t1 a turkey 9 2027-02-17T09:00:00Z s1", "CANDLED t1 10 1"])
+  (kind, booked) = each(("hen", "2027-03-03"), ("quail", "2027-02-28"), ("goose", "2027-03-10"))
+  bench.accept(["CORRECT t1 {kind} 2027-02-17T09:00:00Z"])
+  expect bench.send("CANDLED t1 {each(6, 7, 10)} 1") == "ERR nothing_due"
+  expect bench.send("TRAY t1").contains(" eggs=8 candle={booked}T09:00:00Z lockdown=")
+}
+
+test "a task that was handed out before a correction stays held until it runs out" {
+  var bench = morning_with(["SET t1 a hen 9 2027-02-15T09:00:00Z s1"])
+  expect bench.send("NEXT candle").contains(" day=14 ")
+  bench.accept(["CORRECT t1 duck 2027-02-15T09:00:00Z"])
+  bench.wait(14)
+  expect bench.send("NEXT candle") == "OK none"
+  bench.wait(1)
+  expect bench.send("NEXT candle").contains(" day=7 ")
+}
+
+// t1 and t2 were set at the same time, and both have places in h1, which is full.
+fn pair_with(requests: [Str]) -> Bench {
+  var bench = morning_with(["HATCHER h1 2"])
+  for tray in ["t1", "t2"] { bench.accept(["SET {tray} a hen 9 2027-02-09T12:00:00Z s1"]) }
+  bench.accept(requests)
+  bench
+}
+
+test "a tray in a hatcher stays there with no task, even a dirty one and before its lockdown" {
+  var bench = pair_with(["MOVED t1 h1", "MOVED t2 h1", each("MOVED t2 h1", "HATCHED t2 9")])
+  machines = bench.send("MACHINES")
+  bench.accept(["CORRECT t1 goose 2027-02-10T12:00:00Z"])
+  expect bench.send("TRAY t1")
+    == "OK t1 lot=a species=goose set=2027-02-10T12:00:00Z stage=hatching machine=h1 eggs=9"
+      + " lockdown=2027-03-09T12:00:00Z hatch=2027-03-12T12:00:00Z"
+  expect bench.send("MACHINES") == machines
+  expect bench.send("NEXT any") == "OK none"
+}
+
+test "a correction can't leave two trays in a hatcher that were set over 24 hours apart" {
+  var bench = pair_with(["MOVED t1 h1", "MOVED t2 h1"])
+  (furthest, too_far) = each(
+    ("2027-02-08T12:00:00Z", "2027-02-08T11:59:00Z"),
+    ("2027-02-10T12:00:00Z", "2027-02-10T12:01:00Z"),
+  )
+  before = bench.send("TRAY t1")
+  expect bench.send("CORRECT t1 hen 2027-03-01T09:01:00Z") == "ERR set_in_future"
+  expect bench.send("CORRECT t1 duck {too_far}") == "ERR lots_too_far_apart"
+  expect bench.send("TRAY t1") == before
+
+  // The pair can get there in steps, and a tray that's alone can go to any time.
+  bench.accept([
+    "CORRECT t1 hen {furthest}",
+    "CORRECT t2 hen {too_far}",
+    "CORRECT t1 hen {too_far}",
+  ])
+  bench.accept(["DISCARD t2", "CORRECT t1 hen 1970-01-01T00:00:00Z"])
+}
+
+test "when a correction would mix lots, a tray that's only ordered gives up its place" {
+  (moves, kept, loser) = each<(List<Text>, Text, Text)>(
+    ([], "t2 ordered s1 h1", "t1"),
+    (["MOVED t2 h1"], "t2 hatching", "t1"),
+    (["MOVED t1 h1"], "t1 hatching", "t2"),
+  )
+  var bench = pair_with([])
+  for request in moves { bench.accept([request]) }
+  has_spare = each(false, true)
+  if has_spare { bench.accept(["HATCHER h2 2"]) }
+
+  bench.accept(["CORRECT t1 hen 2027-02-10T12:00:00Z"])
+  expect bench.send("MACHINE h1").starts_with("OK 2\n")
+  bench.accept(["CORRECT t1 hen 2027-02-10T12:01:00Z"])
+  expect bench.send("MACHINE h1") == "OK 1\n{kept}"
+  expect bench.send("TRAY {loser}").contains(if has_spare { " to=h2 " } else { " stage=stranded " })
+  expect bench.send("MOVED {loser} h1") == "ERR lots_too_far_apart"
+
+  bench.accept(["CORRECT t2 hen 2027-02-10T12:01:00Z"])
+  expect not bench.send("MACHINE s1").contains("stranded")
+}

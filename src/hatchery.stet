@@ -9,6 +9,7 @@ import ./names { Name }
 import ./refusal { Refusal }
 import ./rules
 import ./schedule { Schedule, Task }
+import ./species { Species }
 import ./trays { Eggs, Setting }
 
 pub data Hatchery is Bytes { floor: Floor = Floor.new(), schedule: Schedule = Schedule.new() }
@@ -23,6 +24,7 @@ pub type Command =
   | add_machine(name: Name, kind: Kind, capacity: Capacity)
   | remove_machine(name: Name)
   | set_tray(name: Name, setting: Setting, setter: Name)
+  | correct_tray(name: Name, species: Species, set_at: Minute)
   | move_tray(name: Name, to: Name)
   | hatch_tray(name: Name, chicks: Eggs)
   | discard_tray(name: Name)
@@ -144,6 +146,8 @@ pub fn execute(edit state: Hatchery, command: Command, now: Minute) -> Answer {
     :add_machine(name, kind, capacity) => state.floor.add_machine(name, kind, capacity)
     :remove_machine(name) => state.floor.remove_machine(name)
     :set_tray(name, setting, setter) => state.floor.set_tray(name, setting, setter, now)
+    :correct_tray(name, species, set_at) =>
+      displaced = state.floor.correct_tray(name, species, set_at, now)
     :move_tray(name, to) => displaced = state.floor.move_tray(name, to, now)
     :hatch_tray(name, chicks) => displaced = state.floor.hatch_tray(name, chicks, now)
     :discard_tray(name) => displaced = state.floor.discard_tray(name, now)
@@ -195,8 +199,12 @@ pub fn execute(edit state: Hatchery, command: Command, now: Minute) -> Answer {
 
 fn may_free_a_hatcher(command: Command) -> Bool {
   match command {
-    :add_machine(..) | :move_tray(..) | :hatch_tray(..) | :discard_tray(_) | :record_cleaning(_) =>
-      true
+    :add_machine(..)
+      | :correct_tray(..)
+      | :move_tray(..)
+      | :hatch_tray(..)
+      | :discard_tray(_)
+      | :record_cleaning(_) => true
     :remove_machine(_)
       | :set_tray(..)
       | :record_turn(_)

@@ -49,6 +49,20 @@ pub fn Machine.admit(edit self, tray: Name, set_at: Minute) {
   @places[tray] = set_at
 }
 
+// Returns the other trays that couldn't share this machine with that one, if it was set then.
+pub fn Machine.clashes(self, tray: Name, set_at: Minute) -> List<Name> {
+  if @kind is :setter { return [] }
+  @places.filter_map((name, other) => {
+    if name != tray and (other - set_at).abs() > day { name } else { none }
+  })
+}
+
+pub fn Machine.correct_time(edit self, tray: Name, set_at: Minute) {
+  require @places.has(tray) and @clashes(tray, set_at).is_empty()
+
+  @places[tray] = set_at
+}
+
 pub fn Machine.release(edit self, tray: Name) { @places.swap_remove(tray) }
 
 pub fn Machine.record_turn(edit self, now: Minute) {

@@ -866,3 +866,54 @@ test "however workers empty a hatcher at once, a tray that loses its place is re
     expect receive("bo") == alert_for("t3", "2027-02-27T09:00:00Z")
   })
 }
+
+// ## Corrections
+
+test "a correction survives a restart, and the candling that was reported stays reported" {
+  with_server(() => {
+    accept(["SETTER s1 48", "SET t1 a duck 150 2027-02-15T09:00:00Z s1", "CANDLED t1 7 10"])
+    expect send("ann", "NEXT candle") == "OK none"
+    for _ in 0..2 { accept(["CORRECT t1 hen 2027-02-15T09:00:00Z"]) }
+    restart()
+    expect send("ann", "TRAY t1")
+      == "OK t1 lot=a species=hen set=2027-02-15T09:00:00Z stage=incubating machine=s1 eggs=140"
+        + " candle=2027-03-01T09:00:00Z lockdown=2027-03-05T09:00:00Z hatch=2027-03-08T09:00:00Z"
+    expect send("ann", "NEXT candle")
+      == "OK candle tray=t1 setter=s1 day=14 until=2027-03-01T09:15:00Z"
+  })
+}
+
+test "a waiting worker gets the hatch that a correction makes due" {
+  with_server(() => {
+    accept(["SETTER s1 48", "HATCHER h1 2"])
+    for tray in ["t1", "t2"] { accept(["SET {tray} a hen 150 2027-02-08T12:00:00Z s1"]) }
+    accept(["MOVED t1 h1", "MOVED t2 h1"])
+    expect send("ann", "NEXT hatch") == "OK none"
+    sign_in("bo")
+    expect send("bo", "NEXT hatch 60") == ""
+    accept(["CORRECT t2 hen 2027-02-08T09:00:00Z"])
+    expect receive("bo") == "OK hatch tray=t2 machine=h1 until=2027-03-01T09:15:00Z"
+  })
+}
+
+test "whatever fails as two trays in a hatcher are corrected apart at once, it never mixes lots" {
+  with_server(() => {
+    accept(["SETTER s1 8", "HATCHER h1 8"])
+    for i in 0..2 {
+      accept(["SET t{i} a hen 9 2027-02-10T00:00:00Z s1", "MOVED t{i} h1"])
+      sign_in("worker-{i}")
+    }
+
+    times = ["2027-02-09T11:00:00Z", "2027-02-10T13:00:00Z"]
+    replies =
+      simulate(() => tasks.map_index(2, i => send("worker-{i}", "CORRECT t{i} hen {times[i]}")))
+
+    sign_in("bo")
+    was_saved = [0, 1].map(i => send("bo", "TRAY t{i}").contains(" set={times[i]} "))
+    expect not (was_saved[0] and was_saved[1])
+    for i, reply in replies {
+      if reply == "OK" { expect was_saved[i] }
+      if reply == "ERR try_later" { expect not was_saved[i] }
+    }
+  })
+}

@@ -29,6 +29,7 @@ pub fn parse(line: [u8], now: Minute) -> Request {
     "MACHINE" => parse_one_name(arguments).map(name => Request.report(:machine(name)))
     "TRAY" => parse_one_name(arguments).map(name => Request.report(:tray(name)))
     "SET" => parse_setting(arguments, now)
+    "CORRECT" => parse_correction(arguments, now)
     "WATCH" => if arguments.is_empty() { :watch } else { none }
     "NEXT" => parse_next(arguments)
     "TURNED" => parse_one_name(arguments).map(setter => Request.command(:record_turn(setter)))
@@ -54,11 +55,16 @@ fn parse_setting(arguments: [Str], now: Minute) -> Request? {
     lot: try Name.of(lot),
     species: try Species.from_name(kind),
     eggs: try parse_eggs(eggs),
-    at: if time == "now" { now } else { try minutes.parse(time) },
+    at: try parse_time(time, now),
   }
 
   if setting.eggs == 0 { return none }
   :command(:set_tray(try Name.of(tray), setting, try Name.of(setter)))
+}
+
+fn parse_correction(arguments: [Str], now: Minute) -> Request? {
+  [tray, kind, time] = arguments else return none
+  :command(:correct_tray(try Name.of(tray), try Species.from_name(kind), try parse_time(time, now)))
 }
 
 fn parse_next(arguments: [Str]) -> Request? {
@@ -97,6 +103,10 @@ fn parse_hatch(arguments: [Str]) -> Request? {
 fn parse_one_name(arguments: [Str]) -> Name? {
   [name] = arguments else return none
   Name.of(name)
+}
+
+fn parse_time(word: Str, now: Minute) -> Minute? {
+  if word == "now" { now } else { minutes.parse(word) }
 }
 
 fn parse_eggs(word: Str) -> Eggs? { Eggs.of(try word.parse_digits(10)) }

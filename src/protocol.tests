@@ -6,6 +6,7 @@ test "a request with a word too many or too few is refused" {
     "HATCHER h1 8",
     "REMOVE s1",
     "SET t1 a hen 9 now s1",
+    "CORRECT t1 hen now",
     "TURNED s1",
     "CANDLED t1 7 2",
     "MOVED t1 h1",

@@ -5,7 +5,7 @@ import ./species { Days, Species }
 
 pub type Eggs = Int where 0 <= it <= 10_000
 
-// What staff register about a tray. It never changes.
+// What staff register about a tray. Only its species and its time can be corrected.
 pub data Setting { lot: Name, species: Species, eggs: Eggs, at: Minute }
 
 pub fn Setting.start_of_day(self, days: Days) -> Int { @at + days * day }
