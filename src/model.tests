@@ -32,7 +32,8 @@ table Span | minutes: Int {
   week     | 10_080
 }
 
-// How far a tray is past its lockdown when it's registered. Most are at the edge of some rule.
+// How far a tray is past its lockdown when it's registered or corrected. Most are at the edge of
+// some rule.
 table Age        | overdue: Int {
   young          | -14_400
   last_turn      | -15
@@ -69,6 +70,8 @@ type Step =
   | add(Unit)
   | remove(Unit)
   | set(Bird, Age, Unit)
+  | correct(Pick, Bird, Age)
+  | correct_species(Pick, Bird)
   | wait(Span)
   | set_clock_back(Span)
   | shift_clock_unnoticed(Span, is_back: Bool)  // The next request gets in before the timer does.
@@ -215,6 +218,14 @@ fn Model.take_step(edit self, step: Step) {
     } else {
       span.minutes
     }
+    :correct(pick, bird, _) | :correct_species(pick, bird) => {
+      if @trays.is_empty() { return }
+      index = @trays.size - 1 - pick % @trays.size
+      @correct(index, bird, match step {
+        :correct(_, _, age) => now - bird.lockdown * day - age.overdue
+        else => @trays[index].set_at
+      })
+    }
     :move(pick, _) | :candle(pick, _) | :hatch(pick) | :discard(pick) => {
       if not @trays.is_empty() { @handle_tray(@trays.size - 1 - pick % @trays.size, step) }
     }
@@ -233,6 +244,28 @@ fn Model.take_step(edit self, step: Step) {
   }
 
   if replace(edit @should_settle, false) { @settle() }
+}
+
+fn Model.correct(edit self, index: Int, bird: Bird, set_at: Int) {
+  was = @trays[index]
+  var tray = Entry { ..was, bird, set_at }
+  now = @bench.now
+  too_far = @trays.filter(other => other.name != tray.name and (other.set_at - set_at).abs() > day)
+  mixes_lots = not tray.is_in_setter() and too_far.any(other => other.place == tray.place)
+  is_allowed = tray.place is not none and set_at <= now and not mixes_lots
+  request = "CORRECT {tray.name} {bird.name} {timestamp(set_at)}"
+  if not @try_request(request, is_allowed) or tray == was { return }
+
+  if tray.is_in_setter() and now < tray.lockdown() {
+    tray.has_begun_lockdown = false
+    tray.order = none
+  }
+
+  if tray.order is some(hatcher) and not @has_place(hatcher, tray) { tray.order = none }
+  @trays[index] = tray
+  for edit other in @trays {
+    if other.order == tray.place and (other.set_at - set_at).abs() > day { other.order = none }
+  }
 }
 
 fn Model.handle_tray(edit self, index: Int, step: Step) {
@@ -371,7 +404,8 @@ fn Model.check_every_tray(edit self) {
       "stage=incubating machine={unit.name}"
     }
 
-    expect report.contains(" set={timestamp(tray.set_at)} {standing} eggs={tray.eggs} ")
+    setting = "lot=lot species={tray.bird.name} set={timestamp(tray.set_at)}"
+    expect report.contains(" {setting} {standing} eggs={tray.eggs} ")
     expect @has_place(unit, tray)
   }
 
@@ -417,6 +451,27 @@ test "it agrees from the eve of a hatch too" (age: Age, steps: List<Step>) {
       :set(:hen, :last_move, :s1),
       :set(:hen, :past_moving, :s2),
       :set(:hen, age, :s2),
+    ] + steps
+  )
+}
+
+// Few corrections meet a hatcher that's shared, so this one has two trays in it and one ordered.
+test "it agrees when trays that share a hatcher are corrected" (
+  first: Pick,
+  bird: Bird,
+  age: Age,
+  steps: List<Step>,
+) {
+  check_shift(
+    [
+      Step.set(:hen, :due, :s1),
+      :move(0, :h1),
+      :set(:hen, :day_over, :s1),
+      :move(0, :h1),
+      :set(:hen, :day_over, :s1),
+      :set(:hen, :due, :s2),
+      :set(:hen, :due, :s2),
+      :correct(first, bird, age),
     ] + steps
   )
 }
