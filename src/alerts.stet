@@ -15,7 +15,9 @@ pub shared port Alerts = Feed {
   set_forecast,
   withdraw,
   count_raised,
+  takes_news,
   renew,
+  correct,
   stranded_at,
   update,
   last_number,
@@ -29,8 +31,12 @@ pub type Feed {
   forecast: List<Warning> = [],
   // The trays that have ended since the forecast was set. The next may have been read before then.
   just_ended: Set<Name> = Set(),
-  // The trays that have lost their places since the latest reading began, so it may miss them.
-  just_displaced: Map<Name, Warning> = Map(),
+  // The trays that have lost their places or been corrected since the latest reading began, so it
+  // may be wrong about them. One that needs no hatcher has no warning.
+  just_changed: Map<Name, Warning?> = Map(),
+  // The revision in which each tray was last displaced, corrected or ended. An ended tray stays
+  // here, as it does in the floor's records, since there's no telling how late an answer may be.
+  changed_in: Map<Name, Int> = Map(),
   standing: List<Alert> = [],
   raised_count: Int = 0,
 }
@@ -42,23 +48,25 @@ pub type Feed {
 
 pub fn new() -> Feed { Feed {} }
 
-fn Feed.begin_reading(edit self) { @just_displaced.clear() }
+fn Feed.begin_reading(edit self) { @just_changed.clear() }
 
 fn Feed.set_forecast(edit self, take forecast: List<Warning>) {
   @forecast = forecast
-  @add_displaced_to_forecast()
+  @apply_changes_to_forecast()
   @forecast.retain(warning => not @just_ended.has(warning.about.tray))
   @just_ended.clear()
 }
 
-fn Feed.add_displaced_to_forecast(edit self) {
-  if @just_displaced.is_empty() { return }
-  @forecast.retain(warning => not @just_displaced.has(warning.about.tray))
-  @forecast.append(@just_displaced.values())
+fn Feed.apply_changes_to_forecast(edit self) {
+  if @just_changed.is_empty() { return }
+  @forecast.retain(warning => not @just_changed.has(warning.about.tray))
+  @forecast.append(@just_changed.filter_map((_, warning) => warning))
 }
 
-fn Feed.withdraw(edit self, tray: Name) {
+fn Feed.withdraw(edit self, tray: Name, revision: Int) {
   @just_ended.add(tray)
+  @just_changed.swap_remove(tray)
+  @changed_in[tray] = revision
   @standing.retain(alert => alert.about.tray != tray)
 }
 
@@ -69,6 +77,14 @@ fn Feed.stranded_among(self, warnings: [Warning], now: Minute) -> List<Stranded>
 }
 
 fn Feed.count_raised(self) -> Int { @raised_count }
+
+// Commands that are saved together may be answered in any order. This returns false if a later
+// one's news of the tray has already come.
+fn Feed.takes_news(edit self, tray: Name, revision: Int) -> Bool {
+  edit latest = @changed_in.get_or_insert(tray, revision)
+  latest = max(latest, revision)
+  latest == revision
+}
 
 // Raises alerts for trays that a command has displaced, and returns those that are new. One of the
 // first `raised_before` is from before its tray had the place, so it doesn't count.
@@ -83,8 +99,8 @@ fn Feed.renew(edit self, displaced: [Warning], raised_before: Int, now: Minute) 
     }
   }
 
-  for warning in displaced { @just_displaced[warning.about.tray] = warning }
-  @add_displaced_to_forecast()
+  for warning in displaced { @just_changed[warning.about.tray] = warning }
+  @apply_changes_to_forecast()
 
   names = Set<Name>.of(displaced.map(warning => warning.about.tray))
   @standing.retain(alert => alert.number > raised_before or not names.has(alert.about.tray))
@@ -103,6 +119,20 @@ fn Feed.renew(edit self, displaced: [Warning], raised_before: Int, now: Minute) 
   @raise(stranded)
 }
 
+// Raises, rewords or drops a corrected tray's alert. Returns the tray if its alert is new.
+fn Feed.correct(edit self, tray: Name, warning: Warning?, now: Minute) -> List<Stranded> {
+  @just_changed[tray] = warning
+  @apply_changes_to_forecast()
+
+  if warning is some(due) and due.from <= now and not @just_ended.has(tray) {
+    @reword([due.about])
+    @raise([due.about])
+  } else {
+    @standing.retain(alert => alert.about.tray != tray)
+    []
+  }
+}
+
 // Drops the alerts of trays that are no longer stranded, and returns the trays that are new.
 fn Feed.update(edit self, stranded: [Stranded]) -> List<Stranded> {
   claim every about in stranded {
@@ -117,7 +147,16 @@ fn Feed.update(edit self, stranded: [Stranded]) -> List<Stranded> {
 
   current = Set<Name>.of(stranded.map(each => each.tray))
   @standing.retain(alert => current.has(alert.about.tray))
+  @reword(stranded)  // A correction may have been saved without being confirmed.
   @raise(stranded)
+}
+
+// Brings those trays' alerts up to date. They keep their numbers, so no watcher gets one twice.
+fn Feed.reword(edit self, stranded: [Stranded]) {
+  latest = Map<Name, Stranded>.of(stranded, about => (about.tray, about))
+  for edit alert in @standing {
+    if latest.get(alert.about.tray) is some(about) { alert.about = about }
+  }
 }
 
 // Gives an alert to each of those trays that has none standing, and returns them.
@@ -159,15 +198,21 @@ pub fn begin_reading() { Alerts.begin_reading() }
 pub fn set_forecast(take forecast: List<Warning>) { Alerts.set_forecast(forecast) }
 
 // Stops the alerts for a tray that has ended, without waiting for the next forecast.
-pub fn withdraw(tray: Name) { Alerts.withdraw(tray) }
+pub fn withdraw(tray: Name, revision: Int) { Alerts.withdraw(tray, revision) }
 
 // Call this before a command, to pass to `report_displaced` after it.
 pub fn count_raised() -> Int { Alerts.count_raised() }
 
 // Reports trays that have lost their places. The next forecast won't do for that: the disk may fail
 // first, and it can't show that a tray that was stranded in the last has had a place in between.
-pub fn report_displaced(displaced: [Warning], raised_before: Int, now: Minute) {
-  if not displaced.is_empty() { log(Alerts.renew(displaced, raised_before, now)) }
+pub fn report_displaced(displaced: [Warning], raised_before: Int, revision: Int, now: Minute) {
+  news = displaced.filter(warning => Alerts.takes_news(warning.about.tray, revision))
+  if not news.is_empty() { log(Alerts.renew(news, raised_before, now)) }
+}
+
+// Makes a tray's alerts follow its correction, without waiting for the next forecast.
+pub fn report_corrected(tray: Name, warning: Warning?, revision: Int, now: Minute) {
+  if Alerts.takes_news(tray, revision) { log(Alerts.correct(tray, warning, now)) }
 }
 
 // Reports the trays that are stranded by the latest forecast. It never waits for the engine.

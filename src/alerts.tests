@@ -6,7 +6,7 @@ test "a forecast that was read before a tray ended doesn't bring its alert back"
   var feed = new()
   stale = [warning_for("ended"), warning_for("left")]
   feed.set_forecast(copy stale[..])
-  feed.withdraw("ended")
+  feed.withdraw("ended", 1)
   expect feed.stranded_at(0) == [stale[1].about]
   feed.set_forecast(copy stale[..])
   expect feed.stranded_at(0) == [stale[1].about]
@@ -30,8 +30,57 @@ test "a displaced tray gets no second alert if the timer got there first, and no
   displaced = [warning_for("seen"), warning_for("ended")]
   raised_before = feed.count_raised()
   _ = feed.update([displaced[0].about])
-  feed.withdraw("ended")
+  feed.withdraw("ended", 1)
   expect feed.renew(displaced, raised_before, 0) == []
   feed.set_forecast([])
   expect feed.stranded_at(0) == [displaced[0].about]
+}
+
+test "a forecast that was read before a correction doesn't undo it" {
+  var feed = new()
+  stale = warning_for("t1")
+  about = Stranded { ..stale.about, lockdown: 9 }
+  (corrected, standing) = each<(Warning?, List<Stranded>)>(
+    (Warning { from: 0, about }, [about]),
+    (Warning { from: 9, about }, []),
+    (none, []),
+  )
+  _ = feed.update([stale.about])
+  feed.begin_reading()
+  expect feed.correct("t1", corrected, 0) == []
+  expect feed.batch_after(0).map(alert => alert.about) == standing
+
+  feed.set_forecast([stale])
+  expect feed.update(feed.stranded_at(0)) == []
+  expect feed.batch_after(0).map(alert => alert.about) == standing
+}
+
+test "a correction that only the timer sees rewords the alert, and doesn't raise another" {
+  var feed = new()
+  about = warning_for("t1").about
+  _ = feed.update([about])
+  corrected = Stranded { ..about, lockdown: 9 }
+  expect feed.update([corrected]) == []
+  expect feed.batch_after(0) == [Alert { number: 1, about: corrected }]
+}
+
+test "a command's news of a tray is dropped if a later command's has come" {
+  var feed = new()
+  (earlier, later) = (1, 2)
+  expect feed.takes_news("t1", later) and feed.takes_news("t1", later)
+  expect not feed.takes_news("t1", earlier)
+  expect feed.takes_news("t2", earlier) and feed.takes_news("t2", later)
+
+  feed.withdraw("ended", later)
+  feed.set_forecast([])
+  expect not feed.takes_news("ended", earlier)
+}
+
+test "a tray that was corrected and then ended isn't brought back by the next correction" {
+  var feed = new()
+  _ = feed.correct("ended", warning_for("ended"), 0)
+  feed.withdraw("ended", 1)
+  feed.set_forecast([])
+  _ = feed.correct("other", none, 0)
+  expect feed.stranded_at(0) == []
 }

@@ -15,7 +15,8 @@ pub data Entry is Bytes { command: Command, now: Minute }
 pub type Query = report(Report) | task_counts(now: Minute) | forecast
 pub type Found = report(Text) | task_counts(Map<Kind, Size>) | forecast(List<Warning>)
 
-pub shared port Engine = state_machine.Machine<Hatchery, Entry, Query, Answer, Refusal, Found>
+pub shared port Engine =
+  state_machine.Machine<Hatchery, Entry, Query, (Answer, Int), Refusal, Found>
 
 // Loads the hatchery from `folder`, and keeps it running for as long as `serve` does.
 pub fn run(folder: Path, serve: concurrent fn() fails error.Error) {
@@ -24,7 +25,11 @@ pub fn run(folder: Path, serve: concurrent fn() fails error.Error) {
     folder,
     hatchery.new,
     config: state_machine.Config<Entry> { may_grow: adds_to_hatchery(_) },
-    execute: (state, entry) => hatchery.execute(edit state, entry.command, entry.now),
+    execute: (state, entry) => {
+      answer = hatchery.execute(edit state, entry.command, entry.now)
+      state.revision += 1
+      (answer, state.revision)
+    },
     look_up: look_up,
     serve: serve,
     precheck: (state, entry) => hatchery.precheck(state, entry.command, entry.now),
@@ -46,7 +51,8 @@ fn look_up(state: Hatchery, query: Query) -> Found {
 
 // ## Calls from other tasks
 
-pub fn execute(command: Command, now: Minute) -> Answer {
+// Also returns the revision that the command made, which tells which of two answers is the later.
+pub fn execute(command: Command, now: Minute) -> (Answer, Int) {
   state_machine.execute(Engine, Entry { command, now })
 }
 

@@ -12,7 +12,11 @@ import ./schedule { Schedule, Task }
 import ./species { Species }
 import ./trays { Eggs, Setting }
 
-pub data Hatchery is Bytes { floor: Floor = Floor.new(), schedule: Schedule = Schedule.new() }
+pub data Hatchery is Bytes {
+  floor: Floor = Floor.new(),
+  schedule: Schedule = Schedule.new(),
+  revision: Int = 0,  // The engine adds one for each command that's accepted.
+}
 
 pub fn new() -> Hatchery {
   claim rules.strands_none_needlessly(result.floor)
@@ -35,7 +39,9 @@ pub type Command =
   | tick  // Time has passed.
 
 pub type Answer =
-  | done(displaced: List<Warning>)  // The trays that lost their places, and got no others.
+  // It lists the trays that lost their places and got no others. After a correction, it also has
+  // that tray's warning, unless the tray has a hatcher.
+  | done(displaced: List<Warning>, corrected: Warning?)
   | assigned(task: Task, until: Int)
 
 // Refuses a command that has nothing to do, which keeps it out of the log.
@@ -130,7 +136,7 @@ pub fn execute(edit state: Hatchery, command: Command, now: Minute) -> Answer {
   claim every name: Name {
     if rules.is_displaced(old state.floor, state.floor, name) {
       succeeds
-        and result is :done(warnings)
+        and result is :done(warnings, _)
         and any warning in warnings { warning.about.tray == name and warning.from <= now }
     }
   }
@@ -194,7 +200,10 @@ pub fn execute(edit state: Hatchery, command: Command, now: Minute) -> Answer {
     }
   }
 
-  :done(lockdown.forecast_of(state.floor, displaced))
+  :done(lockdown.forecast_of(state.floor, displaced), match command {
+    :correct_tray(name, _, _) => lockdown.warning_for(name, state.floor.trays[name])
+    else => none
+  })
 }
 
 fn may_free_a_hatcher(command: Command) -> Bool {

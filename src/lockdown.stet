@@ -162,7 +162,7 @@ pub fn forecast_of(floor: Floor, names: [Name]) -> List<Warning> {
   names.filter_map(name => warning_for(name, floor.trays[name]))
 }
 
-fn warning_for(name: Name, tray: Tray) -> Warning? {
+pub fn warning_for(name: Name, tray: Tray) -> Warning? {
   Warning {
     from: try tray.needs_hatcher_from(),
     about: Stranded {

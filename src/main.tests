@@ -917,3 +917,113 @@ test "whatever fails as two trays in a hatcher are corrected apart at once, it n
     }
   })
 }
+
+// Watches straight after the correction, before the timer's next round. Returns the alerts.
+fn correct_and_watch(worker: Str, correction: Str) -> Text {
+  sign_in(worker)
+  reply = send(worker, "CORRECT {correction}\nWATCH") + "\n" + receive(worker)
+  expect reply.starts_with("OK\nOK\n")
+  reply.trim_prefix("OK\nOK\n").trim()
+}
+
+test "a correction raises a tray's alert, rewords it, and drops it" {
+  with_server(() => {
+    accept(["SETTER s1 48", "SET t1 a hen 150 2027-02-21T09:00:00Z s1"])
+    watch_as("bo")
+    accept(["CORRECT t1 hen 2027-02-11T09:00:00Z"])
+    expect receive("bo") == alert_for("t1", "2027-03-01T09:00:00Z")
+    expect send("ann", "NEXT any") == "OK none"
+
+    expect correct_and_watch("cy", "t1 hen 2027-02-11T08:00:00Z")
+      == alert_for("t1", "2027-03-01T08:00:00Z")
+    expect correct_and_watch("di", "t1 hen 2027-02-21T09:00:00Z") == ""
+    expect send("ann", "NEXT any") == "OK turn setter=s1 trays=t1 until=2027-03-01T09:15:00Z"
+    expect receive("bo") == ""
+  })
+}
+
+test "a stranded tray gives up its alert if a correction finds it a hatcher" {
+  with_server(() => {
+    fill_hatcher()
+    accept(["DISCARD t3", "SET t4 a hen 9 {lockdown_ago} s1"])
+    wait(2s)
+    expect correct_and_watch("bo", "t4 hen {nearly_hatched}") == ""
+    expect send("ann", "TRAY t4").contains(" stage=ordered ")
+  })
+}
+
+test "a tray that a correction returns to incubation is reported again, however briefly that lasts" {
+  with_server(() => {
+    accept(["SETTER s1 48", "SET t1 a hen 150 {lockdown_ago} s1"])
+    wait(2s)
+    alert = alert_for("t1", "2027-03-01T09:00:00Z")
+    sign_in("bo")
+    expect send("bo", "WATCH") == "OK\n{alert}"
+    requests = "CORRECT t1 duck {lockdown_ago}\nCORRECT t1 hen {lockdown_ago}\n"
+    expect write_bytes("ann", requests, 1s).bytes() == "OK\nOK\n"
+    expect receive("bo") == alert
+  })
+}
+
+test "a tray that loses its place to a correction is reported once, with its own lockdown" {
+  (tray, lockdown) = each(("t3", "2027-02-25T08:59:00Z"), ("t1", "2027-02-27T09:00:00Z"))
+  with_server(() => {
+    fill_hatcher()
+    accept(["DISCARD t2"])
+    watch_as("bo")
+    alert = alert_for("t3", lockdown)
+    expect correct_and_watch("cy", "{tray} hen 2027-02-07T08:59:00Z") == alert
+    expect receive("bo") == alert
+    expect write_bytes("bo", "", 1m).bytes().is_empty()
+  })
+}
+
+test "alerts go by the corrected lockdown, even if the disk fails straight afterwards" {
+  fault = each<scenarios.DiskFault>(:full, :error, :slow(20s))
+  set_at = each("2027-02-21T09:00:00Z", "2027-02-11T09:01:00Z", lockdown_ago)
+  with_server(() => {
+    accept(["SETTER s1 48", "SET t1 a hen 150 {set_at} s1"])
+    sign_in("turner")
+    wait(2s)
+    accept(["TURNED s1"])  // This sets off the timer, which then rests as the correction is saved.
+    _ = tasks.all(
+      () => accept(["CORRECT t1 hen 2027-02-11T09:02:00Z"]),
+      () => {
+        _ = tasks.sleep(10ms)
+        set_disk_fault(fault)
+        _ = write_bytes("turner", "TURNED s1\n", 10ms)
+      },
+    )
+
+    watch_as("bo")
+    expect write_bytes("bo", "", 3m).bytes() == alert_for("t1", "2027-03-01T09:02:00Z") + "\n"
+    expect time.format(Moment.from_ms(checkpoint().at)).starts_with("2027-03-01T09:02:0")
+  })
+}
+
+test "whatever happens to a tray as it's corrected, a watcher is then sent the alert that it has" {
+  (is_stranded, other) = each(
+    (true, "CORRECT t3 hen 2027-02-09T01:00:00Z"),
+    (true, "CORRECT t3 hen now"),
+    (true, "DISCARD t3"),
+    (false, "HATCHED t1 9"),
+  )
+  requests: List<Text> = ["CORRECT t3 hen 2027-02-09T00:00:00Z", other]
+  is_disk_slow = each(false, true)
+  with_server(() => {
+    fill_hatcher()
+    if is_stranded { accept(["HATCHED t1 9"]) }
+    for worker in ["worker-0", "worker-1", "bo"] { sign_in(worker) }
+    wait(2s)
+    if is_disk_slow { set_disk_fault(:slow(300ms)) }
+    sent = simulate(only: [], () => {
+      _ = tasks.map_index(2, i => send("worker-{i}", requests[i]))
+      send("bo", "WATCH") + "\n" + receive("bo")
+    })
+
+    tray = send("ann", "TRAY t3")
+    lockdown = tray.cut_text("lockdown=").1?.cut(' ').0 else ""
+    alert = if tray.contains(" stage=stranded ") { alert_for("t3", lockdown) } else { "" }
+    expect sent.trim_prefix("OK").trim() == alert
+  })
+}

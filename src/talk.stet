@@ -29,7 +29,7 @@ pub fn handle_connection(edit connection: listener.Connection, staff: config.Tok
     auth_throttle.verify_token_text(tokens: staff) returned :valid(_)
   }
 
-  claim before alerts.withdraw(_) {
+  claim before alerts.withdraw(_, _) {
     auth_throttle.verify_token_text(tokens: staff) returned :valid(_)
   }
 
@@ -37,7 +37,11 @@ pub fn handle_connection(edit connection: listener.Connection, staff: config.Tok
     auth_throttle.verify_token_text(tokens: staff) returned :valid(_)
   }
 
-  claim before alerts.report_displaced(_, _, _) {
+  claim before alerts.report_displaced(_, _, _, _) {
+    auth_throttle.verify_token_text(tokens: staff) returned :valid(_)
+  }
+
+  claim before alerts.report_corrected(_, _, _, _) {
     auth_throttle.verify_token_text(tokens: staff) returned :valid(_)
   }
 
@@ -47,6 +51,7 @@ pub fn handle_connection(edit connection: listener.Connection, staff: config.Tok
     alerts.withdraw,
     alerts.count_raised,
     alerts.report_displaced,
+    alerts.report_corrected,
   ]
 
   if not sign_in(edit connection, staff) { return }
@@ -109,9 +114,15 @@ fn respond(edit connection: listener.Connection, request: Request) -> Text {
   match request {
     :command(command) => {
       (now, raised_before) = (minutes.now(), alerts.count_raised())
-      answer = engine.execute(command, now)
-      if command is :hatch_tray(tray, _) | :discard_tray(tray) { alerts.withdraw(tray) }
-      if answer is :done(displaced) { alerts.report_displaced(displaced, raised_before, now) }
+      (answer, revision) = engine.execute(command, now)
+      if command is :hatch_tray(tray, _) | :discard_tray(tray) { alerts.withdraw(tray, revision) }
+      if answer is :done(displaced, corrected) {
+        alerts.report_displaced(displaced, raised_before, revision, now)
+        if command is :correct_tray(tray, _, _) {
+          alerts.report_corrected(tray, corrected, revision, now)
+        }
+      }
+
       reports.answer(answer)
     }
     :next_task(kinds, patience) => {
