@@ -56,12 +56,15 @@ def tray_name(number):
     return f"tray-{number:027}"
 
 
+def minutes_ago(age):
+    return time.strftime("%Y-%m-%dT%H:%M:00Z", time.gmtime((NOW - age) * 60))
+
+
 # The first setter's trays are all past their lockdown. The others' are due to be turned.
 def setting(number):
     setter = number // CAPACITY
     age = 18 * DAY + number if setter == 0 else 61 + number % (17 * DAY)
-    set_at = time.strftime("%Y-%m-%dT%H:%M:00Z", time.gmtime((NOW - age) * 60))
-    return f"SET {tray_name(number)} lot-{setter} hen 10000 {set_at} s{setter}"
+    return f"SET {tray_name(number)} lot-{setter} hen 10000 {minutes_ago(age)} s{setter}"
 
 
 def whole_floor():
@@ -124,18 +127,42 @@ def turn_hatchers_around():
     assert set(ask_together([f"CLEANED h{i}" for i in range(50)])) == {"OK"}
 
 
+# Of the trays that are stranded, 100 go back to incubation and the rest get one earlier lockdown.
+def correct_trays():
+    rows = Handheld().listing("MACHINE s0")
+    stranded = [row.split()[0] for row in rows if "stranded" in row]
+    ducks, hens = stranded[:100], stranded[100:]
+    requests = [f"CORRECT {name} duck {minutes_ago(19 * DAY)}" for name in ducks]
+    requests += [f"CORRECT {name} hen {minutes_ago(30 * DAY)}" for name in hens]
+    assert hens and set(ask_together(requests)) == {"OK"}
+    turn = Handheld().ask("NEXT turn")
+    assert turn.startswith(f"OK turn setter=s0 trays={','.join(sorted(ducks))} ")
+    return hens
+
+
+def check_corrections(hens):
+    watcher = Handheld()
+    assert watcher.ask("WATCH") == "OK"
+    alerts = {tuple(watcher.read().split()[2::3]) for _ in hens}
+    assert alerts == {(f"tray={name}", f"lockdown={minutes_ago(12 * DAY)}") for name in hens}
+    assert watcher.ask("TRAY none") == "ERR no_such_tray"  # No more alerts came first.
+
+
 server = start_server()
 try:
     fill()
     hand_out_tasks()
     assert set(report_candlings(7) + report_candlings(14)) == {"OK"}
     turn_hatchers_around()
+    hens = correct_trays()
+    check_corrections(hens)
     before = whole_floor()
     for stop, exit_code in [(subprocess.Popen.kill, -9), (subprocess.Popen.terminate, 0)]:
         stop(server)
         assert server.wait(60) == exit_code
         server = start_server()
         assert whole_floor() == before
+        check_corrections(hens)
         assert Handheld().ask("NEXT turn") == "OK none"
         assert Handheld().ask("NEXT clean") == "OK none"
         assert set(report_candlings(7) + report_candlings(14)) == {"ERR nothing_due"}
