@@ -121,6 +121,14 @@ fn Feed.renew(edit self, displaced: [Warning], raised_before: Int, now: Minute) 
 
 // Raises, rewords or drops a corrected tray's alert. Returns the tray if its alert is new.
 fn Feed.correct(edit self, tray: Name, warning: Warning?, now: Minute) -> List<Stranded> {
+  claim if warning is some(due) and due.from <= now and not @just_ended.has(tray) {
+    (any alert in @standing { alert.about == due.about }) and every alert in @standing {
+      if alert.about.tray == due.about.tray { alert.about == due.about }
+    }
+  } else {
+    every alert in @standing { alert.about.tray != tray }
+  }
+
   @just_changed[tray] = warning
   @apply_changes_to_forecast()
 
@@ -142,7 +150,9 @@ fn Feed.update(edit self, stranded: [Stranded]) -> List<Stranded> {
   // A new alert's number is above any that a watcher has been sent.
   claim @raised_count >= old @raised_count
   claim every alert in @standing {
-    (old @standing).has(alert) or alert.number > old @raised_count
+    alert.number > old @raised_count or any was in old @standing {
+      was.number == alert.number and was.about.tray == alert.about.tray
+    }
   }
 
   current = Set<Name>.of(stranded.map(each => each.tray))
@@ -153,6 +163,13 @@ fn Feed.update(edit self, stranded: [Stranded]) -> List<Stranded> {
 
 // Brings those trays' alerts up to date. They keep their numbers, so no watcher gets one twice.
 fn Feed.reword(edit self, stranded: [Stranded]) {
+  claim @standing.size == (old @standing).size
+  claim every at, alert in @standing {
+    alert.number == (old @standing)[at].number
+      and alert.about.tray == (old @standing)[at].about.tray
+      and if stranded.any(about => about.tray == alert.about.tray) { stranded.has(alert.about) }
+  }
+
   latest = Map<Name, Stranded>.of(stranded, about => (about.tray, about))
   for edit alert in @standing {
     if latest.get(alert.about.tray) is some(about) { alert.about = about }
@@ -167,7 +184,7 @@ fn Feed.raise(edit self, stranded: [Stranded]) -> List<Stranded> {
 
   claim @raised_count >= old @raised_count
   claim every alert in @standing {
-    (old @standing).has(alert) or alert.number > old @raised_count
+    (old @standing).has(alert) or (alert.number > old @raised_count and stranded.has(alert.about))
   }
 
   known = Set<Name>.of(@standing.map(alert => alert.about.tray))

@@ -17,12 +17,14 @@ pub type Floor {
   // These are kept apart, so that scheduling doesn't slow down as the years go by.
   pub readonly records: Map<Name, Record> = Map(),
 }
-  // No tray is ever lost, or both in a machine and finished. Nor is its setting or its end
-  // rewritten.
+  // No tray is ever lost, or both in a machine and finished. Nor is its end rewritten. Its
+  // setting only changes in species and time, and not as it's moved or ended or loses eggs.
   claim every name, _ in @trays { not @records.has(name) }
   claim every method {
     every name, tray in old @trays {
-      @trays.get(name)?.setting == tray.setting or @records.get(name)?.setting == tray.setting
+      @trays.get(name)?.setting == tray.setting
+        or @records.get(name)?.setting == tray.setting
+        or (@trays.get(name) is some(corrected) and rules.is_same_tray(tray, corrected))
     }
   }
   claim every method {
@@ -123,6 +125,17 @@ fn Floor.cancel_orders_to(edit self, hatcher: Name) -> List<Name> {
 }
 
 fn Floor.cancel_orders(edit self, names: [Name]) {
+  proved require names.all(name => @trays.get(name) is some(tray) and tray.stage is :ordered(_))
+  claim never panics
+  claim rules.moves_nothing(old self, self)
+  claim rules.strands_just(old self, self, names, none)
+  claim every machine_name, machine in @machines {
+    every name, at in machine.places {
+      (old @machines).get(machine_name)?.places.get(name) == at
+        and not (machine.kind is :hatcher and names.has(name))
+    }
+  }
+
   for index, name in names {
     invariant rules.moves_nothing(old self, self)
     invariant rules.strands_just(old self, self, names[..index], none)
@@ -239,34 +252,92 @@ pub fn Floor.correct_tray(
   set_at: Minute,
   now: Minute,
 ) -> List<Name> {
+  claim never panics
+  claim succeeds == rules.may_correct(old self, name, set_at, now)
+  claim if fails { identical(self, old self) }
+  claim if succeeds { rules.corrects_just(old self, self, name, species, set_at) }
+  claim if succeeds {
+    rules.stages_follow_correction(old self, self, name, set_at, now)
+  }
+
+  claim if succeeds {
+    (every other in result { @trays.has(other) }) and every other: Name {
+      if rules.is_displaced(old self, self, other) { result.has(other) }
+    }
+  }
+
   tray = @tray(name)
   if set_at > now { fail Refusal.set_in_future }
   setting = Setting { ..tray.setting, species, at: set_at }
   if setting == tray.setting { return [] }
 
-  var displaced = List<Name>()
-  if tray.stage is :hatching {
-    displaced = @machines[tray.machine].clashes(name, set_at)
-
-    // A tray that's only ordered there can give way, but a correction can't move one out.
-    if displaced.any(other => @trays[other].stage is :hatching) { fail Refusal.lots_too_far_apart }
-    @cancel_orders(displaced)
-  } else if now < setting.lockdown() {
+  displaced: List<Name> = if tray.stage is not :hatching and now < setting.lockdown() {
     @lift_lockdown(name)
-  } else if tray.stage is :ordered(to) and not @machines[to].clashes(name, set_at).is_empty() {
-    displaced = [name]
-    @cancel_order(name)
+    []
+  } else {
+    @make_way(name, set_at)
   }
 
-  @replace_setting(name, setting)
+  @replace_setting(name, species, set_at)
   displaced
 }
 
-fn Floor.replace_setting(edit self, name: Name, setting: Setting) {
+// Cancels the orders that would mix lots if the tray was set at that time, and returns their trays.
+fn Floor.make_way(edit self, name: Name, set_at: Minute) -> List<Name> {
+  proved require @trays.has(name)
+  claim never panics
+  claim fails == rules.would_mix_lots(old self, name, set_at)
+  claim if fails { identical(self, old self) }
+  claim rules.moves_nothing(old self, self)
+  claim if succeeds { rules.strands_just(old self, self, result, none) }
+  claim if succeeds {
+    every other: Name {
+      result.has(other) == rules.gives_way(old self, name, set_at, other)
+    }
+  }
+
+  claim if succeeds { rules.fits_its_places(self, name, set_at) }
+
+  tray = @trays[name]
+  if tray.stage is :ordered(hatcher) and not @machines[hatcher].clashes(name, set_at).is_empty() {
+    @cancel_order(name)
+    return [name]
+  }
+
+  // A tray that's only ordered to this one's hatcher can give way, but none is moved out of it.
+  clashing = @machines[tray.machine].clashes(name, set_at)
+  prove every other in clashing {
+    @trays.get(other) is some(far)
+      and (far.stage is :hatching) == (far.machine == tray.machine)
+      and (far.stage is :hatching or far.stage == :ordered(tray.machine))
+      and (far.setting.at - set_at).abs() > 24 * 60
+  }
+
+  if clashing.any(other => @trays[other].stage is :hatching) { fail Refusal.lots_too_far_apart }
+  prove every machine_name, machine in @machines {
+    if machine.kind is :hatcher and machine.places.has(name) {
+      every other, at in machine.places {
+        other == name
+          or (at - set_at).abs() <= 24 * 60
+          or (machine_name == tray.machine and clashing.has(other))
+      }
+    }
+  }
+
+  @cancel_orders(clashing)
+  clashing
+}
+
+fn Floor.replace_setting(edit self, name: Name, species: Species, set_at: Minute) {
+  proved require @trays.has(name) and rules.fits_its_places(self, name, set_at)
+  claim never panics
+  claim rules.corrects_just(old self, self, name, species, set_at)
+  claim every other: Name { @trays.get(other)?.stage == (old @trays).get(other)?.stage }
+
   edit tray = @trays[name]
-  @machines[tray.machine].correct_time(name, setting.at)
-  if tray.stage is :ordered(hatcher) { @machines[hatcher].correct_time(name, setting.at) }
-  tray.setting = setting
+  @machines[tray.machine].correct_time(name, set_at)
+  if tray.stage is :ordered(hatcher) { @machines[hatcher].correct_time(name, set_at) }
+  tray.setting = Setting { ..tray.setting, species, at: set_at }
 }
 
 // ## Trays that leave a machine

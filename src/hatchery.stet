@@ -79,7 +79,7 @@ pub fn execute(edit state: Hatchery, command: Command, now: Minute) -> Answer {
   }
 
   claim if fails { identical(state, old state) }
-  claim rules.keeps_every_tray(old state.floor, state.floor)
+  claim rules.keeps_every_tray(old state.floor, state.floor, command)
   claim rules.leaves_other_trays(old state.floor, state.floor, command)
   claim rules.leaves_other_eggs(old state.floor, state.floor, command)
   claim if succeeds { rules.is_as_reported(old state.floor, state.floor, command) }
@@ -119,6 +119,25 @@ pub fn execute(edit state: Hatchery, command: Command, now: Minute) -> Answer {
       == ((old state.floor).trays.get(name) is some(tray)
         and rules.awaits_candling(tray, day, now)
         and discarded <= tray.eggs)
+  }
+
+  claim if command is :correct_tray(name, species, set_at) {
+    succeeds == rules.may_correct(old state.floor, name, set_at, now)
+      and if succeeds {
+        rules.corrects_just(old state.floor, state.floor, name, species, set_at)
+      }
+  }
+
+  claim rules.lockdown_follows_correction(old state.floor, state.floor, now)
+
+  // The answer to a correction says whether the tray needs an alert, and gives its new lockdown.
+  claim if succeeds and command is :correct_tray(name, _, _) {
+    result is :done(_, corrected)
+      and state.floor.trays.get(name) is some(tray)
+      and rules.needs_alert(tray, now) == (corrected is some(warning) and warning.from <= now)
+      and if corrected is some(warning) {
+        warning.about.tray == name and warning.about.lockdown == rules.lockdown_of(tray)
+      }
   }
 
   claim if command is :record_cleaning(hatcher) {
@@ -183,7 +202,7 @@ pub fn execute(edit state: Hatchery, command: Command, now: Minute) -> Answer {
 
   prove every name, was in (old state.floor).trays {
     if was.stage is :ordered(_) and state.floor.trays.get(name)?.stage == :incubating {
-      now < rules.lockdown_of(was)
+      now < rules.lockdown_of(state.floor.trays[name])
     }
   }
 

@@ -51,6 +51,14 @@ pub fn Machine.admit(edit self, tray: Name, set_at: Minute) {
 
 // Returns the other trays that couldn't share this machine with that one, if it was set then.
 pub fn Machine.clashes(self, tray: Name, set_at: Minute) -> List<Name> {
+  claim every name: Name {
+    result.has(name)
+      == (@kind is :hatcher
+        and name != tray
+        and @places.get(name) is some(other)
+        and (other - set_at).abs() > 24 * 60)
+  }
+
   if @kind is :setter { return [] }
   @places.filter_map((name, other) => {
     if name != tray and (other - set_at).abs() > day { name } else { none }
@@ -58,7 +66,10 @@ pub fn Machine.clashes(self, tray: Name, set_at: Minute) -> List<Name> {
 }
 
 pub fn Machine.correct_time(edit self, tray: Name, set_at: Minute) {
-  require @places.has(tray) and @clashes(tray, set_at).is_empty()
+  proved require @places.has(tray)
+  proved require if @kind is :hatcher {
+    every name, other in @places { name == tray or (other - set_at).abs() <= 24 * 60 }
+  }
 
   @places[tray] = set_at
 }

@@ -4,15 +4,18 @@ import ./floor { Floor }
 import ./hatchery { Command }
 import ./names { Name }
 import ./schedule { Kind, Schedule, Task }
-import ./trays { Tray }
+import ./species { Species }
+import ./trays { Setting, Tray }
 
 // ## Trays
 
-// Each tray is still in a machine or has a record, with the same setting. No record has changed.
-pub spec fn keeps_every_tray(before: Floor, after: Floor) -> Bool {
+// Each tray is still in a machine or has a record, with the same setting unless the command
+// corrects it. No record has changed.
+pub spec fn keeps_every_tray(before: Floor, after: Floor, command: Command) -> Bool {
   (every name, tray in before.trays {
     after.trays.get(name)?.setting == tray.setting
       or after.records.get(name)?.setting == tray.setting
+      or (corrects(command, name) and after.trays.has(name))
   }) and every name, record in before.records { after.records.get(name) == record }
 }
 
@@ -69,11 +72,11 @@ pub spec fn none_locks_down_early(before: Floor, after: Floor, now: Int) -> Bool
   }
 }
 
-// A tray that's past its lockdown isn't returned to incubation.
+// A tray that's past its lockdown isn't returned to incubation, unless its setting has changed.
 pub spec fn lockdowns_stand(before: Floor, after: Floor, now: Int) -> Bool {
   every name, was in before.trays {
     if is_past_lockdown(was, now) and after.trays.get(name) is some(tray) {
-      is_past_lockdown(tray, now)
+      is_past_lockdown(tray, now) or tray.setting != was.setting
     }
   }
 }
@@ -116,6 +119,124 @@ pub spec fn is_as_reported(before: Floor, after: Floor, command: Command) -> Boo
         after.records.get(name)?.outcome == :discarded
       }
     else => true
+  }
+}
+
+// ## Corrections
+
+spec fn corrects(command: Command, name: Name) -> Bool {
+  command is :correct_tray(corrected, _, _) and corrected == name
+}
+
+pub spec fn may_correct(floor: Floor, name: Name, set_at: Int, now: Int) -> Bool {
+  floor.trays.has(name) and set_at <= now and not would_mix_lots(floor, name, set_at)
+}
+
+// The tray is in a hatcher, with another that was set over 24 hours from that time.
+pub spec fn would_mix_lots(floor: Floor, name: Name, set_at: Int) -> Bool {
+  is_in_hatcher(floor, name) and any other_name, other in floor.trays {
+    other_name != name
+      and other.machine == floor.trays.get(name)?.machine
+      and are_far_apart(other.setting.at, set_at)
+  }
+}
+
+// No hatcher that has a place for the tray has one for another that's too far from that time.
+pub spec fn fits_its_places(floor: Floor, name: Name, set_at: Int) -> Bool {
+  every _, machine in floor.machines {
+    if machine.kind is :hatcher and machine.places.has(name) {
+      every other, at in machine.places { other == name or not are_far_apart(at, set_at) }
+    }
+  }
+}
+
+spec fn are_far_apart(first: Int, second: Int) -> Bool {
+  first - second > 24 * 60 or second - first > 24 * 60
+}
+
+// Only the species, the setting time and the stage may differ.
+pub spec fn is_same_tray(was: Tray, tray: Tray) -> Bool {
+  tray.machine == was.machine
+    and tray.setting.lot == was.setting.lot
+    and tray.setting.eggs == was.setting.eggs
+    and tray.eggs == was.eggs
+    and tray.candled_day == was.candled_day
+}
+
+// No tray has come, gone, moved, ended or lost eggs, and the machines are as clean as they were.
+// That tray has that species and time, and the others have those that they had.
+pub spec fn corrects_just(
+  before: Floor,
+  after: Floor,
+  corrected: Name,
+  species: Species,
+  at: Int,
+) -> Bool {
+  identical(after.records, before.records) and every name: Name {
+    after.machines.get(name)?.kind == before.machines.get(name)?.kind
+      and is_dirty(after, name) == is_dirty(before, name)
+      and if before.trays.get(name) is some(was) {
+        after.trays.get(name) is some(tray)
+          and is_same_tray(was, tray)
+          and if name == corrected {
+            tray.setting.species == species and tray.setting.at == at
+          } else {
+            tray.setting == was.setting
+          }
+      } else {
+        not after.trays.has(name)
+      }
+  }
+}
+
+// Each tray's stage straight after a correction, before any lockdown begins or hatcher is chosen.
+pub spec fn stages_follow_correction(
+  before: Floor,
+  after: Floor,
+  corrected: Name,
+  set_at: Int,
+  now: Int,
+) -> Bool {
+  every name, was in before.trays {
+    after.trays.get(name) is some(tray)
+      and tray.stage
+        == if is_unlocked(was, tray, now) {
+          :incubating
+        } else if gives_way(before, corrected, set_at, name) {
+          :stranded
+        } else {
+          was.stage
+        }
+  }
+}
+
+// The tray is in a setter, and its setting has changed to one whose lockdown is still ahead.
+spec fn is_unlocked(was: Tray, tray: Tray, now: Int) -> Bool {
+  was.stage is not :hatching and tray.setting != was.setting and now < lockdown_of(tray)
+}
+
+// The tray was ordered to a hatcher, and is now too far from another that has a place there. Either
+// it's the corrected tray, or that one is in the hatcher.
+pub spec fn gives_way(before: Floor, corrected: Name, set_at: Int, name: Name) -> Bool {
+  before.trays.get(name) is some(was)
+    and was.stage is :ordered(hatcher)
+    and before.machines.get(hatcher) is some(machine)
+    and before.trays.get(corrected) is some(tray)
+    and if name == corrected {
+      any other, at in machine.places { other != name and are_far_apart(at, set_at) }
+    } else {
+      tray.machine == hatcher and are_far_apart(was.setting.at, set_at)
+    }
+}
+
+// A corrected tray in a setter is incubating exactly if its new lockdown is ahead.
+pub spec fn lockdown_follows_correction(before: Floor, after: Floor, now: Int) -> Bool {
+  every name, was in before.trays {
+    if after.trays.get(name) is some(tray)
+        and tray.setting != was.setting
+        and not is_in_hatcher(after, name) {
+      (tray.stage is :incubating) == (now < lockdown_of(tray))
+    }
   }
 }
 
