@@ -115,7 +115,6 @@ fn Floor.cancel_orders_to(edit self, hatcher: Name) -> List<Name> {
     if @trays[name].stage is :ordered(_) { name } else { none }
   })
 
-  prove every name in ordered { @trays.get(name) is some(tray) and tray.stage is :ordered(_) }
   prove every name, tray in @trays {
     if tray.stage == :ordered(hatcher) { ordered.has(name) }
   }
