@@ -1027,3 +1027,42 @@ test "whatever happens to a tray as it's corrected, a watcher is then sent the a
     expect sent.trim_prefix("OK").trim() == alert
   })
 }
+
+// ## Alerts straight after a change
+
+// Sends the requests back to back, and has every later sync fail. A report follows at once, so the
+// schedule can't be read again. Returns the replies to the requests.
+fn send_as_disk_fails(requests: [Text]) -> List<Text> {
+  set_disk_fault(:error_after(requests.size))
+  sent = write_bytes("ann", "{requests.join("\n")}\nTURNED s1\n", 1s).bytes().utf8_lossy()
+  sent.lines().map(line => "{line}")
+}
+
+test "trays are reported if the disk fails straight after their registrations are confirmed" {
+  with_server(() => {
+    accept(["SETTER s1 48"])
+    watch_as("bo")
+    expect send_as_disk_fails([
+      "SET t2 a hen 150 2027-02-11T09:05:00Z s1",
+      "SET t1 a hen 150 2027-02-11T08:00:00Z s1",
+    ]) == ["OK", "OK"]
+    expect receive("bo") == alert_for("t1", "2027-03-01T08:00:00Z")
+
+    expect write_bytes("bo", "", 6m).bytes() == alert_for("t2", "2027-03-01T09:05:00Z") + "\n"
+    expect time.format(Moment.from_ms(checkpoint().at)).starts_with("2027-03-01T09:05:0")
+    set_disk_fault(:ok)
+    expect write_bytes("bo", "", 2m).bytes().is_empty()
+  })
+}
+
+test "a late registration is reported as it's confirmed, while syncs are slow and another reports" {
+  with_server(() => {
+    accept(["SETTER s1 48"])
+    watch_as("bo")
+    sign_in("turner")
+    set_disk_fault(:slow(20s))
+    _ = write_bytes("turner", "TURNED s1\n".repeat(20), 10ms)
+    expect write_bytes("ann", "SET t1 a hen 150 2027-02-11T08:00:00Z s1\n", 1m).bytes() == "OK\n"
+    expect receive("bo") == alert_for("t1", "2027-03-01T08:00:00Z")
+  })
+}
