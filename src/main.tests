@@ -1066,3 +1066,34 @@ test "a late registration is reported as it's confirmed, while syncs are slow an
     expect receive("bo") == alert_for("t1", "2027-03-01T08:00:00Z")
   })
 }
+
+test "a watch that begins as a stranded tray is given a place is sent no alert for it" {
+  with_server(() => {
+    accept(["SETTER s1 48", "SET t1 a hen 150 2027-02-11T08:00:00Z s1"])
+    accept(["SET t2 a hen 150 2027-02-11T08:30:00Z s1"])
+    wait(1s)
+    expect send("ann", "HATCHER h1 1\nWATCH")
+      == "OK\nOK\n" + alert_for("t2", "2027-03-01T08:30:00Z")
+    expect send("ann", "DISCARD t1\nWATCH") == "OK\nOK"
+    expect receive("ann") == ""
+  })
+}
+
+test "it's sent none however the tray got its place, even if the disk fails straight afterwards" {
+  (earlier, request) = each(
+    ("MOVED t1 h1", "HATCHER h2 1"),
+    ("HATCHED t1 9", "CLEANED h1"),
+    ("MOVED t1 h1", "DISCARD t1"),
+    ("MOVED t1 h1", "CORRECT t1 hen {lockdown_ago}"),
+  )
+  with_server(() => {
+    accept(["SETTER s1 48", "HATCHER h1 2", "SET t1 a hen 9 {nearly_hatched} s1", "MOVED t1 h1"])
+    accept([earlier, "SET t2 a hen 9 {lockdown_ago} s1"])
+    sign_in("bo")
+    expect send("bo", "WATCH") == "OK\n" + alert_for("t2", "2027-03-01T09:00:00Z")
+    expect send_as_disk_fails([request]) == ["OK"]
+    sign_in("cy")
+    expect send("cy", "WATCH") == "OK"
+    expect write_bytes("cy", "", 20s).bytes().is_empty()
+  })
+}
