@@ -5,6 +5,8 @@ import server/scenarios {
   checkpoint, close, day, kill, move_clock, power_loss, send_sigterm, set_disk_fault, start, wait,
   write_bytes,
 }
+import ./helpers { Bench, march_1 }
+import ./minutes
 
 with scenarios
 
@@ -1095,5 +1097,92 @@ test "it's sent none however the tray got its place, even if the disk fails stra
     sign_in("cy")
     expect send("cy", "WATCH") == "OK"
     expect write_bytes("cy", "", 20s).bytes().is_empty()
+  })
+}
+
+// A hen's tray that was set then is far from its lockdown, a minute from it, just past it, or too
+// far past it to share a hatcher with one of those.
+table Age  | set_at: Str {
+  young    | "2027-02-21T09:00:00Z"
+  due_next | "2027-02-11T09:01:00Z"
+  overdue  | "2027-02-11T08:00:00Z"
+  oldest   | "2027-02-09T08:00:00Z"
+}
+
+type Label = t1 | t2 | t3 | t4
+type Unit = s1 | s2 | h1 | h2
+
+type Change =
+  | set(Label, Age)
+  | correct(Label, Age)
+  | move(Label, Unit)
+  | candle_all_eggs(Label)
+  | hatch(Label)
+  | discard(Label)
+  | add_hatcher
+  | clean_hatcher
+
+fn Change.request(self) -> Text {
+  match self {
+    :set(tray, age) => "SET {tray.name} a hen 9 {age.set_at} s1"
+    :correct(tray, age) => "CORRECT {tray.name} hen {age.set_at}"
+    :move(tray, to) => "MOVED {tray.name} {to.name}"
+    :candle_all_eggs(tray) => "CANDLED {tray.name} 7 9"
+    :hatch(tray) => "HATCHED {tray.name} 9"
+    :discard(tray) => "DISCARD {tray.name}"
+    :add_hatcher => "HATCHER h2 1"
+    :clean_hatcher => "CLEANED h1"
+  }
+}
+
+// Returns the alerts for the trays that have no place and whose lockdowns have come.
+fn alerts_due(bench: Bench) -> List<Text> {
+  bench.state.floor.trays.filter_map((name, tray) => {
+    lockdown = tray.setting.lockdown()
+    if tray.stage is :ordered(_) | :hatching or lockdown > bench.now { return none }
+    "ALERT no_hatcher tray={name} lot=a setter={tray.machine} lockdown={minutes.format(lockdown)}"
+  })
+}
+
+fn alerts_for_new_watcher(watcher: Str) -> List<Text> {
+  sign_in(watcher)
+  send(watcher, "WATCH").lines()[1..].map(line => "{line}").sorted()
+}
+
+// The bench gets the same requests, and has no disk and no timer.
+test "alerts go by every change that was confirmed before the disk failed" (
+  first: Change,
+  rest: List<Change>,
+) {
+  setup: List<Text> = ["SETTER s1 9", "SETTER s2 9", "HATCHER h1 1"]
+    + [Change.set(:t1, :oldest), :set(:t2, :overdue), :set(:t3, :due_next)].map(
+      set => set.request()
+    )
+  requests = ([first] + rest).map(change => change.request())
+  with_server(() => {
+    var bench = Bench { now: march_1 + 9 * 60 }
+    for request in setup { expect send("ann", request) == bench.send(request) }
+    wait(1s)
+    expect send_as_disk_fails(requests) == requests.map(request => bench.send(request))
+    expect alerts_for_new_watcher("bo") == alerts_due(bench).sorted()
+
+    move_clock(1m)
+    bench.now += 1
+    wait(8s)
+    expect alerts_for_new_watcher("cy") == alerts_due(bench).sorted()
+  })
+}
+
+test "they do after a restart too, if the disk fails as soon as the server is up" {
+  with_server(() => {
+    accept(["SETTER s1 48", "SET t1 a hen 150 2027-02-11T09:01:00Z s1"])
+    send_sigterm()
+    move_clock(1m)
+    set_disk_fault(:slow(1s))  // The first tick is still being saved when the server has started.
+    start_again()
+    set_disk_fault(:error)
+    expect send("ann", "TURNED s1") == "ERR maybe_saved"
+    wait(8s)
+    expect send("ann", "WATCH") == "OK\n" + alert_for("t1", "2027-03-01T09:01:00Z")
   })
 }
