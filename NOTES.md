@@ -23,6 +23,7 @@ These go by the server's clock. When it goes back by over a day, the new clock i
 12. A tray that loses its place in a hatcher is either ordered to another or reported at once, as at its lockdown.
 13. A tray's species and setting time change only by a correction that names it, and never once it has ended.
 14. A correction never moves or ends a tray, or changes how many eggs it has.
+15. Alerts go by every change that has been confirmed, whatever the disk does afterwards, short of the hang in rule 5.
 
 ## Other rules
 - The day of setting is day zero, so day eighteen begins 18 × 24 hours after setting. The species' days and hourly turning are as README.md has them.
@@ -43,7 +44,8 @@ These go by the server's clock. When it goes back by over a day, the new clock i
 - A report for a day that can't be reported gets `nothing_due`, which comes after `no_such_tray` and `tray_finished`, and before `more_than_eggs`. A candling that discards every egg discards the tray.
 - A tray may move between setters before its lockdown, and to any hatcher that can take it from then on, even if it was ordered to another. It never goes back. Reporting a move to where it already is changes nothing.
 - Trays get hatchers longest overdue first, and each goes to the fullest that can take it. Species may share a hatcher. Trays that fell due together go in order of name.
-- A stranded tray is ordered as soon as a place comes free. Its alert is sent once to each watcher, and again after a restart, or if it gets a place and then loses it. A tray is also reported if its order can't be saved, or takes over five seconds to save. While the disk is failing, alerts go by the schedule as it was last read, and by the corrections and lost places since. A tray gets no more alerts once `HATCHED` or `DISCARD` has been confirmed for it.
+- A stranded tray is ordered as soon as a place comes free. Its alert is sent once to each watcher, and again after a restart, or if it gets a place and then loses it. A tray is also reported if its order can't be saved, or takes over five seconds to save.
+- A tray that a request strands, as a late registration may, is reported by the time that the request is confirmed. A watch that begins after a request is confirmed gets no alert for a tray that it ended or gave a place, unless that has lost its place again.
 - Within a kind, the task that has been due longest goes first, and ties go by the tray's or the machine's name. `NEXT any` prefers moves, then turns, hatches, cleanings and candlings.
 - A worker is told `OK none` only if no task of the kinds asked for is due and free.
 - Anyone may report work, whether or not they hold its task. A task is held until it runs out, even if its worker disconnects or the work is reported sooner. So a hatcher that's dirty again within two hours of a cleaning task waits that long for the next.

@@ -2,7 +2,7 @@
 // The alerts are worked out from the floor, so a restart raises those that still stand again.
 import tasks
 import server/listener
-import ./lockdown { Stranded, Warning }
+import ./lockdown { News, Stranded, Warning }
 import ./minutes { Minute }
 import ./names { Name }
 import ./reports
@@ -10,36 +10,26 @@ import ./reports
 const batch_size = 100
 const alert_raised = tasks.Notify.new()
 
-pub shared port Alerts = Feed {
-  begin_reading,
-  set_forecast,
-  withdraw,
-  count_raised,
-  takes_news,
-  renew,
-  correct,
-  stranded_at,
-  update,
-  last_number,
-  batch_after,
-}
+pub shared port Alerts = Feed { set_forecast, hear, stranded_at, update, last_number, batch_after }
 
 data Alert { number: Int, about: Stranded }
 
+data Heard { warning: Warning?, revision: Int }
+
+// The engine's answers may come in any order, so each has its revision, and the latest counts.
 // Alerts are numbered in order, so a watcher only has to remember the last that it was sent.
 pub type Feed {
   forecast: List<Warning> = [],
-  // The trays that have ended since the forecast was set. The next may have been read before then.
-  just_ended: Set<Name> = Set(),
-  // The trays that have lost their places or been corrected since the latest reading began, so it
-  // may be wrong about them. One that needs no hatcher has no warning.
-  just_changed: Map<Name, Warning?> = Map(),
-  // The revision in which each tray was last displaced, corrected or ended. An ended tray stays
-  // here, as it does in the floor's records, since there's no telling how late an answer may be.
-  changed_in: Map<Name, Int> = Map(),
+  read_in: Int = 0,                 // The forecast's revision.
+  heard: Map<Name, Heard> = Map(),  // The trays that have changed since then.
   standing: List<Alert> = [],
+  // For each tray that has an alert standing, the revision that it was raised by.
+  raised_in: Map<Name, Int> = Map(),
   raised_count: Int = 0,
 }
+  claim every name: Name {
+    @raised_in.has(name) == any alert in @standing { alert.about.tray == name }
+  }
   claim @raised_count >= 0
   claim every alert in @standing { 0 < alert.number <= @raised_count }
   claim every later in 0..@standing.size {
@@ -48,97 +38,91 @@ pub type Feed {
 
 pub fn new() -> Feed { Feed {} }
 
-fn Feed.begin_reading(edit self) { @just_changed.clear() }
-
-fn Feed.set_forecast(edit self, take forecast: List<Warning>) {
+fn Feed.set_forecast(edit self, take forecast: List<Warning>, revision: Int) {
   @forecast = forecast
-  @apply_changes_to_forecast()
-  @forecast.retain(warning => not @just_ended.has(warning.about.tray))
-  @just_ended.clear()
+  @read_in = revision
+  @heard.retain((_, heard) => heard.revision > revision)
 }
 
-fn Feed.apply_changes_to_forecast(edit self) {
-  if @just_changed.is_empty() { return }
-  @forecast.retain(warning => not @just_changed.has(warning.about.tray))
-  @forecast.append(@just_changed.filter_map((_, warning) => warning))
-}
+fn Feed.revision_of(self, tray: Name) -> Int { @heard.get(tray)?.revision else @read_in }
 
-fn Feed.withdraw(edit self, tray: Name, revision: Int) {
-  @just_ended.add(tray)
-  @just_changed.swap_remove(tray)
-  @changed_in[tray] = revision
-  @standing.retain(alert => alert.about.tray != tray)
-}
-
-fn Feed.stranded_at(self, now: Minute) -> List<Stranded> { @stranded_among(@forecast, now) }
-
-fn Feed.stranded_among(self, warnings: [Warning], now: Minute) -> List<Stranded> {
-  lockdown.stranded_trays(warnings, now).filter(about => not @just_ended.has(about.tray))
-}
-
-fn Feed.count_raised(self) -> Int { @raised_count }
-
-// Commands that are saved together may be answered in any order. This returns false if a later
-// one's news of the tray has already come.
-fn Feed.takes_news(edit self, tray: Name, revision: Int) -> Bool {
-  edit latest = @changed_in.get_or_insert(tray, revision)
-  latest = max(latest, revision)
-  latest == revision
-}
-
-// Raises alerts for trays that a command has displaced, and returns those that are new. One of the
-// first `raised_before` is from before its tray had the place, so it doesn't count.
-fn Feed.renew(edit self, displaced: [Warning], raised_before: Int, now: Minute) -> List<Stranded> {
-  claim every warning in displaced {
-    if warning.from <= now
-        and not @just_ended.has(warning.about.tray)
-        and raised_before <= old @raised_count {
-      any alert in @standing {
-        alert.about.tray == warning.about.tray and alert.number > raised_before
+// Raises, rewords and drops alerts by the news of a command that was given at `given_at`. Returns
+// the trays whose alerts are new.
+fn Feed.hear(
+  edit self,
+  news: News,
+  revision: Int,
+  given_at: Minute,
+  now: Minute,
+) -> List<Stranded> {
+  // Unless later news has come, a tray that's stranded has an alert, and one that isn't has none.
+  claim every tray, given in news.warnings {
+    if revision > (old self).revision_of(tray) and is_by_tray(news) {
+      if given is some(warning) and warning.from <= now {
+        (if warning.from <= given_at { @raised_in.has(tray) }) and every alert in @standing {
+          if alert.about.tray == tray { alert.about == warning.about }
+        }
+      } else {
+        not @raised_in.has(tray)
       }
     }
   }
 
-  for warning in displaced { @just_changed[warning.about.tray] = warning }
-  @apply_changes_to_forecast()
-
-  names = Set<Name>.of(displaced.map(warning => warning.about.tray))
-  @standing.retain(alert => alert.number > raised_before or not names.has(alert.about.tray))
-  stranded = @stranded_among(displaced, now)
-  prove every warning in displaced { names.has(warning.about.tray) }
-  prove every warning in displaced {
-    if warning.from <= now and not @just_ended.has(warning.about.tray) {
-      stranded.has(warning.about)
+  // A displaced tray has no alert from before it had its place.
+  claim every alert in @standing {
+    if news.displaced.has(alert.about.tray)
+        and (old @raised_in).get(alert.about.tray) is some(at)
+        and at < revision {
+      alert.number > old @raised_count
     }
   }
 
-  prove every alert in @standing {
-    if names.has(alert.about.tray) { alert.number > raised_before }
-  }
+  outdated =
+    Set<Name>.of(news.displaced.filter(tray => @raised_in.get(tray) is some(at) and at < revision))
+  latest = news.warnings.filter((tray, _) => revision > @revision_of(tray))
+  for tray, warning in latest { @heard[tray] = Heard { warning, revision } }
 
-  @raise(stranded)
+  stranded = @stranded_among(latest.filter_map((_, warning) => warning), given_at, now)
+  @drop(Set<Name>.of(latest.keys()).difference(trays_of(stranded)))
+  @reword(stranded)
+  renewed = @renew(outdated)
+  renewed + @raise(stranded)
 }
 
-// Raises, rewords or drops a corrected tray's alert. Returns the tray if its alert is new.
-fn Feed.correct(edit self, tray: Name, warning: Warning?, now: Minute) -> List<Stranded> {
-  claim if warning is some(due) and due.from <= now and not @just_ended.has(tray) {
-    (any alert in @standing { alert.about == due.about }) and every alert in @standing {
-      if alert.about.tray == due.about.tray { alert.about == due.about }
-    }
-  } else {
-    every alert in @standing { alert.about.tray != tray }
+spec fn is_by_tray(news: News) -> Bool {
+  every tray, given in news.warnings {
+    if given is some(warning) { warning.about.tray == tray }
+  }
+}
+
+fn trays_of(stranded: [Stranded]) -> Set<Name> { Set.of(stranded.map(about => about.tray)) }
+
+fn Feed.stranded_at(self, ticked_at: Minute, now: Minute) -> List<Stranded> {
+  @stranded_among(@forecast, ticked_at, now).filter(about => not @heard.has(about.tray))
+    + @stranded_among(@heard.filter_map((_, heard) => heard.warning), ticked_at, now)
+}
+
+// A tray that has fallen due since `ticked_at` may yet get a hatcher, so it only counts if it has
+// been reported.
+fn Feed.stranded_among(
+  self,
+  warnings: [Warning],
+  ticked_at: Minute,
+  now: Minute,
+) -> List<Stranded> {
+  claim every warning in warnings {
+    if warning.from <= min(ticked_at, now) { result.has(warning.about) }
   }
 
-  @just_changed[tray] = warning
-  @apply_changes_to_forecast()
-
-  if warning is some(due) and due.from <= now and not @just_ended.has(tray) {
-    @reword([due.about])
-    @raise([due.about])
-  } else {
-    @standing.retain(alert => alert.about.tray != tray)
-    []
+  claim every about in result {
+    any warning in warnings { warning.about == about and warning.from <= now }
   }
+
+  warnings.filter_map(warning => {
+    is_stranded =
+      warning.from <= now and (warning.from <= ticked_at or @raised_in.has(warning.about.tray))
+    if is_stranded { warning.about } else { none }
+  })
 }
 
 // Drops the alerts of trays that are no longer stranded, and returns the trays that are new.
@@ -155,9 +139,25 @@ fn Feed.update(edit self, stranded: [Stranded]) -> List<Stranded> {
     }
   }
 
-  current = Set<Name>.of(stranded.map(each => each.tray))
-  @standing.retain(alert => current.has(alert.about.tray))
+  current = trays_of(stranded)
+  @drop(Set.of(@raised_in.filter_map((tray, _) => if current.has(tray) { none } else { tray })))
   @reword(stranded)  // A correction may have been saved without being confirmed.
+  @raise(stranded)
+}
+
+// Most commands touch no alert, so these three don't visit them all unless they have to.
+
+fn Feed.drop(edit self, trays: Set<Name>) {
+  if not trays.any(tray => @raised_in.has(tray)) { return }
+  @standing.retain(alert => not trays.has(alert.about.tray))
+  for tray in trays { @raised_in.swap_remove(tray) }
+}
+
+// Raises those trays' alerts again, so that each watcher gets them once more. Returns them.
+fn Feed.renew(edit self, trays: Set<Name>) -> List<Stranded> {
+  if trays.is_empty() { return [] }
+  stranded = @standing.filter(alert => trays.has(alert.about.tray)).map(alert => alert.about)
+  @drop(trays)
   @raise(stranded)
 }
 
@@ -170,6 +170,7 @@ fn Feed.reword(edit self, stranded: [Stranded]) {
       and if stranded.any(about => about.tray == alert.about.tray) { stranded.has(alert.about) }
   }
 
+  if not stranded.any(about => @raised_in.has(about.tray)) { return }
   latest = Map<Name, Stranded>.of(stranded, about => (about.tray, about))
   for edit alert in @standing {
     if latest.get(alert.about.tray) is some(about) { alert.about = about }
@@ -187,15 +188,13 @@ fn Feed.raise(edit self, stranded: [Stranded]) -> List<Stranded> {
     (old @standing).has(alert) or (alert.number > old @raised_count and stranded.has(alert.about))
   }
 
-  known = Set<Name>.of(@standing.map(alert => alert.about.tray))
-  fresh = stranded.filter(each => not known.has(each.tray))
-  for index, about in fresh {
-    invariant every each in stranded {
-      fresh[index..].has(each) or any alert in @standing { alert.about.tray == each.tray }
-    }
-
+  var fresh = List<Stranded>()
+  for about in stranded {
+    if @raised_in.has(about.tray) { continue }
+    @raised_in[about.tray] = @revision_of(about.tray)
     @raised_count += 1
     @standing.push(Alert { number: @raised_count, about })
+    fresh.push(about)
   }
 
   if not fresh.is_empty() { alert_raised.wake_all() }
@@ -209,31 +208,20 @@ fn Feed.batch_after(self, number: Int) -> List<Alert> {
   copy @standing[first..].first_items(batch_size)
 }
 
-// Call this before reading a forecast from the engine.
-pub fn begin_reading() { Alerts.begin_reading() }
-
-pub fn set_forecast(take forecast: List<Warning>) { Alerts.set_forecast(forecast) }
-
-// Stops the alerts for a tray that has ended, without waiting for the next forecast.
-pub fn withdraw(tray: Name, revision: Int) { Alerts.withdraw(tray, revision) }
-
-// Call this before a command, to pass to `report_displaced` after it.
-pub fn count_raised() -> Int { Alerts.count_raised() }
-
-// Reports trays that have lost their places. The next forecast won't do for that: the disk may fail
-// first, and it can't show that a tray that was stranded in the last has had a place in between.
-pub fn report_displaced(displaced: [Warning], raised_before: Int, revision: Int, now: Minute) {
-  news = displaced.filter(warning => Alerts.takes_news(warning.about.tray, revision))
-  if not news.is_empty() { log(Alerts.renew(news, raised_before, now)) }
+pub fn set_forecast(take forecast: List<Warning>, revision: Int) {
+  Alerts.set_forecast(forecast, revision)
 }
 
-// Makes a tray's alerts follow its correction, without waiting for the next forecast.
-pub fn report_corrected(tray: Name, warning: Warning?, revision: Int, now: Minute) {
-  if Alerts.takes_news(tray, revision) { log(Alerts.correct(tray, warning, now)) }
+// Makes the alerts follow a command that has been saved, without waiting for the next forecast.
+pub fn hear(news: News, revision: Int, given_at: Minute) {
+  log(Alerts.hear(news, revision, given_at, minutes.now()))
 }
 
-// Reports the trays that are stranded by the latest forecast. It never waits for the engine.
-pub fn publish(now: Minute) { log(Alerts.update(Alerts.stranded_at(now))) }
+// Reports the trays that had fallen due by `ticked_at` and have no hatcher. It never waits for the
+// engine.
+pub fn publish(ticked_at: Minute) {
+  log(Alerts.update(Alerts.stranded_at(ticked_at, minutes.now())))
+}
 
 fn log(stranded: [Stranded]) {
   for about in stranded { Log.line("{reports.alert(about)}") }

@@ -2,38 +2,72 @@ fn warning_for(tray: Name) -> Warning {
   Warning { from: 0, about: Stranded { tray, lot: "a", setter: "s1", lockdown: 0 } }
 }
 
+// These two return the trays whose alerts are new. The clock stays at minute 0.
+fn Feed.hear_of(
+  edit self,
+  tray: Name,
+  warning: Warning?,
+  revision: Int,
+  is_displaced: Bool = false,
+) -> List<Stranded> {
+  displaced: List<Name> = if is_displaced { [tray] } else { [] }
+  @hear(News { warnings: Map.of_pairs([(tray, warning)]), displaced }, revision, 0, 0)
+}
+
+fn Feed.publish(edit self, forecast: [Warning], revision: Int) -> List<Stranded> {
+  @set_forecast(copy forecast, revision)
+  @update(@stranded_at(0, 0))
+}
+
+fn Feed.alerts(self) -> List<Stranded> { @batch_after(0).map(alert => alert.about) }
+
 test "a forecast that was read before a tray ended doesn't bring its alert back" {
   var feed = new()
   stale = [warning_for("ended"), warning_for("left")]
-  feed.set_forecast(copy stale[..])
-  feed.withdraw("ended", 1)
-  expect feed.stranded_at(0) == [stale[1].about]
-  feed.set_forecast(copy stale[..])
-  expect feed.stranded_at(0) == [stale[1].about]
+  _ = feed.publish(stale, 1)
+  _ = feed.hear_of("ended", none, 2)
+  expect feed.alerts() == [stale[1].about]
+  _ = feed.publish(stale, 1)
+  expect feed.alerts() == [stale[1].about]
 }
 
 test "a displaced tray's alert outlasts a forecast that was read earlier, and not a later one" {
   var feed = new()
-  displaced = [warning_for("t1")]
-  feed.begin_reading()
-  expect feed.renew(displaced, 0, 0) == [displaced[0].about]
-  feed.set_forecast(each<List<Warning>>([], [displaced[0]]))
-  expect feed.stranded_at(0) == [displaced[0].about]
+  displaced = warning_for("t1")
+  expect feed.hear_of("t1", displaced, 2, is_displaced: true) == [displaced.about]
+  expect feed.publish(each<List<Warning>>([], [displaced]), 1) == []
+  expect feed.alerts() == [displaced.about]
 
-  feed.begin_reading()
-  feed.set_forecast([])
-  expect feed.stranded_at(0) == []
+  _ = feed.publish([], 3)
+  expect feed.alerts() == []
 }
 
 test "a displaced tray gets no second alert if the timer got there first, and none if it has ended" {
   var feed = new()
-  displaced = [warning_for("seen"), warning_for("ended")]
-  raised_before = feed.count_raised()
-  _ = feed.update([displaced[0].about])
-  feed.withdraw("ended", 1)
-  expect feed.renew(displaced, raised_before, 0) == []
-  feed.set_forecast([])
-  expect feed.stranded_at(0) == [displaced[0].about]
+  (seen, ended) = (warning_for("seen"), warning_for("ended"))
+  _ = feed.publish([seen, ended], 1)
+  _ = feed.hear_of("ended", none, 2)
+  for warning in [seen, ended] {
+    expect feed.hear_of(warning.about.tray, warning, 1, is_displaced: true) == []
+  }
+
+  expect feed.alerts() == [seen.about]
+}
+
+test "a tray that gets a place and loses it is reported again once, in whatever order that's heard" {
+  var feed = new()
+  warning = warning_for("t1")
+  _ = feed.publish([warning], 1)
+  var raised = List<Stranded>()
+  for event in each("123", "132", "213", "231", "312", "321", "23", "32").bytes {
+    raised.append(match event {
+      '1' => feed.hear_of("t1", none, 2)
+      '2' => feed.hear_of("t1", warning, 3, is_displaced: true)
+      else => feed.publish([warning], 3)
+    })
+  }
+
+  expect raised == [warning.about] and feed.alerts() == raised
 }
 
 test "a forecast that was read before a correction doesn't undo it" {
@@ -45,14 +79,12 @@ test "a forecast that was read before a correction doesn't undo it" {
     (Warning { from: 9, about }, []),
     (none, []),
   )
-  _ = feed.update([stale.about])
-  feed.begin_reading()
-  expect feed.correct("t1", corrected, 0) == []
-  expect feed.batch_after(0).map(alert => alert.about) == standing
+  _ = feed.publish([stale], 1)
+  expect feed.hear_of("t1", corrected, 2) == []
+  expect feed.alerts() == standing
 
-  feed.set_forecast([stale])
-  expect feed.update(feed.stranded_at(0)) == []
-  expect feed.batch_after(0).map(alert => alert.about) == standing
+  expect feed.publish([stale], 1) == []
+  expect feed.alerts() == standing
 }
 
 test "a correction that only the timer sees rewords the alert, and doesn't raise another" {
@@ -67,20 +99,32 @@ test "a correction that only the timer sees rewords the alert, and doesn't raise
 test "a command's news of a tray is dropped if a later command's has come" {
   var feed = new()
   (earlier, later) = (1, 2)
-  expect feed.takes_news("t1", later) and feed.takes_news("t1", later)
-  expect not feed.takes_news("t1", earlier)
-  expect feed.takes_news("t2", earlier) and feed.takes_news("t2", later)
+  _ = feed.hear_of("t1", warning_for("t1"), later)
+  _ = feed.hear_of("t1", none, earlier)
+  _ = feed.hear_of("t2", warning_for("t2"), earlier)
+  _ = feed.hear_of("t2", none, later)
+  expect feed.alerts() == [warning_for("t1").about]
 
-  feed.withdraw("ended", later)
-  feed.set_forecast([])
-  expect not feed.takes_news("ended", earlier)
+  _ = feed.hear_of("ended", none, later)
+  _ = feed.publish([], later)
+  expect feed.hear_of("ended", warning_for("ended"), earlier) == []
 }
 
 test "a tray that was corrected and then ended isn't brought back by the next correction" {
   var feed = new()
-  _ = feed.correct("ended", warning_for("ended"), 0)
-  feed.withdraw("ended", 1)
-  feed.set_forecast([])
-  _ = feed.correct("other", none, 0)
-  expect feed.stranded_at(0) == []
+  _ = feed.hear_of("ended", warning_for("ended"), 1)
+  _ = feed.hear_of("ended", none, 2)
+  _ = feed.publish([], each(0, 2))
+  _ = feed.hear_of("other", none, 3)
+  expect feed.stranded_at(0, 0) == []
+}
+
+test "a tray that fell due while its move was being saved keeps its alert, with its new setter" {
+  var feed = new()
+  was = Warning { ..warning_for("t1"), from: 1 }
+  moved = Warning { from: 1, about: Stranded { ..was.about, setter: "s2" } }
+  _ = feed.update([was.about])
+  news = News { warnings: Map.of_pairs([(was.about.tray, some(moved))]), displaced: [] }
+  expect feed.hear(news, 1, given_at: 0, now: 1) == []
+  expect feed.alerts() == [moved.about]
 }

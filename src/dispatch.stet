@@ -82,7 +82,7 @@ pub fn next_task(
 type Taken = answered(Answer) | failed(error.Error)
 
 fn try_to_take(kind: Kind) -> Taken? {
-  (answer, _) = engine.execute(:take_task(kind), minutes.now()) catch e {
+  answer = engine.execute(:take_task(kind), minutes.now()) catch e {
     match e {
       Refusal(_) => return none  // The count was out of date.
       error.Error(failure) => return :failed(failure)

@@ -2,6 +2,7 @@
 import bytes { Bytes }
 import error
 import server/state_machine
+import ./alerts
 import ./hatchery { Answer, Command, Hatchery }
 import ./lockdown { Warning }
 import ./minutes { Minute }
@@ -13,7 +14,11 @@ import ./schedule { Kind }
 pub data Entry is Bytes { command: Command, now: Minute }
 
 pub type Query = report(Report) | task_counts(now: Minute) | forecast
-pub type Found = report(Text) | task_counts(Map<Kind, Size>) | forecast(List<Warning>)
+
+pub type Found =
+  | report(Text)
+  | task_counts(Map<Kind, Size>)
+  | forecast(List<Warning>, revision: Int)
 
 pub shared port Engine =
   state_machine.Machine<Hatchery, Entry, Query, (Answer, Int), Refusal, Found>
@@ -45,15 +50,19 @@ fn look_up(state: Hatchery, query: Query) -> Found {
     :report(wanted) => :report(reports.write(state.floor, wanted))
     :task_counts(now) =>
       :task_counts(Map.of(Kind.all, kind => (kind, state.schedule.count(state.floor, kind, now))))
-    :forecast => :forecast(lockdown.forecast(state.floor))
+    :forecast => :forecast(lockdown.forecast(state.floor), state.revision)
   }
 }
 
 // ## Calls from other tasks
 
-// Also returns the revision that the command made, which tells which of two answers is the later.
-pub fn execute(command: Command, now: Minute) -> (Answer, Int) {
-  state_machine.execute(Engine, Entry { command, now })
+// The alerts follow a command before its caller can confirm it, since the disk may fail next.
+pub fn execute(command: Command, now: Minute) -> Answer {
+  claim if succeeds and result is :done(news) { alerts.hear(news: news) called }
+
+  (answer, revision) = state_machine.execute(Engine, Entry { command, now })
+  if answer is :done(news) { alerts.hear(news, revision, now) }
+  answer
 }
 
 pub fn report(wanted: Report) -> Text {
@@ -66,9 +75,11 @@ pub fn count_tasks(now: Minute) -> Map<Kind, Size> {
   counts
 }
 
-pub fn forecast() -> List<Warning> {
-  :forecast(warnings) = state_machine.look_up(Engine, :forecast) else wrong_answer()
-  warnings
+// Gives the alerts the whole forecast. That's how they learn of what was saved before a restart, or
+// was saved with no answer.
+pub fn read_forecast() {
+  :forecast(warnings, revision) = state_machine.look_up(Engine, :forecast) else wrong_answer()
+  alerts.set_forecast(warnings, revision)
 }
 
 fn wrong_answer() -> never {

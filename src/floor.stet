@@ -193,17 +193,24 @@ pub fn Floor.record_candling(edit self, name: Name, day: Int, discarded: Eggs, n
   }
 }
 
-// Each tray whose lockdown has come is stranded, until it's ordered to a hatcher.
-pub fn Floor.begin_lockdowns(edit self, now: Minute) {
+// Each tray whose lockdown has come is stranded, until it's ordered to a hatcher. Returns them.
+pub fn Floor.begin_lockdowns(edit self, now: Minute) -> List<Name> {
+  claim rules.lists_new_stages(old self, self, result)
   claim rules.moves_nothing(old self, self)
   claim every name, tray in old @trays {
     is_due = tray.stage is :incubating and now >= rules.lockdown_of(tray)
     @trays.get(name)?.stage == if is_due { :stranded } else { tray.stage }
   }
 
-  for _, edit tray in @trays {
-    if tray.stage is :incubating and tray.is_locked_down(now) { tray.stage = :stranded }
+  var begun = List<Name>()
+  for name, edit tray in @trays {
+    if tray.stage is :incubating and tray.is_locked_down(now) {
+      tray.stage = :stranded
+      begun.push(name)
+    }
   }
+
+  begun
 }
 
 pub fn Floor.order_tray(edit self, name: Name, hatcher: Name) {

@@ -2,7 +2,7 @@
 // nothing here reads the clock or waits.
 import bytes { Bytes }
 import ./floor { Floor }
-import ./lockdown { Warning }
+import ./lockdown { News }
 import ./machines { Capacity, Kind }
 import ./minutes { Minute }
 import ./names { Name }
@@ -38,11 +38,25 @@ pub type Command =
   | take_task(schedule.Kind)
   | tick  // Time has passed.
 
-pub type Answer =
-  // It lists the trays that lost their places and got no others. After a correction, it also has
-  // that tray's warning, unless the tray has a hatcher.
-  | done(displaced: List<Warning>, corrected: Warning?)
-  | assigned(task: Task, until: Int)
+// Returns the tray that the command is about, if there is one.
+fn Command.tray(self) -> Name? {
+  match self {
+    :set_tray(name, _, _)
+      | :correct_tray(name, _, _)
+      | :move_tray(name, _)
+      | :hatch_tray(name, _)
+      | :discard_tray(name)
+      | :record_candling(name, _, _) => name
+    :add_machine(..)
+      | :remove_machine(_)
+      | :record_turn(_)
+      | :record_cleaning(_)
+      | :take_task(_)
+      | :tick => none
+  }
+}
+
+pub type Answer = done(News) | assigned(task: Task, until: Int)
 
 // Refuses a command that has nothing to do, which keeps it out of the log.
 pub fn precheck(state: Hatchery, command: Command, now: Minute) {
@@ -130,14 +144,12 @@ pub fn execute(edit state: Hatchery, command: Command, now: Minute) -> Answer {
 
   claim rules.lockdown_follows_correction(old state.floor, state.floor, now)
 
-  // The answer to a correction says whether the tray needs an alert, and gives its new lockdown.
-  claim if succeeds and command is :correct_tray(name, _, _) {
-    result is :done(_, corrected)
-      and state.floor.trays.get(name) is some(tray)
-      and rules.needs_alert(tray, now) == (corrected is some(warning) and warning.from <= now)
-      and if corrected is some(warning) {
-        warning.about.tray == name and warning.about.lockdown == rules.lockdown_of(tray)
-      }
+  // The answer has the right news of the tray that was corrected, and of each whose alert may have
+  // changed.
+  claim if succeeds and result is :done(news) {
+    rules.is_right_news(news, state.floor)
+      and rules.is_whole_news(news, old state.floor, state.floor)
+      and if command is :correct_tray(name, _, _) { news.warnings.has(name) }
   }
 
   claim if command is :record_cleaning(hatcher) {
@@ -155,8 +167,10 @@ pub fn execute(edit state: Hatchery, command: Command, now: Minute) -> Answer {
   claim every name: Name {
     if rules.is_displaced(old state.floor, state.floor, name) {
       succeeds
-        and result is :done(warnings, _)
-        and any warning in warnings { warning.about.tray == name and warning.from <= now }
+        and result is :done(news)
+        and news.displaced.has(name)
+        and news.warnings.get(name) is some(some(warning))
+        and warning.from <= now
     }
   }
 
@@ -209,8 +223,10 @@ pub fn execute(edit state: Hatchery, command: Command, now: Minute) -> Answer {
   // Looking for hatchers is slow, and after the other commands it would find none.
   prove if not may_free_a_hatcher(command) { rules.frees_no_hatcher(old state.floor, state.floor) }
 
+  var changed = copy displaced
+  if command.tray() is some(name) { changed.push(name) }
   if may_free_a_hatcher(command) or lockdown.is_due(state.floor, now) {
-    lockdown.settle(edit state.floor, now)
+    changed.append(lockdown.settle(edit state.floor, now))
   }
 
   prove every name: Name {
@@ -219,10 +235,7 @@ pub fn execute(edit state: Hatchery, command: Command, now: Minute) -> Answer {
     }
   }
 
-  :done(lockdown.forecast_of(state.floor, displaced), match command {
-    :correct_tray(name, _, _) => lockdown.warning_for(name, state.floor.trays[name])
-    else => none
-  })
+  :done(News { warnings: lockdown.warnings_of(state.floor, changed), displaced })
 }
 
 fn may_free_a_hatcher(command: Command) -> Bool {

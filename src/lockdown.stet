@@ -18,8 +18,10 @@ pub fn is_due(floor: Floor, now: Minute) -> Bool {
   })
 }
 
-// Brings each lockdown up to date with the clock, and then finds hatchers.
-pub fn settle(edit floor: Floor, now: Minute) {
+// Brings each lockdown up to date with the clock, and then finds hatchers. Returns the trays whose
+// stages it changed.
+pub fn settle(edit floor: Floor, now: Minute) -> List<Name> {
+  claim rules.lists_new_stages(old floor, floor, result)
   claim rules.lockdowns_match_clock(floor, now)
   claim rules.strands_none_needlessly(floor)
   claim rules.moves_nothing(old floor, floor)
@@ -27,13 +29,15 @@ pub fn settle(edit floor: Floor, now: Minute) {
   claim rules.lockdowns_stand(old floor, floor, now)
   claim every name: Name { not rules.is_displaced(old floor, floor, name) }
 
-  lift_mistaken_lockdowns(edit floor, now)
-  floor.begin_lockdowns(now)
-  order_stranded_trays(edit floor)
+  lifted = lift_mistaken_lockdowns(edit floor, now)
+  begun = floor.begin_lockdowns(now)
+  ordered = order_stranded_trays(edit floor)
+  lifted + begun + ordered
 }
 
-fn lift_mistaken_lockdowns(edit floor: Floor, now: Minute) {
+fn lift_mistaken_lockdowns(edit floor: Floor, now: Minute) -> List<Name> {
   claim never panics
+  claim rules.lists_new_stages(old floor, floor, result)
   claim rules.moves_nothing(old floor, floor)
   claim rules.none_locks_down_early(old floor, floor, now)
   claim rules.lockdowns_stand(old floor, floor, now)
@@ -59,11 +63,15 @@ fn lift_mistaken_lockdowns(edit floor: Floor, now: Minute) {
 
     floor.lift_lockdown(name)
   }
+
+  mistaken
 }
 
-// Finds a hatcher for each tray that needs one, longest overdue first. The rest are left stranded.
-fn order_stranded_trays(edit floor: Floor) {
+// Finds a hatcher for each tray that needs one, longest overdue first, and returns those that got
+// one. The rest are left stranded.
+fn order_stranded_trays(edit floor: Floor) -> List<Name> {
   claim never panics
+  claim rules.lists_new_stages(old floor, floor, result)
   claim rules.strands_none_needlessly(floor)
   claim rules.moves_nothing(old floor, floor)
   claim every name: Name { not rules.is_displaced(old floor, floor, name) }
@@ -82,6 +90,7 @@ fn order_stranded_trays(edit floor: Floor) {
 
   // Hatchers only fill up here, so a setting time that finds none needn't be tried again.
   var hopeless = Set<Minute>()
+  var ordered = List<Name>()
   for index, (_, name, set_at) in queue {
     invariant every later in index..queue.size {
       floor.trays.get(queue[later].1) is some(tray)
@@ -103,7 +112,10 @@ fn order_stranded_trays(edit floor: Floor) {
     }
 
     floor.order_tray(name, hatcher) catch _ { panic("the chosen hatcher has a place") }
+    ordered.push(name)
   }
+
+  ordered
 }
 
 // Takes the fullest hatcher that will do, since an empty one can take any lot that comes later.
@@ -148,21 +160,19 @@ pub fn forecast(floor: Floor) -> List<Warning> {
   floor.trays.filter_map((name, tray) => warning_for(name, tray))
 }
 
-// Returns the part of the forecast that's about those trays.
-pub fn forecast_of(floor: Floor, names: [Name]) -> List<Warning> {
-  require names.all(name => floor.trays.has(name))
-  claim every name in names {
-    every now: Minute {
-      if rules.needs_alert(floor.trays[name], now) {
-        any warning in result { warning.about.tray == name and warning.from <= now }
-      }
-    }
-  }
-
-  names.filter_map(name => warning_for(name, floor.trays[name]))
+// What one command changed in the forecast.
+pub data News {
+  warnings: Map<Name, Warning?>,  // A tray that has a hatcher, or has ended, has none.
+  displaced: List<Name>,          // Those that lost their places.
 }
 
-pub fn warning_for(name: Name, tray: Tray) -> Warning? {
+pub fn warnings_of(floor: Floor, names: [Name]) -> Map<Name, Warning?> {
+  Map.of(names, name => (name, warning_of(floor, name)))
+}
+
+fn warning_of(floor: Floor, name: Name) -> Warning? { warning_for(name, try floor.trays.get(name)) }
+
+fn warning_for(name: Name, tray: Tray) -> Warning? {
   Warning {
     from: try tray.needs_hatcher_from(),
     about: Stranded {
@@ -172,16 +182,4 @@ pub fn warning_for(name: Name, tray: Tray) -> Warning? {
       lockdown: tray.setting.lockdown(),
     },
   }
-}
-
-pub fn stranded_trays(warnings: [Warning], now: Minute) -> List<Stranded> {
-  claim every warning in warnings {
-    if warning.from <= now { result.has(warning.about) }
-  }
-
-  claim every about in result {
-    any warning in warnings { warning.about == about and warning.from <= now }
-  }
-
-  warnings.filter_map(warning => if warning.from <= now { warning.about } else { none })
 }

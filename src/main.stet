@@ -22,6 +22,7 @@ data Options is cli.Cli {
 }
 
 fn serve(address: net.Address, staff: config.Tokens) {
+  timer.prepare()
   has_listened = listener.serve(
     address.host,
     address.port,

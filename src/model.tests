@@ -409,8 +409,8 @@ fn Model.check_every_tray(edit self) {
     expect @has_place(unit, tray)
   }
 
-  forecast = lockdown.forecast(@bench.state.floor)
-  expect lockdown.stranded_trays(forecast, @bench.now).map(each => "{each.tray}").sorted()
+  due = lockdown.forecast(@bench.state.floor).filter(warning => warning.from <= @bench.now)
+  expect due.map(warning => "{warning.about.tray}").sorted()
     == @trays.filter(tray => tray.needs_hatcher(@bench.now)).map(tray => tray.name).sorted()
 }
 

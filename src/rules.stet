@@ -2,6 +2,7 @@
 // one slip can't change both.
 import ./floor { Floor }
 import ./hatchery { Command }
+import ./lockdown { News, Warning }
 import ./names { Name }
 import ./schedule { Kind, Schedule, Task }
 import ./species { Species }
@@ -300,6 +301,13 @@ pub spec fn needs_alert(tray: Tray, now: Int) -> Bool {
   is_past_lockdown(tray, now) and tray.stage is not :ordered(_) | :hatching
 }
 
+// Each tray whose stage has changed is among those names.
+pub spec fn lists_new_stages(before: Floor, after: Floor, names: [Name]) -> Bool {
+  every name: Name {
+    names.has(name) or after.trays.get(name)?.stage == before.trays.get(name)?.stage
+  }
+}
+
 // The floor has the same machines, as clean as they were, with the same trays and eggs in them, and
 // the same records.
 pub spec fn moves_nothing(before: Floor, after: Floor) -> Bool {
@@ -311,6 +319,38 @@ pub spec fn moves_nothing(before: Floor, after: Floor) -> Bool {
       and after.trays.get(name)?.eggs == before.trays.get(name)?.eggs
       and after.trays.get(name)?.candled_day == before.trays.get(name)?.candled_day
       and is_in_hatcher(after, name) == is_in_hatcher(before, name)
+  }
+}
+
+// ## Alerts
+
+// The warning has the tray's details, and is due at just the times when the tray needs an alert.
+spec fn is_right_warning(warning: Warning, name: Name, tray: Tray) -> Bool {
+  warning.about.tray == name
+    and warning.about.lot == tray.setting.lot
+    and warning.about.setter == tray.machine
+    and warning.about.lockdown == lockdown_of(tray)
+    and every now: Int { (warning.from <= now) == needs_alert(tray, now) }
+}
+
+// Each tray in the news has the right warning, or none if it has a hatcher or has ended.
+pub spec fn is_right_news(news: News, floor: Floor) -> Bool {
+  every name, given in news.warnings {
+    if floor.trays.get(name) is some(tray) and tray.stage is :incubating | :stranded {
+      given is some(warning) and is_right_warning(warning, name, tray)
+    } else {
+      given is none
+    }
+  }
+}
+
+// A tray that the news leaves out has the setting, the machine and the stage that it had.
+pub spec fn is_whole_news(news: News, before: Floor, after: Floor) -> Bool {
+  every name: Name {
+    news.warnings.has(name)
+      or (after.trays.get(name)?.setting == before.trays.get(name)?.setting
+        and after.trays.get(name)?.machine == before.trays.get(name)?.machine
+        and after.trays.get(name)?.stage == before.trays.get(name)?.stage)
   }
 }
 

@@ -29,30 +29,8 @@ pub fn handle_connection(edit connection: listener.Connection, staff: config.Tok
     auth_throttle.verify_token_text(tokens: staff) returned :valid(_)
   }
 
-  claim before alerts.withdraw(_, _) {
-    auth_throttle.verify_token_text(tokens: staff) returned :valid(_)
-  }
-
-  claim before alerts.count_raised() {
-    auth_throttle.verify_token_text(tokens: staff) returned :valid(_)
-  }
-
-  claim before alerts.report_displaced(_, _, _, _) {
-    auth_throttle.verify_token_text(tokens: staff) returned :valid(_)
-  }
-
-  claim before alerts.report_corrected(_, _, _, _) {
-    auth_throttle.verify_token_text(tokens: staff) returned :valid(_)
-  }
-
   claim never uses engine.Engine except [respond]
-  claim never uses alerts.Alerts except [
-    alerts.watch,
-    alerts.withdraw,
-    alerts.count_raised,
-    alerts.report_displaced,
-    alerts.report_corrected,
-  ]
+  claim never uses alerts.Alerts except [alerts.watch, respond]
 
   if not sign_in(edit connection, staff) { return }
 
@@ -112,19 +90,7 @@ fn sign_in(edit connection: listener.Connection, staff: config.Tokens) -> Bool {
 
 fn respond(edit connection: listener.Connection, request: Request) -> Text {
   match request {
-    :command(command) => {
-      (now, raised_before) = (minutes.now(), alerts.count_raised())
-      (answer, revision) = engine.execute(command, now)
-      if command is :hatch_tray(tray, _) | :discard_tray(tray) { alerts.withdraw(tray, revision) }
-      if answer is :done(displaced, corrected) {
-        alerts.report_displaced(displaced, raised_before, revision, now)
-        if command is :correct_tray(tray, _, _) {
-          alerts.report_corrected(tray, corrected, revision, now)
-        }
-      }
-
-      reports.answer(answer)
-    }
+    :command(command) => reports.answer(engine.execute(command, minutes.now()))
     :next_task(kinds, patience) => {
       answer = dispatch.next_task(edit connection, kinds, patience) else return reports.no_task
       reports.answer(answer)

@@ -19,6 +19,11 @@ const max_missed_polls = 5
 
 const alerts_published = tasks.Notify.new()
 
+// Call this before any command is run, since the schedule can't be read once a sync has failed.
+pub fn prepare() {
+  engine.read_forecast() catch failure { log_failure("can't read the schedule", failure) }
+}
+
 pub fn run() { _ = tasks.all(run_rounds, cover_missed_rounds) }
 
 fn run_rounds() {
@@ -35,14 +40,11 @@ fn run_rounds() {
 }
 
 fn publish(ticked_at: Minute) {
-  alerts.begin_reading()
-  alerts.set_forecast(engine.forecast())
+  engine.read_forecast()
 
   // A tray that has fallen due since the tick may yet get a hatcher, in the next round.
-  if minutes.now() == ticked_at {
-    alerts.publish(ticked_at)
-    alerts_published.wake_all()
-  }
+  alerts.publish(ticked_at)
+  if minutes.now() == ticked_at { alerts_published.wake_all() }
 
   _ = dispatch.recount()
 }
