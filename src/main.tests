@@ -1186,3 +1186,25 @@ test "they do after a restart too, if the disk fails as soon as the server is up
     expect send("ann", "WATCH") == "OK\n" + alert_for("t1", "2027-03-01T09:01:00Z")
   })
 }
+
+// ## Hatchers with chicks in them
+
+test "eggs aren't sent in among chicks, and go to a clean hatcher once those are pulled" {
+  with_server(() => {
+    accept(["SETTER s1 48", "HATCHER h1 8", "HATCHER h2 8"])
+    accept([
+      "SET q1 a quail 150 2027-02-15T09:00:00Z s1",
+      "SET t1 b hen 150 2027-02-15T09:00:00Z s1",
+    ])
+    accept(["MOVED q1 h1"])
+    watch_as("bo")
+    move_clock(day * 4)
+    wait(2s)
+    expect send("ann", "TRAY t1").contains(" stage=ordered machine=s1 to=h1 ")
+    expect send("ann", "NEXT move") == "OK none"
+    expect send("ann", "NEXT any") == "OK hatch tray=q1 machine=h1 until=2027-03-05T09:15:00Z"
+    accept(["HATCHED q1 100"])
+    expect send("ann", "NEXT any") == "OK move tray=t1 from=s1 to=h2 until=2027-03-05T09:15:00Z"
+    expect receive("bo") == ""
+  })
+}

@@ -103,6 +103,32 @@ test "no move task outlasts a tray's hatch time, and the longest overdue hatch i
   expect bench.send("NEXT any") == "OK none"
 }
 
+test "moves to a hatcher stop 15 minutes before a tray in it hatches, and its orders stand" {
+  var bench = Bench { now: march_1 + 9 * hour }
+  bench.accept([
+    "SETTER s1 48",
+    "HATCHER h1 8",
+    "SET t1 a hen 150 2027-02-08T09:15:00Z s1",
+    "MOVED t1 h1",
+  ])
+  for tray in ["t2", "t3"] {
+    bench.accept(["SET {tray} a hen 150 2027-02-09T09:00:00Z s1"])
+  }
+
+  expect bench.send("NEXT move") == "OK move tray=t2 from=s1 to=h1 until=2027-03-01T09:15:00Z"
+
+  bench.wait(1)
+  expect bench.send("NEXT move") == "OK none"
+  expect bench.send("MACHINE s1") == "OK 2\nt2 ordered s1 h1\nt3 ordered s1 h1"
+  bench.accept(["MOVED t3 h1"])
+
+  // Once t1 has gone, the hatcher is safe again, and t2's move is still held.
+  bench.accept(["DISCARD t1"])
+  expect bench.send("NEXT move") == "OK none"
+  bench.wait(14)
+  expect bench.send("NEXT move") == "OK move tray=t2 from=s1 to=h1 until=2027-03-01T09:30:00Z"
+}
+
 test "a tray is candled on each of its species' days, and the discarded eggs are taken off" {
   (kind, first, second) =
     each(("hen", 7, 14), ("duck", 7, 21), ("turkey", 10, 21), ("goose", 10, 21), ("quail", 6, 11))
