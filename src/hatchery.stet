@@ -86,6 +86,11 @@ pub fn execute(edit state: Hatchery, command: Command, now: Minute) -> Answer {
       and until == now + rules.hold_of(task.key().0)
   }
 
+  // Nobody is sent to a hatcher where chicks are out, or will be while the task is theirs.
+  claim if succeeds and result is :assigned(:move(_, _, to), until) {
+    now < until and rules.has_no_chicks_before(state.floor, to, until)
+  }
+
   // Whoever asks gets a task if one is due and nobody has it.
   claim if command is :take_task(kind)
       and rules.has_offer(old state.schedule, old state.floor, kind, now) {

@@ -353,6 +353,7 @@ fn Model.due_tasks(self) -> List<DueTask> {
     for tray in inside {
       to = tray.order else continue
       if not tray.is_locked_down(now) or tray.hatch() - now < 15 { continue }
+      if @trays.any(other => other.place == to and other.hatch() - now < 15) { continue }
       due.push(DueTask {
         job: :move,
         since: tray.lockdown(),

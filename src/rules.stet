@@ -459,12 +459,20 @@ pub spec fn is_turn_due(floor: Floor, setter: Name, now: Int) -> Bool {
     }
 }
 
+// No tray in the machine reaches its hatch time before that minute.
+pub spec fn has_no_chicks_before(floor: Floor, machine: Name, minute: Int) -> Bool {
+  every _, tray in floor.trays {
+    if tray.machine == machine { minute <= hatch_of(tray) }
+  }
+}
+
 pub spec fn is_due(floor: Floor, kind: Kind, subject: Name, now: Int) -> Bool {
   match kind {
     :move => floor.trays.get(subject) is some(tray)
-      and tray.stage is :ordered(_)
+      and tray.stage is :ordered(hatcher)
       and is_past_lockdown(tray, now)
       and now + 15 <= hatch_of(tray)
+      and has_no_chicks_before(floor, hatcher, now + 15)
     :turn => is_turn_due(floor, subject, now)
     :hatch => floor.trays.get(subject) is some(tray) and now >= hatch_of(tray)
     :clean => awaits_cleaning(floor, subject)
