@@ -7,7 +7,7 @@
   - If it's in the hatcher and the others are only ordered there, it's corrected, and those that are too far from it lose their places.
 
 ## Rules that must always hold
-These go by the server's clock. When it goes back by over a day, the new clock is believed. Rules 1, 4 and 11 are about the minute that a task is given, and a tray's times are those that it has then.
+These go by the server's clock. When it goes back by over a day, the new clock is believed. Rules 1, 4, 11 and 16 are about the minute that a task is given, and a tray's times are those that it has then.
 
 1. Nobody is told to turn a tray at or after its lockdown time, measured to the minute from setting.
 2. A hatcher never holds trays that were set more than 24 hours apart.
@@ -24,6 +24,7 @@ These go by the server's clock. When it goes back by over a day, the new clock i
 13. A tray's species and setting time change only by a correction that names it, and never once it has ended.
 14. A correction never moves or ends a tray, or changes how many eggs it has.
 15. Alerts go by every change that has been confirmed, whatever the disk does afterwards, short of the hang in rule 5.
+16. Nobody is told to move a tray into a hatcher where a tray has reached its hatch time.
 
 ## Other rules
 - The day of setting is day zero, so day eighteen begins 18 × 24 hours after setting. The species' days and hourly turning are as README.md has them.
@@ -36,7 +37,7 @@ These go by the server's clock. When it goes back by over a day, the new clock i
 - A task that was handed out before a correction stays held until it runs out, and its worker isn't told.
 - A turning task lists its trays, and leaves out those at lockdown.
 - Turning and candling tasks stop 15 minutes before a tray's lockdown, so that a worker isn't still holding one at that time.
-- Move tasks stop 15 minutes before a tray's hatch time, so that nobody is moving it while someone else pulls it. Its order and its alerts stand, and `MOVED` is still accepted.
+- Move tasks stop 15 minutes before a tray's hatch time, so that nobody is moving it while someone else pulls it. They also stop while any tray that's in its hatcher has less than 15 minutes until its hatch time. Its order and its alerts stand, a held task stays held, and `MOVED` is still accepted.
 - A task that runs out while it's being saved isn't sent, and the worker gets `try_later`.
 - A setter is due an hour after its last reported turn, once one of the trays that need turning is an hour old.
 - Turns are recorded for the setter, so a tray that's moved between setters may miss one.

@@ -84,9 +84,7 @@ fn Schedule.offers(self, floor: Floor, kind: Kind, now: Minute) -> List<(Int, Na
   }
 
   var due: List<(Int, Name)> = match kind {
-    :move => floor.trays.filter_map((name, tray) => {
-      if may_move(tray, now) { (tray.setting.lockdown(), name) } else { none }
-    })
+    :move => moves_due(floor, now)
     :turn => floor.machines.filter_map((name, _) => (try turn_due_since(floor, name, now), name))
     :hatch => floor.trays.filter_map((name, tray) => {
       if tray.setting.hatch() <= now { (tray.setting.hatch(), name) } else { none }
@@ -141,11 +139,35 @@ fn describe(floor: Floor, kind: Kind, subject: Name, now: Minute) -> Task? {
   }
 }
 
-// A move has to be over by the hatch time, when another worker may be sent to pull the tray.
-fn may_move(tray: Tray, now: Minute) -> Bool {
-  tray.stage is :ordered(_)
-    and tray.is_locked_down(now)
-    and now + Kind.move.time_allowed <= tray.setting.hatch()
+// A move has to be over before another worker may be sent to pull the tray, or one that it joins.
+fn moves_due(floor: Floor, now: Minute) -> List<(Int, Name)> {
+  claim every offer in result { rules.is_due(floor, :move, offer.1, now) }
+  claim every name: Name {
+    if rules.is_due(floor, :move, name, now) {
+      any offer in result { offer.1 == name }
+    }
+  }
+
+  orders = floor.trays.filter_map((name, tray) => {
+    :ordered(hatcher) = tray.stage else return none
+    may_move = tray.is_locked_down(now) and not hatches_during_move(tray, now)
+    if may_move { (tray.setting.lockdown(), name, hatcher) } else { none }
+  })
+
+  if orders.is_empty() { return [] }
+  with_chicks = Set<Name>.of(floor.trays.filter_map((_, tray) => {
+    if hatches_during_move(tray, now) { tray.machine } else { none }
+  }))
+
+  orders.filter_map(((due, name, hatcher)) => if with_chicks.has(hatcher) {
+    none
+  } else {
+    (due, name)
+  })
+}
+
+fn hatches_during_move(tray: Tray, now: Minute) -> Bool {
+  tray.setting.hatch() < now + Kind.move.time_allowed
 }
 
 // A tray is left alone unless the worker would be done with it by its lockdown.
