@@ -1,3 +1,6 @@
+import bytes
+import codec
+import ./hatchery { Hatchery }
 import ./helpers { Bench, bench_with, march_1 }
 import ./minutes { day, hour }
 
@@ -310,4 +313,51 @@ test "when a correction would mix lots, a tray that's only ordered gives up its 
 
   bench.accept(["CORRECT t2 hen 2027-02-10T12:01:00Z"])
   expect not bench.send("MACHINE s1").contains("stranded")
+}
+
+// ## Trays that go back to a setter
+
+test "a tray goes back to a setter that has room if its lockdown is over 24 hours ahead" {
+  var bench = morning_with(["HATCHER h1 1", "SETTER s2 1", "SET t2 a hen 150 now s2"])
+  bench.accept(["SET t1 a hen 150 2027-02-11T09:00:00Z s1", "MOVED t1 h1"])
+  for (request, reply) in [
+    ("CORRECT t1 hen 2027-02-12T09:00:00Z", "OK"),
+    ("MOVED t1 s1", "ERR locked_down"),
+    ("MOVED t1 s2", "ERR locked_down"),
+    ("CORRECT t1 hen 2027-02-12T09:01:00Z", "OK"),
+    ("MOVED t1 s2", "ERR machine_full"),
+    ("MOVED t1 s1", "OK"),
+    ("MOVED t1 h1", "ERR before_lockdown"),
+    ("MACHINES", "OK 3\ns1 setter 1/48\nh1 hatcher 0/1\ns2 setter 1/1"),
+  ] {
+    expect (request, bench.send(request)) == (request, reply)
+  }
+
+  bench.wait(day + 1)
+  expect bench.send("NEXT move") == "OK move tray=t1 from=s1 to=h1 until=2027-03-02T09:16:00Z"
+}
+
+test "a tray that goes back from a dirty hatcher leaves it to be cleaned" {
+  var bench = pair_with(["MOVED t1 h1", "MOVED t2 h1", "HATCHED t2 9"])
+  bench.accept(["CORRECT t1 duck 2027-02-09T12:00:00Z", "MOVED t1 s1"])
+  expect bench.send("MACHINES") == "OK 2\ns1 setter 1/48\nh1 hatcher 0/2 dirty"
+  expect bench.send("NEXT clean") == "OK clean hatcher=h1 until=2027-03-01T11:00:00Z"
+}
+
+test "a tray that was saved in a hatcher before any could go back does so, and isn't candled" {
+  // t1 went to h1 as a hen's, and has been corrected to a duck's. t2 is stranded in s1.
+  saved = "g+pl+rSOuYERYGCDhHW2kufaZEJ0MYV3Eg1LbbfRyFHowNbPGJZCaDGEmSmtQg1LTnNBYRucW8oBGJbASogA"
+    + "QnQyhXcSDUttt9HIUejAT14YlkJzMYSZKa1CDUtOc0FhG5xbygEYlsC8pQBgZEJzMYWsKCwvUDvLV5GlwFOvYkJ0"
+    + "MhucW8oBwPCG4BgwQmgxhawoLC9QO8tXkaXAU69iQnQxG5xbygHAbiDgAQA="
+  state = bytes.try_decode<Hatchery>(codec.from_base64(saved) else panic("it's base64"))
+  var bench = Bench { state: state else panic("it can't be read"), now: march_1 + 9 * hour }
+  bench.accept(["MOVED t1 s1"])
+  for task in ["move tray=t2 from=s1 to=h1 ", "turn setter=s1 trays=t1 ", "none"] {
+    expect bench.send("NEXT any").starts_with("OK {task}")
+  }
+
+  expect bench.send("TRAY t1").contains(" stage=incubating machine=s1 eggs=150 lockdown=")
+  expect bench.send("CANDLED t1 7 5") == "ERR nothing_due"
+  bench.accept(["CORRECT t1 duck 2027-02-22T09:00:00Z"])
+  expect bench.send("NEXT candle") == "OK none"
 }

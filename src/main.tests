@@ -1208,3 +1208,34 @@ test "eggs aren't sent in among chicks, and go to a clean hatcher once those are
     expect receive("bo") == ""
   })
 }
+
+// ## Trays that go back to a setter
+
+test "a tray that went to a hatcher too soon goes back, and is never candled, even after a restart" {
+  with_server(() => {
+    accept(["SETTER s1 48", "HATCHER h1 1", "SET t1 a hen 150 {lockdown_ago} s1", "MOVED t1 h1"])
+    accept(["SET t2 a hen 150 {lockdown_ago} s1", "CORRECT t1 duck {lockdown_ago}", "MOVED t1 s1"])
+    expect send("ann", "NEXT any") == "OK move tray=t2 from=s1 to=h1 until=2027-03-01T09:15:00Z"
+    expect send("ann", "NEXT any") == "OK turn setter=s1 trays=t1 until=2027-03-01T09:15:00Z"
+    expect send("ann", "NEXT any") == "OK none"
+
+    restart()
+    expect send("ann", "TRAY t1")
+      == "OK t1 lot=a species=duck set=2027-02-11T09:00:00Z stage=incubating machine=s1 eggs=150"
+        + " lockdown=2027-03-08T09:00:00Z hatch=2027-03-11T09:00:00Z"
+    expect send("ann", "CANDLED t1 7 5") == "ERR nothing_due"
+    accept(["CORRECT t1 duck 2027-02-22T09:00:00Z"])
+    expect send("ann", "NEXT candle") == "OK none"
+  })
+}
+
+test "a tray that has gone back is reported at its lockdown, even if the disk failed as it went" {
+  with_server(() => {
+    accept(["SETTER s1 48", "HATCHER h1 1", "SET t1 a hen 150 {lockdown_ago} s1", "MOVED t1 h1"])
+    accept(["SET t2 a hen 150 {lockdown_ago} s1", "CORRECT t1 duck {lockdown_ago}"])
+    expect send_as_disk_fails(["MOVED t1 s1"]) == ["OK"]
+    watch_as("bo")
+    move_clock(day * 7)
+    expect write_bytes("bo", "", 10s).bytes() == alert_for("t1", "2027-03-08T09:00:00Z") + "\n"
+  })
+}
