@@ -351,7 +351,7 @@ fn Floor.replace_setting(edit self, name: Name, species: Species, set_at: Minute
 
 // A tray goes to a setter only before its lockdown, and to a hatcher only from then on.
 pub fn Floor.move_tray(edit self, name: Name, to: Name, now: Minute) -> List<Name> {
-  claim rules.none_goes_back(old self, self)
+  claim rules.none_goes_back_late(old self, self, now)
   claim rules.none_enters_early(old self, self, now)
   claim never panics
   claim if fails { identical(self, old self) }

@@ -102,7 +102,7 @@ pub fn execute(edit state: Hatchery, command: Command, now: Minute) -> Answer {
   claim rules.leaves_other_trays(old state.floor, state.floor, command)
   claim rules.leaves_other_eggs(old state.floor, state.floor, command)
   claim if succeeds { rules.is_as_reported(old state.floor, state.floor, command) }
-  claim rules.none_goes_back(old state.floor, state.floor)
+  claim rules.none_goes_back_late(old state.floor, state.floor, now)
   claim rules.none_enters_early(old state.floor, state.floor, now)
   claim rules.none_hatches_early(old state.floor, state.floor, now)
   claim rules.none_locks_down_early(old state.floor, state.floor, now)
@@ -123,6 +123,14 @@ pub fn execute(edit state: Hatchery, command: Command, now: Minute) -> Answer {
   // A worker who takes a tray to the hatcher that it was ordered to isn't turned away.
   claim if command is :move_tray(name, to) and (old state.floor).trays.get(name) is some(tray) {
     if tray.stage == :ordered(to) and rules.is_past_lockdown(tray, now) { succeeds }
+  }
+
+  // Eggs that are in a hatcher too soon can be taken back to be turned.
+  claim if command is :move_tray(name, to)
+      and rules.is_in_hatcher(old state.floor, name)
+      and (old state.floor).machines.get(to)?.kind == :setter {
+    succeeds == rules.may_go_back(old state.floor, name, to, now)
+      and if succeeds { state.floor.trays.get(name)?.stage == :incubating }
   }
 
   // Chicks that are due can be recorded, whichever machine their tray is in.
@@ -207,7 +215,7 @@ pub fn execute(edit state: Hatchery, command: Command, now: Minute) -> Answer {
 
   // Settling keeps these rules too, and the proof is far quicker in two halves.
   prove rules.leaves_other_trays(old state.floor, state.floor, command)
-  prove rules.none_goes_back(old state.floor, state.floor)
+  prove rules.none_goes_back_late(old state.floor, state.floor, now)
   prove rules.none_enters_early(old state.floor, state.floor, now)
   prove rules.none_locks_down_early(old state.floor, state.floor, now)
   prove rules.lockdowns_stand(old state.floor, state.floor, now)
@@ -281,6 +289,25 @@ pub fn counts_candling_once(
 
     _ = execute(edit state, command, at) catch _ { continue }
     if command == report { return false }
+  }
+
+  true
+}
+
+// Once a tray has been in a hatcher, nobody is told to candle it and no candling of it is accepted,
+// whatever commands follow and whatever the clock says. This is only here to be proved.
+pub fn never_candles_after_hatcher(
+  take state: Hatchery,
+  name: Name,
+  later: [(Command, Minute)],
+) -> Bool {
+  proved require rules.is_in_hatcher(state.floor, name)
+  claim result
+
+  for (command, at) in later {
+    answer = execute(edit state, command, at) catch _ { continue }
+    if command is :record_candling(candled, _, _) and candled == name { return false }
+    if answer is :assigned(:candle(candled, _, _), _) and candled == name { return false }
   }
 
   true

@@ -36,6 +36,8 @@ table Span | minutes: Int {
 // some rule.
 table Age        | overdue: Int {
   young          | -14_400
+  may_go_back    | -1_441
+  stays_in       | -1_440
   last_turn      | -15
   too_late       | -14
   due            | 0
@@ -92,6 +94,7 @@ data Entry {
   place: Unit?,  // This is none once the tray has hatched or been discarded.
   order: Unit? = none,
   has_begun_lockdown: Bool = false,
+  has_been_in_hatcher: Bool = false,
   eggs: Int = 2,
   candled: List<Int> = [],  // The days that have been reported.
 }
@@ -131,6 +134,7 @@ fn Entry.is_incubating(self, now: Int) -> Bool { not @has_begun_lockdown and now
 
 fn Entry.may_report_candling(self, days: Int, now: Int) -> Bool {
   @place is not none
+    and not @has_been_in_hatcher
     and @is_incubating(now)
     and @bird.candlings.has(days)
     and @set_at + days * day <= now
@@ -273,10 +277,14 @@ fn Model.handle_tray(edit self, index: Int, step: Step) {
   now = @bench.now
   match step {
     :move(_, to) => {
+      goes_back = not tray.is_in_setter() and not to.is_hatcher and tray.lockdown() - now > day
       may_go = tray.place is not none
-        and to.is_hatcher == tray.is_locked_down(now)
+        and (goes_back or to.is_hatcher == tray.is_locked_down(now))
         and @has_place(to, tray)
-      if @try_request("MOVED {tray.name} {to.name}", tray.place == to or may_go) { tray.place = to }
+      if not @try_request("MOVED {tray.name} {to.name}", tray.place == to or may_go) { return }
+      tray.place = to
+      if to.is_hatcher { tray.has_been_in_hatcher = true }
+      if goes_back { tray.has_begun_lockdown = false }
     }
     :candle(_, named) => {
       request = "CANDLED {tray.name} {named.days} 1"
@@ -474,5 +482,14 @@ test "it agrees when trays that share a hatcher are corrected" (
       :set(:hen, :due, :s2),
       :correct(first, bird, age),
     ] + steps
+  )
+}
+
+// Few trays are moved to a hatcher and then corrected, so this one begins with that, and tries to
+// take the tray back.
+test "it agrees when a tray has gone to a hatcher too soon" (bird: Bird, steps: List<Step>) {
+  age = each(Age.young, :may_go_back, :stays_in)
+  check_shift(
+    [Step.set(:hen, :due, :s1), :move(0, :h2), :correct(0, bird, age), :move(0, :s2)] + steps
   )
 }

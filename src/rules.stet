@@ -39,11 +39,22 @@ pub spec fn holds_no_tray(floor: Floor, machine: Name) -> Bool {
   every _, tray in floor.trays { tray.machine != machine }
 }
 
-// A tray leaves the hatchers only by being hatched or discarded.
-pub spec fn none_goes_back(before: Floor, after: Floor) -> Bool {
-  every name, _ in before.trays {
-    if is_in_hatcher(before, name) { is_in_hatcher(after, name) or after.records.has(name) }
+// A tray leaves the hatchers only by being hatched or discarded, or over 24 hours before its
+// lockdown.
+pub spec fn none_goes_back_late(before: Floor, after: Floor, now: Int) -> Bool {
+  every name, tray in before.trays {
+    if is_in_hatcher(before, name) and lockdown_of(tray) <= now + 24 * 60 {
+      is_in_hatcher(after, name) or after.records.has(name)
+    }
   }
+}
+
+// The tray's lockdown is over 24 hours ahead, and the setter has room.
+pub spec fn may_go_back(floor: Floor, name: Name, setter: Name, now: Int) -> Bool {
+  floor.trays.get(name) is some(tray)
+    and lockdown_of(tray) > now + 24 * 60
+    and floor.machines.get(setter) is some(machine)
+    and machine.places.size < machine.capacity
 }
 
 // A tray enters a hatcher only from a setter, and only past its lockdown.
