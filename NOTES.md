@@ -12,7 +12,7 @@ These go by the server's clock. When it goes back by over a day, the new clock i
 1. Nobody is told to turn a tray at or after its lockdown time, measured to the minute from setting.
 2. A hatcher never holds trays that were set more than 24 hours apart.
 3. Every tray is in exactly one machine, or else recorded as hatched or discarded.
-4. Nobody is told to candle a tray that has moved to a hatcher.
+4. A tray that has ever been in a hatcher is never candled, even after a correction or a restart. It has no candling task, `TRAY` lists none, and `CANDLED` gets `nothing_due`.
 5. At its lockdown, a tray is either ordered to a hatcher that has room for it, or reported at once. But alerts may wait while the disk has hung for over 30 seconds.
 6. Two workers never hold the same task at the same time. But when the clock goes back by a task's whole time or more (15 minutes, or two hours for a cleaning), a held task may be offered again.
 7. Whatever the server has confirmed is still there after a restart.
@@ -32,7 +32,7 @@ These go by the server's clock. When it goes back by over a day, the new clock i
 - A tray can be registered late, but not with a setting time in the future, or once its hatch day has come. It always begins in a setter.
 - `CORRECT` is refused with `bad_arguments`, `no_such_tray`, `tray_finished` and `set_in_future`, in that order. The corrected hatch time may have passed. Giving the species and time that the tray has changes nothing, even if the clock has been set back.
 - A corrected tray keeps its machine, its lot, its eggs and any place kept for it, and its dates and tasks follow at once. Reported candlings stay reported, and those still booked are the corrected species' days after the last that was reported.
-- A stranded or ordered tray whose corrected lockdown is still ahead, by however little, is incubating again, and gives up its alert or its place. One that's in a hatcher stays there, and isn't turned or candled.
+- A stranded or ordered tray whose corrected lockdown is still ahead, by however little, is incubating again, and gives up its alert or its place. One that's in a hatcher stays there until someone moves it, and isn't turned meanwhile.
 - A tray that's still stranded after a correction isn't reported again, but any alert that's sent for it afterwards gives the corrected lockdown.
 - A task that was handed out before a correction stays held until it runs out, and its worker isn't told.
 - A turning task lists its trays, and leaves out those at lockdown.
@@ -43,7 +43,8 @@ These go by the server's clock. When it goes back by over a day, the new clock i
 - Turns are recorded for the setter, so a tray that's moved between setters may miss one.
 - A candling task names only the latest day that has come. A missed day can still be reported, and `TRAY` lists it, until a later one is reported or the tray locks down. Reporting it leaves the later day due.
 - A report for a day that can't be reported gets `nothing_due`, which comes after `no_such_tray` and `tray_finished`, and before `more_than_eggs`. A candling that discards every egg discards the tray.
-- A tray may move between setters before its lockdown, and to any hatcher that can take it from then on, even if it was ordered to another. It never goes back. Reporting a move to where it already is changes nothing.
+- A tray may move between setters before its lockdown, and to any hatcher that can take it from then on, even if it was ordered to another. Reporting a move to where it already is changes nothing.
+- A tray in a hatcher may go back to a setter if its lockdown is over 24 hours ahead. Otherwise it gets `locked_down`, which comes before `machine_full`. No task tells anyone to take it back. It's then incubating, its place is free at once, and the hatcher is as clean or dirty as it was.
 - Trays get hatchers longest overdue first, and each goes to the fullest that can take it. Species may share a hatcher. Trays that fell due together go in order of name.
 - A stranded tray is ordered as soon as a place comes free. Its alert is sent once to each watcher, and again after a restart, or if it gets a place and then loses it. A tray is also reported if its order can't be saved, or takes over five seconds to save.
 - A tray that a request strands, as a late registration may, is reported by the time that the request is confirmed. A watch that begins after a request is confirmed gets no alert for a tray that it ended or gave a place, unless that has lost its place again.

@@ -353,6 +353,7 @@ fn Floor.replace_setting(edit self, name: Name, species: Species, set_at: Minute
 pub fn Floor.move_tray(edit self, name: Name, to: Name, now: Minute) -> List<Name> {
   claim rules.none_goes_back_late(old self, self, now)
   claim rules.none_enters_early(old self, self, now)
+  claim rules.remembers_hatchers(old self, self)
   claim never panics
   claim if fails { identical(self, old self) }
   claim identical(@records, old @records)
@@ -360,7 +361,7 @@ pub fn Floor.move_tray(edit self, name: Name, to: Name, now: Minute) -> List<Nam
   claim if succeeds {
     (old @trays).get(name) is some(was)
       and @trays.get(name) is some(tray)
-      and tray == Tray { ..was, machine: to, stage: tray.stage }
+      and tray == Tray { ..was, machine: to, stage: tray.stage, has_gone_back: tray.has_gone_back }
       and (to == was.machine or not rules.is_dirty(old self, to))
       and rules.dirties_just(
         old self,
@@ -375,7 +376,7 @@ pub fn Floor.move_tray(edit self, name: Name, to: Name, now: Minute) -> List<Nam
   edit machine = @machines.get(to) else fail Refusal.no_such_machine
   is_hatcher = machine.kind is :hatcher
   if is_hatcher and not tray.is_locked_down(now) { fail Refusal.before_lockdown }
-  if not is_hatcher and tray.is_locked_down(now) { fail Refusal.locked_down }
+  if not is_hatcher and not tray.may_enter_setter(now) { fail Refusal.locked_down }
 
   machine.admit(name, tray.setting.at)
   prove @machines.has(tray.machine)
@@ -386,6 +387,7 @@ pub fn Floor.move_tray(edit self, name: Name, to: Name, now: Minute) -> List<Nam
     ..tray,
     machine: to,
     stage: if is_hatcher { :hatching } else { :incubating },
+    has_gone_back: tray.has_gone_back or (tray.stage is :hatching and not is_hatcher),
   }
 
   @record_exit(tray.machine, now >= tray.setting.hatch(), now)

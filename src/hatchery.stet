@@ -104,6 +104,7 @@ pub fn execute(edit state: Hatchery, command: Command, now: Minute) -> Answer {
   claim if succeeds { rules.is_as_reported(old state.floor, state.floor, command) }
   claim rules.none_goes_back_late(old state.floor, state.floor, now)
   claim rules.none_enters_early(old state.floor, state.floor, now)
+  claim rules.remembers_hatchers(old state.floor, state.floor)
   claim rules.none_hatches_early(old state.floor, state.floor, now)
   claim rules.none_locks_down_early(old state.floor, state.floor, now)
   claim rules.lockdowns_stand(old state.floor, state.floor, now)
@@ -217,6 +218,7 @@ pub fn execute(edit state: Hatchery, command: Command, now: Minute) -> Answer {
   prove rules.leaves_other_trays(old state.floor, state.floor, command)
   prove rules.none_goes_back_late(old state.floor, state.floor, now)
   prove rules.none_enters_early(old state.floor, state.floor, now)
+  prove rules.remembers_hatchers(old state.floor, state.floor)
   prove rules.none_locks_down_early(old state.floor, state.floor, now)
   prove rules.lockdowns_stand(old state.floor, state.floor, now)
   prove rules.dirt_is_as_reported(old state.floor, state.floor, command, now)
@@ -305,6 +307,9 @@ pub fn never_candles_after_hatcher(
   claim result
 
   for (command, at) in later {
+    invariant state.floor.records.has(name)
+      or (state.floor.trays.get(name) is some(tray) and rules.has_been_in_hatcher(tray))
+
     answer = execute(edit state, command, at) catch _ { continue }
     if command is :record_candling(candled, _, _) and candled == name { return false }
     if answer is :assigned(:candle(candled, _, _), _) and candled == name { return false }

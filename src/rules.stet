@@ -173,6 +173,7 @@ pub spec fn is_same_tray(was: Tray, tray: Tray) -> Bool {
     and tray.setting.eggs == was.setting.eggs
     and tray.eggs == was.eggs
     and tray.candled_day == was.candled_day
+    and tray.has_gone_back == was.has_gone_back
 }
 
 // No tray has come, gone, moved, ended or lost eggs, and the machines are as clean as they were.
@@ -254,10 +255,24 @@ pub spec fn lockdown_follows_correction(before: Floor, after: Floor, now: Int) -
 
 // ## Candlings
 
-// The tray is incubating, the day is one of its species' and has come, and neither that day nor a
-// later one has been reported.
+pub spec fn has_been_in_hatcher(tray: Tray) -> Bool {
+  tray.stage is :hatching or tray.has_gone_back
+}
+
+// A tray counts as having been in a hatcher from when it enters one, for good, and not before.
+pub spec fn remembers_hatchers(before: Floor, after: Floor) -> Bool {
+  every name, tray in after.trays {
+    has_been_in_hatcher(tray)
+      == (is_in_hatcher(after, name)
+        or (before.trays.get(name) is some(was) and has_been_in_hatcher(was)))
+  }
+}
+
+// The tray is incubating and has never been in a hatcher, the day is one of its species' and has
+// come, and neither that day nor a later one has been reported.
 pub spec fn awaits_candling(tray: Tray, day: Int, now: Int) -> Bool {
   tray.stage is :incubating
+    and not has_been_in_hatcher(tray)
     and (day == tray.setting.species.first_candling or day == tray.setting.species.second_candling)
     and tray.setting.at + day * 24 * 60 <= now < lockdown_of(tray)
     and day > tray.candled_day
@@ -329,6 +344,7 @@ pub spec fn moves_nothing(before: Floor, after: Floor) -> Bool {
       and after.trays.get(name)?.machine == before.trays.get(name)?.machine
       and after.trays.get(name)?.eggs == before.trays.get(name)?.eggs
       and after.trays.get(name)?.candled_day == before.trays.get(name)?.candled_day
+      and after.trays.get(name)?.has_gone_back == before.trays.get(name)?.has_gone_back
       and is_in_hatcher(after, name) == is_in_hatcher(before, name)
   }
 }
@@ -453,12 +469,13 @@ pub spec fn needs_care(tray: Tray, now: Int) -> Bool {
   tray.stage is :incubating and now + 15 <= lockdown_of(tray)
 }
 
-// The day of the latest candling that has come, unless it has been reported.
+// The day of the latest candling that has come, unless it has been reported or the tray has been in
+// a hatcher.
 pub spec fn candling_day(tray: Tray, now: Int) -> Int? {
   (first, second) = (tray.setting.species.first_candling, tray.setting.species.second_candling)
   age = now - tray.setting.at
   latest = if age >= second * 24 * 60 { second } else if age >= first * 24 * 60 { first } else { 0 }
-  if latest > tray.candled_day { latest } else { none }
+  if latest > tray.candled_day and not has_been_in_hatcher(tray) { latest } else { none }
 }
 
 // A tray in the setter is an hour old, and no turn has been reported within an hour of now.

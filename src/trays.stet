@@ -28,6 +28,7 @@ pub data Tray {
   stage: Stage = :incubating,
   // The day of the latest candling that was reported, or 0 before the first.
   candled_day: Days = 0,
+  has_gone_back: Bool = false,  // It was once moved from a hatcher to a setter.
 }
 
 // The stage lags behind the clock until the timer's next tick, so this goes by both.
@@ -37,6 +38,11 @@ pub fn Tray.is_locked_down(self, now: Minute) -> Bool {
   } else {
     not @was_locked_down_in_error(now)
   }
+}
+
+// A tray that's in a hatcher over a day before its lockdown went there too soon, and may go back.
+pub fn Tray.may_enter_setter(self, now: Minute) -> Bool {
+  if @stage is :hatching { now < @setting.lockdown() - day } else { not @is_locked_down(now) }
 }
 
 // Returns the first minute at which it counts as locked down, unless it has a hatcher already.
@@ -56,7 +62,7 @@ pub fn Tray.was_locked_down_in_error(self, now: Minute) -> Bool {
 
 // Returns the days of the candlings that are still booked, in order.
 pub fn Tray.candlings(self) -> List<Days> {
-  if @stage is not :incubating { return [] }
+  if @stage is not :incubating or @has_gone_back { return [] }
   [@setting.species.first_candling, @setting.species.second_candling].filter(
     days => days > @candled_day
   )
