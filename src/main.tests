@@ -3,7 +3,7 @@ import tasks
 import time
 import server/scenarios {
   checkpoint, close, day, kill, move_clock, power_loss, send_sigterm, set_disk_fault, start, wait,
-  write_bytes,
+  write_bytes, write_bytes_until,
 }
 import ./helpers { Bench, march_1 }
 import ./minutes
@@ -1237,5 +1237,38 @@ test "a tray that has gone back is reported at its lockdown, even if the disk fa
     watch_as("bo")
     move_clock(day * 7)
     expect write_bytes("bo", "", 10s).bytes() == alert_for("t1", "2027-03-08T09:00:00Z") + "\n"
+  })
+}
+
+// ## Lockdowns on a busy server
+
+fn time_until(clock_time: Str) -> Duration {
+  moment = time.parse("2027-03-01T{clock_time}Z") else panic("it's a time of day")
+  moment - Moment.from_ms(checkpoint().at)
+}
+
+// Returns all that arrives from now until that time of day.
+fn receive_until(connection: Str, clock_time: Str) -> Text {
+  write_bytes_until(connection, "", time_until(clock_time), _ => false)
+    .bytes()
+    .utf8_lossy()
+    .trim_end()
+}
+
+// From now on, each sync takes that long, and another worker keeps the disk busy.
+fn keep_disk_busy(sync_time: Duration, request: Str) {
+  sign_in("busy")
+  set_disk_fault(:slow(sync_time))
+  _ = write_bytes("busy", "{request}\n".repeat(300), 10ms)
+}
+
+test "a tray with a free hatcher isn't reported while syncs take two seconds and another reports" {
+  with_server(() => {
+    accept(["SETTER s1 48", "HATCHER h1 8", "SET t1 a hen 150 2027-02-11T09:01:00Z s1"])
+    watch_as("bo")
+    wait(time_until("09:00:30") + each(0s, 1s, 2s, 3s))
+    keep_disk_busy(2s, "TURNED s1")
+    expect receive_until("bo", "09:02:00") == ""
+    expect send("ann", "TRAY t1").contains(" stage=ordered ")
   })
 }
