@@ -1249,10 +1249,7 @@ fn time_until(clock_time: Str) -> Duration {
 
 // Returns all that arrives from now until that time of day.
 fn receive_until(connection: Str, clock_time: Str) -> Text {
-  write_bytes_until(connection, "", time_until(clock_time), _ => false)
-    .bytes()
-    .utf8_lossy()
-    .trim_end()
+  write_bytes_until(connection, "", time_until(clock_time), _ => false).bytes().utf8_lossy()
 }
 
 // From now on, each sync takes that long, and another worker keeps the disk busy.
@@ -1270,5 +1267,50 @@ test "a tray with a free hatcher isn't reported while syncs take two seconds and
     keep_disk_busy(2s, "TURNED s1")
     expect receive_until("bo", "09:02:00") == ""
     expect send("ann", "TRAY t1").contains(" stage=ordered ")
+  })
+}
+
+type SyncTenths = Int where 1 <= it <= 250
+type StartTenths = Int where 300 <= it <= 500
+
+// Two trays fall due at 09:01, and there are places for none, one or both. A report begins their
+// lockdowns, but one that's refused only keeps the disk busy.
+test "however slow the disk, a tray with a place gets five seconds, and one with none doesn't wait" (
+  sync_tenths: SyncTenths,
+  start_tenths: StartTenths,
+  first_has_place: Bool,
+  both_have_places: Bool,
+  is_refused: Bool,
+) {
+  places = if both_have_places { 2 } else if first_has_place { 1 } else { 0 }
+  sync_time = 100ms * sync_tenths
+  with_server(() => {
+    accept(["SETTER s1 48"])
+    for i in 0..2 { accept(["SET t{i} a hen 150 2027-02-11T09:01:00Z s1"]) }
+    if places > 0 { accept(["HATCHER h1 {places}"]) }
+    watch_as("bo")
+    wait(time_until("09:00:00") + 100ms * start_tenths)
+    keep_disk_busy(sync_time, if is_refused { "TURNED s9" } else { "TURNED s1" })
+
+    alerts = [0, 1].map(i => alert_for("t{i}", "2027-03-01T09:01:00Z") + "\n")
+    (placed, unplaced) = (alerts[..places].join(""), alerts[places..].join(""))
+    expect receive_until("bo", "09:00:59.7") == ""
+    var sent = receive_until("bo", "09:01:01.2")
+
+    // One sync has spanned the last ten seconds.
+    is_long_held_up = start_tenths + sync_tenths > 600
+    if is_long_held_up { expect sent == unplaced }
+    sent.add(receive_until("bo", "09:01:04.7"))
+    expect sent == "" or sent == unplaced
+
+    // An order waits for the sync that's under way, and then for its own.
+    sent.add(receive_until("bo", "09:01:06.2"))
+    if sync_time * 2 < 5s { expect sent == unplaced }
+    if sync_time > 6.2s {
+      expect sent == unplaced + placed or sent == placed + unplaced
+    }
+
+    expect sent.contains(unplaced)
+    if sync_time * 2 < 5s { expect receive_until("bo", "09:01:20") == "" }
   })
 }
