@@ -46,7 +46,7 @@ These go by the server's clock. When it goes back by over a day, the new clock i
 - A tray may move between setters before its lockdown, and to any hatcher that can take it from then on, even if it was ordered to another. Reporting a move to where it already is changes nothing.
 - A tray in a hatcher may go back to a setter if its lockdown is over 24 hours ahead. Otherwise it gets `locked_down`, which comes before `machine_full`. No task tells anyone to take it back. It's then incubating, its place is free at once, and the hatcher is as clean or dirty as it was.
 - Trays get hatchers longest overdue first, and each goes to the fullest that can take it. Species may share a hatcher. Trays that fell due together go in order of name.
-- A stranded tray is ordered as soon as a place comes free. Its alert is sent once to each watcher, and again after a restart, or if it gets a place and then loses it. A tray is also reported if its order can't be saved, or takes over five seconds to save.
+- A stranded tray is ordered as soon as a place comes free. Its alert is sent once to each watcher, and again after a restart, or if it gets a place and then loses it. A tray that has a free hatcher is reported only if its order can't be saved, or still isn't saved five seconds after its lockdown. One that has none isn't held back for that. Until the orders are saved, the free places are counted as going to the trays that would get them.
 - A tray that a request strands, as a late registration may, is reported by the time that the request is confirmed. A watch that begins after a request is confirmed gets no alert for a tray that it ended or gave a place, unless that has lost its place again.
 - Within a kind, the task that has been due longest goes first, and ties go by the tray's or the machine's name. `NEXT any` prefers moves, then turns, hatches, cleanings and candlings.
 - A worker is told `OK none` only if no task of the kinds asked for is due and free.

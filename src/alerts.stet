@@ -6,15 +6,33 @@ import ./lockdown { News, Stranded, Warning }
 import ./minutes { Minute }
 import ./names { Name }
 import ./reports
+import ./rooms { Room }
 
 const batch_size = 100
+
+// A tray that has a free hatcher isn't reported unless its order fails, or takes this long to save.
+const time_to_order = 5s
+
 const alert_raised = tasks.Notify.new()
 
-pub shared port Alerts = Feed { set_forecast, hear, stranded_at, update, last_number, batch_after }
+pub shared port Alerts = Feed {
+  set_forecast,
+  hear,
+  note_failed_tick,
+  stranded_at,
+  stranded_without_tick,
+  update,
+  last_number,
+  batch_after,
+}
 
 data Alert { number: Int, about: Stranded }
 
 data Heard { warning: Warning?, revision: Int }
+
+// The room in the hatchers. If a command gave this, the lockdowns up to `settled_at` have had
+// theirs, even if the answers that say so have yet to come.
+data Vacancies { rooms: List<Room> = [], revision: Int = 0, settled_at: Minute = 0 }
 
 // The engine's answers may come in any order, so each has its revision, and the latest counts.
 // Alerts are numbered in order, so a watcher only has to remember the last that it was sent.
@@ -22,6 +40,8 @@ pub type Feed {
   forecast: List<Warning> = [],
   read_in: Int = 0,                 // The forecast's revision.
   heard: Map<Name, Heard> = Map(),  // The trays that have changed since then.
+  vacancies: Vacancies = Vacancies {},
+  tick_failed_at: Minute? = none,
   standing: List<Alert> = [],
   // For each tray that has an alert standing, the revision that it was raised by.
   raised_in: Map<Name, Int> = Map(),
@@ -38,7 +58,13 @@ pub type Feed {
 
 pub fn new() -> Feed { Feed {} }
 
-fn Feed.set_forecast(edit self, take forecast: List<Warning>, revision: Int) {
+fn Feed.set_forecast(
+  edit self,
+  take forecast: List<Warning>,
+  take free: List<Room>,
+  revision: Int,
+) {
+  if revision >= @vacancies.revision { @vacancies = Vacancies { rooms: free, revision } }
   @forecast = forecast
   @read_in = revision
   @heard.retain((_, heard) => heard.revision > revision)
@@ -77,6 +103,10 @@ fn Feed.hear(
     }
   }
 
+  if news.rooms is some(free) and revision > @vacancies.revision {
+    @vacancies = Vacancies { rooms: free, revision, settled_at: given_at }
+  }
+
   outdated =
     Set<Name>.of(news.displaced.filter(tray => @raised_in.get(tray) is some(at) and at < revision))
   latest = news.warnings.filter((tray, _) => revision > @revision_of(tray))
@@ -97,9 +127,29 @@ spec fn is_by_tray(news: News) -> Bool {
 
 fn trays_of(stranded: [Stranded]) -> Set<Name> { Set.of(stranded.map(about => about.tray)) }
 
+// Returns the latest warning of each tray that's past its lockdown with no hatcher.
+fn Feed.warnings_due(self, now: Minute) -> List<Warning> {
+  @forecast.filter(warning => warning.from <= now and not @heard.has(warning.about.tray))
+    + @heard.filter_map((_, heard) => if heard.warning is some(warning) and warning.from <= now {
+      warning
+    } else {
+      none
+    })
+}
+
 fn Feed.stranded_at(self, ticked_at: Minute, now: Minute) -> List<Stranded> {
-  @stranded_among(@forecast, ticked_at, now).filter(about => not @heard.has(about.tray))
-    + @stranded_among(@heard.filter_map((_, heard) => heard.warning), ticked_at, now)
+  @stranded_among(@warnings_due(now), ticked_at, now)
+}
+
+fn Feed.note_failed_tick(edit self, now: Minute) { @tick_failed_at = now }
+
+// The trays that fell due after `overdue` still have time to be ordered, so they only count if
+// there'll be no place for them.
+fn Feed.stranded_without_tick(self, overdue: Minute, now: Minute) -> List<Stranded> {
+  if overdue >= now or @tick_failed_at == now { return @stranded_at(now, now) }
+  due = @warnings_due(now)
+  queue = due.filter(warning => warning.is_incubating() and warning.from > @vacancies.settled_at)
+  @stranded_among(due, overdue, now) + rooms.left_out(@vacancies.rooms, queue)
 }
 
 // A tray that has fallen due since `ticked_at` may yet get a hatcher, so it only counts if it has
@@ -208,19 +258,25 @@ fn Feed.batch_after(self, number: Int) -> List<Alert> {
   copy @standing[first..].first_items(batch_size)
 }
 
-pub fn set_forecast(take forecast: List<Warning>, revision: Int) {
-  Alerts.set_forecast(forecast, revision)
+pub fn set_forecast(take forecast: List<Warning>, take free: List<Room>, revision: Int) {
+  Alerts.set_forecast(forecast, free, revision)
 }
+
+pub fn note_failed_tick(now: Minute) { Alerts.note_failed_tick(now) }
 
 // Makes the alerts follow a command that has been saved, without waiting for the next forecast.
 pub fn hear(news: News, revision: Int, given_at: Minute) {
   log(Alerts.hear(news, revision, given_at, minutes.now()))
 }
 
-// Reports the trays that had fallen due by `ticked_at` and have no hatcher. It never waits for the
-// engine.
+// Reports the trays that a tick has left with no hatcher.
 pub fn publish(ticked_at: Minute) {
   log(Alerts.update(Alerts.stranded_at(ticked_at, minutes.now())))
+}
+
+// Reports the trays that can't wait for a tick that's held up. It never waits for the engine.
+pub fn publish_without_tick() {
+  log(Alerts.update(Alerts.stranded_without_tick(minutes.ago(time_to_order), minutes.now())))
 }
 
 fn log(stranded: [Stranded]) {

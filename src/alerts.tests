@@ -1,5 +1,5 @@
 fn warning_for(tray: Name) -> Warning {
-  Warning { from: 0, about: Stranded { tray, lot: "a", setter: "s1", lockdown: 0 } }
+  Warning { from: 0, about: Stranded { tray, lot: "a", setter: "s1", lockdown: 0 }, set_at: 0 }
 }
 
 // These two return the trays whose alerts are new. The clock stays at minute 0.
@@ -11,11 +11,11 @@ fn Feed.hear_of(
   is_displaced: Bool = false,
 ) -> List<Stranded> {
   displaced: List<Name> = if is_displaced { [tray] } else { [] }
-  @hear(News { warnings: Map.of_pairs([(tray, warning)]), displaced }, revision, 0, 0)
+  @hear(News { warnings: Map.of_pairs([(tray, warning)]), displaced, rooms: none }, revision, 0, 0)
 }
 
 fn Feed.publish(edit self, forecast: [Warning], revision: Int) -> List<Stranded> {
-  @set_forecast(copy forecast, revision)
+  @set_forecast(copy forecast, [], revision)
   @update(@stranded_at(0, 0))
 }
 
@@ -75,8 +75,8 @@ test "a forecast that was read before a correction doesn't undo it" {
   stale = warning_for("t1")
   about = Stranded { ..stale.about, lockdown: 9 }
   (corrected, standing) = each<(Warning?, List<Stranded>)>(
-    (Warning { from: 0, about }, [about]),
-    (Warning { from: 9, about }, []),
+    (Warning { ..stale, about }, [about]),
+    (Warning { ..stale, from: 9, about }, []),
     (none, []),
   )
   _ = feed.publish([stale], 1)
@@ -122,9 +122,30 @@ test "a tray that was corrected and then ended isn't brought back by the next co
 test "a tray that fell due while its move was being saved keeps its alert, with its new setter" {
   var feed = new()
   was = Warning { ..warning_for("t1"), from: 1 }
-  moved = Warning { from: 1, about: Stranded { ..was.about, setter: "s2" } }
+  moved = Warning { ..was, about: Stranded { ..was.about, setter: "s2" } }
   _ = feed.update([was.about])
-  news = News { warnings: Map.of_pairs([(was.about.tray, some(moved))]), displaced: [] }
+  news = News {
+    warnings: Map.of_pairs([(was.about.tray, some(moved))]),
+    displaced: [],
+    rooms: none,
+  }
+
   expect feed.hear(news, 1, given_at: 0, now: 1) == []
   expect feed.alerts() == [moved.about]
+}
+
+test "a tray whose order is saved isn't reported because a later answer, which came first, has no room" {
+  var feed = new()
+  about = Stranded { ..warning_for("t1").about, lockdown: 9 }
+  room = Room { tray_count: 0, capacity: 1, earliest: 0, latest: 0 }
+  feed.set_forecast([Warning { from: 9, about, set_at: 0 }], [room], 1)
+  expect feed.stranded_without_tick(8, 9) == []
+
+  // If the later command was from before the lockdown, the room has gone to another tray.
+  (given_at, stranded) = each<(Minute, List<Stranded>)>((9, []), (8, [about]))
+  _ = feed.hear(News { warnings: Map(), displaced: [], rooms: some([]) }, 3, given_at, 9)
+  _ = feed.hear(News { warnings: Map(), displaced: [], rooms: some([room]) }, 2, 8, 9)
+  feed.set_forecast([Warning { from: 9, about, set_at: 0 }], [room], 1)
+  expect feed.stranded_without_tick(8, 9) == stranded
+  expect feed.stranded_without_tick(9, 9) == [about]
 }

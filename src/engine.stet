@@ -8,6 +8,7 @@ import ./lockdown { Warning }
 import ./minutes { Minute }
 import ./refusal { Refusal }
 import ./reports { Report }
+import ./rooms { Room }
 import ./schedule { Kind }
 
 // A command as it's logged, with the time at which a restart has to run it again.
@@ -18,7 +19,7 @@ pub type Query = report(Report) | task_counts(now: Minute) | forecast
 pub type Found =
   | report(Text)
   | task_counts(Map<Kind, Size>)
-  | forecast(List<Warning>, revision: Int)
+  | forecast(List<Warning>, List<Room>, revision: Int)
 
 pub shared port Engine =
   state_machine.Machine<Hatchery, Entry, Query, (Answer, Int), Refusal, Found>
@@ -50,7 +51,7 @@ fn look_up(state: Hatchery, query: Query) -> Found {
     :report(wanted) => :report(reports.write(state.floor, wanted))
     :task_counts(now) =>
       :task_counts(Map.of(Kind.all, kind => (kind, state.schedule.count(state.floor, kind, now))))
-    :forecast => :forecast(lockdown.forecast(state.floor), state.revision)
+    :forecast => :forecast(lockdown.forecast(state.floor), rooms.of(state.floor), state.revision)
   }
 }
 
@@ -78,8 +79,8 @@ pub fn count_tasks(now: Minute) -> Map<Kind, Size> {
 // Gives the alerts the whole forecast. That's how they learn of what was saved before a restart, or
 // was saved with no answer.
 pub fn read_forecast() {
-  :forecast(warnings, revision) = state_machine.look_up(Engine, :forecast) else wrong_answer()
-  alerts.set_forecast(warnings, revision)
+  :forecast(warnings, free, revision) = state_machine.look_up(Engine, :forecast) else wrong_answer()
+  alerts.set_forecast(warnings, free, revision)
 }
 
 fn wrong_answer() -> never {

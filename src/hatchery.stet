@@ -7,6 +7,7 @@ import ./machines { Capacity, Kind }
 import ./minutes { Minute }
 import ./names { Name }
 import ./refusal { Refusal }
+import ./rooms
 import ./rules
 import ./schedule { Schedule, Task }
 import ./species { Species }
@@ -240,9 +241,8 @@ pub fn execute(edit state: Hatchery, command: Command, now: Minute) -> Answer {
 
   var changed = copy displaced
   if command.tray() is some(name) { changed.push(name) }
-  if may_free_a_hatcher(command) or lockdown.is_due(state.floor, now) {
-    changed.append(lockdown.settle(edit state.floor, now))
-  }
+  should_settle = may_free_a_hatcher(command) or lockdown.is_due(state.floor, now)
+  if should_settle { changed.append(lockdown.settle(edit state.floor, now)) }
 
   prove every name: Name {
     if rules.is_displaced(old state.floor, state.floor, name) {
@@ -250,7 +250,15 @@ pub fn execute(edit state: Hatchery, command: Command, now: Minute) -> Answer {
     }
   }
 
-  :done(News { warnings: lockdown.warnings_of(state.floor, changed), displaced })
+  :done(News {
+    warnings: lockdown.warnings_of(state.floor, changed),
+    displaced,
+    rooms: if should_settle or command is :remove_machine(_) {
+      rooms.of(state.floor)
+    } else {
+      none
+    },
+  })
 }
 
 fn may_free_a_hatcher(command: Command) -> Bool {

@@ -3,10 +3,15 @@ import ./hatchery { Answer, Command, Hatchery }
 import ./minutes { Minute }
 import ./protocol
 import ./reports
+import ./rooms { Room }
 
 pub const march_1: Minute = 30_064_320  // 2027-03-01T00:00:00Z
 
-pub data Bench { state: Hatchery = Hatchery {}, now: Minute = march_1 }
+pub data Bench {
+  state: Hatchery = Hatchery {},
+  now: Minute = march_1,
+  rooms: List<Room> = [],  // As the answers have given them.
+}
 
 // Returns a bench that has accepted these requests.
 pub fn bench_with(requests: [Str]) -> Bench {
@@ -46,5 +51,7 @@ pub fn Bench.wait(edit self, duration: Int) {
 
 fn Bench.execute(edit self, command: Command) -> Answer {
   hatchery.precheck(@state, command, @now)
-  hatchery.execute(edit @state, command, @now)
+  answer = hatchery.execute(edit @state, command, @now)
+  if answer is :done(news) and news.rooms is some(free) { @rooms = free }
+  answer
 }

@@ -2,6 +2,7 @@
 import ./floor { Floor }
 import ./minutes { Minute }
 import ./names { Name }
+import ./rooms { Room }
 import ./rules
 import ./trays { Tray }
 
@@ -119,6 +120,7 @@ fn order_stranded_trays(edit floor: Floor) -> List<Name> {
 }
 
 // Takes the fullest hatcher that will do, since an empty one can take any lot that comes later.
+// `rooms.left_out` has to make the same choice.
 fn choose_hatcher(floor: Floor, set_at: Minute) -> Name? {
   claim if result is some(name) {
     rules.has_room(floor, name, set_at)
@@ -138,7 +140,10 @@ fn choose_hatcher(floor: Floor, set_at: Minute) -> Name? {
 pub data Stranded { tray: Name, lot: Name, setter: Name, lockdown: Int }
 
 // A tray that has no hatcher, and the minute from which that has to be reported.
-pub data Warning { from: Int, about: Stranded }
+pub data Warning { from: Int, about: Stranded, set_at: Minute }
+
+// Once a tray is stranded, its warning is from earlier, in case the clock is set back.
+pub fn Warning.is_incubating(self) -> Bool { @from == @about.lockdown }
 
 // Says when each tray will need an alert if the floor stays as it is. So a tray can still be
 // reported when a disk fault keeps its lockdown from being saved, or the floor from being read.
@@ -164,6 +169,7 @@ pub fn forecast(floor: Floor) -> List<Warning> {
 pub data News {
   warnings: Map<Name, Warning?>,  // A tray that has a hatcher, or has ended, has none.
   displaced: List<Name>,          // Those that lost their places.
+  rooms: List<Room>?,             // This is none if no hatcher can have changed.
 }
 
 pub fn warnings_of(floor: Floor, names: [Name]) -> Map<Name, Warning?> {
@@ -181,5 +187,6 @@ fn warning_for(name: Name, tray: Tray) -> Warning? {
       setter: tray.machine,
       lockdown: tray.setting.lockdown(),
     },
+    set_at: tray.setting.at,
   }
 }

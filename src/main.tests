@@ -1314,3 +1314,23 @@ test "however slow the disk, a tray with a place gets five seconds, and one with
     if sync_time * 2 < 5s { expect receive_until("bo", "09:01:20") == "" }
   })
 }
+
+test "a tray whose order can't be saved is reported at once, if the disk has been failing" {
+  with_server(() => {
+    accept(["SETTER s1 48", "HATCHER h1 8"])
+    watch_as("bo")
+    expect send_as_disk_fails(["SET t1 a hen 150 2027-02-11T09:01:00Z s1"]) == ["OK"]
+    expect receive_until("bo", "09:01:01.2") == alert_for("t1", "2027-03-01T09:01:00Z") + "\n"
+  })
+}
+
+test "a tray isn't reported if a hatcher that was added just before its lockdown is soon saved" {
+  with_server(() => {
+    accept(["SETTER s1 48", "SET t1 a hen 150 2027-02-11T09:01:00Z s1"])
+    watch_as("bo")
+    wait(time_until("09:00:59"))
+    set_disk_fault(:slow(1.5s))
+    accept(["HATCHER h1 8"])
+    expect receive_until("bo", "09:01:20") == ""
+  })
+}

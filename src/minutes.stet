@@ -7,8 +7,15 @@ pub const day = 24 * hour
 // Minutes since the start of 1970, in UTC. The last one is in the year 9575.
 pub type Minute = Int where 0 <= it <= 4_000_000_000
 
-pub fn now() -> Minute {
-  containing(Clock.now()) else panic("the clock is between 1970 and 9575")
+pub fn now() -> Minute { ago(0s) }
+
+pub fn ago(span: Duration) -> Minute {
+  containing(Clock.now() - span) else panic("the clock is between 1970 and 9575")
+}
+
+pub fn until_next() -> Duration {
+  moment = Clock.now()
+  moment.round_down(1m) + 1m - moment
 }
 
 fn containing(moment: Moment) -> Minute? { Minute.of(moment.micros().floor_div(60_000_000)) }

@@ -6,6 +6,7 @@ import time
 import ./hatchery { Hatchery }
 import ./helpers { Bench }
 import ./lockdown
+import ./rooms
 
 const day = 24 * 60
 
@@ -441,6 +442,7 @@ fn check_shift(steps: [Step]) {
     model.take_step(step)
     model.check_every_tray()
     model.check_every_machine()
+    expect model.bench.rooms == rooms.of(model.bench.state.floor)
   }
 
   model.take_step(:take_all_tasks)

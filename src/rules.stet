@@ -357,6 +357,7 @@ spec fn is_right_warning(warning: Warning, name: Name, tray: Tray) -> Bool {
     and warning.about.lot == tray.setting.lot
     and warning.about.setter == tray.machine
     and warning.about.lockdown == lockdown_of(tray)
+    and warning.set_at == tray.setting.at
     and every now: Int { (warning.from <= now) == needs_alert(tray, now) }
 }
 

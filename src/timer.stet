@@ -14,7 +14,7 @@ const poll_interval = 1s
 // Each round visits every tray, so a burst of commands shares one.
 const rest_between_rounds = 50ms
 
-// A tick gets this many polls to find hatchers, and then alerts go out without it.
+// A round gets this many polls, and then alerts go out without it.
 const max_missed_polls = 5
 
 const alerts_published = tasks.Notify.new()
@@ -24,7 +24,18 @@ pub fn prepare() {
   engine.read_forecast() catch failure { log_failure("can't read the schedule", failure) }
 }
 
-pub fn run() { _ = tasks.all(run_rounds, cover_missed_rounds) }
+pub fn run() {
+  _ = tasks.all(run_rounds, tick_on_the_minute, cover_missed_rounds)
+}
+
+// On a busy server a round can take many seconds, and an order mustn't wait for the next.
+fn tick_on_the_minute() {
+  var ticked_at = minutes.now()
+  while tasks.sleep(min(poll_interval, minutes.until_next())) is :woke {
+    now = minutes.now()
+    if replace(edit ticked_at, now) != now { tick(now) }
+  }
+}
 
 fn run_rounds() {
   while not tasks.is_canceled() {
@@ -59,7 +70,7 @@ fn cover_missed_rounds() {
     } else if polls_left > 1 {
       polls_left -= 1
     } else {
-      alerts.publish(minutes.now())
+      alerts.publish_without_tick()
     }
   }
 }
@@ -68,7 +79,10 @@ fn tick(now: Minute) {
   _ = engine.execute(:tick, now) catch e {
     match e {
       Refusal(_) => {}
-      error.Error(failure) => log_failure("can't order the trays that are due", failure)
+      error.Error(failure) => {
+        log_failure("can't order the trays that are due", failure)
+        if not tasks.is_canceled() { alerts.note_failed_tick(now) }
+      }
     }
   }
 }
