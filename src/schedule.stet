@@ -148,26 +148,22 @@ fn moves_due(floor: Floor, now: Minute) -> List<(Int, Name)> {
     }
   }
 
-  orders = floor.trays.filter_map((name, tray) => {
-    :ordered(hatcher) = tray.stage else return none
-    may_move = tray.is_locked_down(now) and not hatches_during_move(tray, now)
-    if may_move { (tray.setting.lockdown(), name, hatcher) } else { none }
-  })
+  var due = List<(Int, Name)>(), with_chicks = Set<Name>()
+  for name, tray in floor.trays {
+    if tray.setting.hatch() < now + Kind.move.time_allowed {
+      if tray.stage is :hatching and not with_chicks.has(tray.machine) {
+        with_chicks.add(tray.machine)
+      }
+    } else if tray.stage is :ordered(_) and tray.is_locked_down(now) {
+      due.push((tray.setting.lockdown(), name))
+    }
+  }
 
-  if orders.is_empty() { return [] }
-  with_chicks = Set<Name>.of(floor.trays.filter_map((_, tray) => {
-    if hatches_during_move(tray, now) { tray.machine } else { none }
-  }))
-
-  orders.filter_map(((due, name, hatcher)) => if with_chicks.has(hatcher) {
-    none
-  } else {
-    (due, name)
-  })
-}
-
-fn hatches_during_move(tray: Tray, now: Minute) -> Bool {
-  tray.setting.hatch() < now + Kind.move.time_allowed
+  if with_chicks.is_empty() { return due }
+  due.retain(
+    ((_, name)) => floor.trays.get(name)?.stage is some(:ordered(to)) and not with_chicks.has(to)
+  )
+  due
 }
 
 // A tray is left alone unless the worker would be done with it by its lockdown.
