@@ -112,11 +112,57 @@ fn Feed.hear(
   latest = news.warnings.filter((tray, _) => revision > @revision_of(tray))
   for tray, warning in latest { @heard[tray] = Heard { warning, revision } }
 
-  stranded = @stranded_among(latest.filter_map((_, warning) => warning), given_at, now)
-  @drop(Set<Name>.of(latest.keys()).difference(trays_of(stranded)))
+  warnings: List<Warning> = latest.filter_map((_, warning) => warning)
+  prove every warning in warnings {
+    any _, given in latest { given == warning }
+  }
+
+  prove if is_by_tray(news) {
+    every warning in warnings {
+      latest.get(warning.about.tray) is some(some(given)) and given == warning
+    }
+  }
+
+  stranded = @stranded_among(warnings, given_at, now)
+  prove if is_by_tray(news) {
+    every about in stranded {
+      latest.get(about.tray) is some(some(warning))
+        and warning.about == about
+        and warning.from <= now
+    }
+  }
+
+  prove every _, given in latest {
+    if given is some(warning) and warning.from <= min(given_at, now) { stranded.has(warning.about) }
+  }
+
+  current = trays_of(stranded)
+  over = Set<Name>.of(latest.keys()).difference(current)
+  prove every tray: Name {
+    over.has(tray) == (latest.has(tray) and not current.has(tray))
+  }
+
+  @drop(over)
+  prove every alert in @standing {
+    if latest.has(alert.about.tray) { stranded.any(about => about.tray == alert.about.tray) }
+  }
+
   @reword(stranded)
+  prove every alert in @standing {
+    if latest.has(alert.about.tray) { stranded.has(alert.about) }
+  }
+
   renewed = @renew(outdated)
-  renewed + @raise(stranded)
+  prove every alert in @standing {
+    if latest.has(alert.about.tray) { stranded.has(alert.about) }
+  }
+
+  raised = @raise(stranded)
+  prove every alert in @standing {
+    if latest.has(alert.about.tray) { stranded.has(alert.about) }
+  }
+
+  renewed + raised
 }
 
 spec fn is_by_tray(news: News) -> Bool {
@@ -125,10 +171,38 @@ spec fn is_by_tray(news: News) -> Bool {
   }
 }
 
-fn trays_of(stranded: [Stranded]) -> Set<Name> { Set.of(stranded.map(about => about.tray)) }
+fn trays_of(stranded: [Stranded]) -> Set<Name> {
+  claim every tray: Name {
+    result.has(tray) == stranded.any(about => about.tray == tray)
+  }
+
+  Set.of(stranded.map(about => about.tray))
+}
+
+spec fn Feed.is_latest(self, warning: Warning) -> Bool {
+  (@forecast.has(warning) and not @heard.has(warning.about.tray))
+    or any _, heard in @heard { heard.warning == warning }
+}
+
+// By their latest warnings, those trays are all due now, and include each that was due at
+// `by_then`.
+spec fn Feed.picks_rightly(self, stranded: [Stranded], by_then: Minute, now: Minute) -> Bool {
+  (every warning: Warning {
+    if @is_latest(warning) and warning.from <= min(by_then, now) { stranded.has(warning.about) }
+  })
+    and every about in stranded {
+      any warning: Warning {
+        @is_latest(warning) and warning.about == about and warning.from <= now
+      }
+    }
+}
 
 // Returns the latest warning of each tray that's past its lockdown with no hatcher.
 fn Feed.warnings_due(self, now: Minute) -> List<Warning> {
+  claim every warning: Warning {
+    result.has(warning) == (warning.from <= now and @is_latest(warning))
+  }
+
   @forecast.filter(warning => warning.from <= now and not @heard.has(warning.about.tray))
     + @heard.filter_map((_, heard) => if heard.warning is some(warning) and warning.from <= now {
       warning
@@ -138,6 +212,8 @@ fn Feed.warnings_due(self, now: Minute) -> List<Warning> {
 }
 
 fn Feed.stranded_at(self, ticked_at: Minute, now: Minute) -> List<Stranded> {
+  claim @picks_rightly(result, ticked_at, now)
+
   @stranded_among(@warnings_due(now), ticked_at, now)
 }
 
@@ -146,6 +222,8 @@ fn Feed.note_failed_tick(edit self, now: Minute) { @tick_failed_at = now }
 // The trays that fell due after `overdue` still have time to be ordered, so they only count if
 // there'll be no place for them.
 fn Feed.stranded_without_tick(self, overdue: Minute, now: Minute) -> List<Stranded> {
+  claim @picks_rightly(result, overdue, now)
+
   if overdue >= now or @tick_failed_at == now { return @stranded_at(now, now) }
   due = @warnings_due(now)
   queue = due.filter(warning => warning.is_incubating() and warning.from > @vacancies.settled_at)
@@ -198,6 +276,15 @@ fn Feed.update(edit self, stranded: [Stranded]) -> List<Stranded> {
 // Most commands touch no alert, so these three don't visit them all unless they have to.
 
 fn Feed.drop(edit self, trays: Set<Name>) {
+  claim @raised_count == old @raised_count
+  claim every alert: Alert {
+    @standing.has(alert) == ((old @standing).has(alert) and not trays.has(alert.about.tray))
+  }
+
+  claim every tray: Name {
+    @raised_in.has(tray) == ((old @raised_in).has(tray) and not trays.has(tray))
+  }
+
   if not trays.any(tray => @raised_in.has(tray)) { return }
   @standing.retain(alert => not trays.has(alert.about.tray))
   for tray in trays { @raised_in.swap_remove(tray) }
@@ -205,6 +292,13 @@ fn Feed.drop(edit self, trays: Set<Name>) {
 
 // Raises those trays' alerts again, so that each watcher gets them once more. Returns them.
 fn Feed.renew(edit self, trays: Set<Name>) -> List<Stranded> {
+  claim @raised_count >= old @raised_count
+  claim every tray: Name { @raised_in.has(tray) == (old @raised_in).has(tray) }
+  claim every alert in @standing {
+    (any was in old @standing { was.about == alert.about })
+      and if trays.has(alert.about.tray) { alert.number > old @raised_count }
+  }
+
   if trays.is_empty() { return [] }
   stranded = @standing.filter(alert => trays.has(alert.about.tray)).map(alert => alert.about)
   @drop(trays)

@@ -349,11 +349,22 @@ fn Floor.replace_setting(edit self, name: Name, species: Species, set_at: Minute
 // ## Trays that leave a machine
 // Each of these returns the trays that lost their places, if it made a hatcher dirty.
 
-// A tray goes to a setter only before its lockdown, and to a hatcher only from then on.
+// A tray goes to a setter only before its lockdown, and from one to a hatcher only from then on.
 pub fn Floor.move_tray(edit self, name: Name, to: Name, now: Minute) -> List<Name> {
   claim rules.none_goes_back_late(old self, self, now)
   claim rules.none_enters_early(old self, self, now)
   claim rules.remembers_hatchers(old self, self)
+  claim rules.none_locks_down_early(old self, self, now)
+  claim rules.lockdowns_stand(old self, self, now)
+  claim if (old @trays).get(name) is some(was) and was.stage == :ordered(to) {
+    if rules.is_past_lockdown(was, now) { succeeds }
+  }
+
+  claim if rules.is_in_hatcher(old self, name) and (old @machines).get(to)?.kind == :setter {
+    succeeds == rules.may_go_back(old self, name, to, now)
+      and if succeeds { @trays.get(name)?.stage == :incubating }
+  }
+
   claim never panics
   claim if fails { identical(self, old self) }
   claim identical(@records, old @records)
@@ -362,7 +373,11 @@ pub fn Floor.move_tray(edit self, name: Name, to: Name, now: Minute) -> List<Nam
     (old @trays).get(name) is some(was)
       and @trays.get(name) is some(tray)
       and tray == Tray { ..was, machine: to, stage: tray.stage, has_gone_back: tray.has_gone_back }
-      and (to == was.machine or not rules.is_dirty(old self, to))
+      and (if to == was.machine {
+        tray == was
+      } else {
+        tray.stage is :hatching | :incubating and not rules.is_dirty(old self, to)
+      })
       and rules.dirties_just(
         old self,
         self,

@@ -162,8 +162,10 @@ pub fn execute(edit state: Hatchery, command: Command, now: Minute) -> Answer {
   // The answer has the right news of the tray that was corrected, and of each whose alert may have
   // changed.
   claim if succeeds and result is :done(news) {
-    rules.is_right_news(news, state.floor)
-      and rules.is_whole_news(news, old state.floor, state.floor)
+    rules.are_right_warnings(news.warnings, state.floor)
+      and (every name: Name {
+        news.warnings.has(name) or rules.is_no_news(old state.floor, state.floor, name)
+      })
       and if command is :correct_tray(name, _, _) { news.warnings.has(name) }
   }
 
@@ -236,14 +238,27 @@ pub fn execute(edit state: Hatchery, command: Command, now: Minute) -> Answer {
     }
   }
 
+  prove rules.keeps_every_tray(old state.floor, state.floor, command)
+  prove rules.leaves_other_eggs(old state.floor, state.floor, command)
+
   // Looking for hatchers is slow, and after the other commands it would find none.
   prove if not may_free_a_hatcher(command) { rules.frees_no_hatcher(old state.floor, state.floor) }
 
   var changed = copy displaced
   if command.tray() is some(name) { changed.push(name) }
+  prove every name: Name {
+    changed.has(name) or rules.is_no_news(old state.floor, state.floor, name)
+  }
+
   should_settle = may_free_a_hatcher(command) or lockdown.is_due(state.floor, now)
   if should_settle { changed.append(lockdown.settle(edit state.floor, now)) }
 
+  prove every name: Name {
+    changed.has(name) or rules.is_no_news(old state.floor, state.floor, name)
+  }
+
+  prove every name in displaced { changed.has(name) }
+  prove if command is :correct_tray(name, _, _) { changed.has(name) }
   prove every name: Name {
     if rules.is_displaced(old state.floor, state.floor, name) {
       displaced.has(name) and rules.needs_alert(state.floor.trays[name], now)

@@ -173,6 +173,9 @@ pub data News {
 }
 
 pub fn warnings_of(floor: Floor, names: [Name]) -> Map<Name, Warning?> {
+  claim every name: Name { result.has(name) == names.has(name) }
+  claim rules.are_right_warnings(result, floor)
+
   Map.of(names, name => (name, warning_of(floor, name)))
 }
 

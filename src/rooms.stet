@@ -31,6 +31,10 @@ fn Room.can_take(self, set_at: Minute) -> Bool {
 
 // Returns the trays that would be left stranded if all of those began their lockdowns.
 pub fn left_out(take rooms: List<Room>, take due: List<Warning>) -> List<Stranded> {
+  claim every about in result {
+    any warning in old due { warning.about == about }
+  }
+
   due.sort_by(warning => (warning.about.lockdown, warning.about.tray[..]))
   var stranded = List<Stranded>()
   for warning in due {

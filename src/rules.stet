@@ -2,7 +2,7 @@
 // one slip can't change both.
 import ./floor { Floor }
 import ./hatchery { Command }
-import ./lockdown { News, Warning }
+import ./lockdown { Warning }
 import ./names { Name }
 import ./schedule { Kind, Schedule, Task }
 import ./species { Species }
@@ -361,9 +361,9 @@ spec fn is_right_warning(warning: Warning, name: Name, tray: Tray) -> Bool {
     and every now: Int { (warning.from <= now) == needs_alert(tray, now) }
 }
 
-// Each tray in the news has the right warning, or none if it has a hatcher or has ended.
-pub spec fn is_right_news(news: News, floor: Floor) -> Bool {
-  every name, given in news.warnings {
+// Each of those trays has the right warning, or none if it has a hatcher or has ended.
+pub spec fn are_right_warnings(warnings: Map<Name, Warning?>, floor: Floor) -> Bool {
+  every name, given in warnings {
     if floor.trays.get(name) is some(tray) and tray.stage is :incubating | :stranded {
       given is some(warning) and is_right_warning(warning, name, tray)
     } else {
@@ -372,14 +372,11 @@ pub spec fn is_right_news(news: News, floor: Floor) -> Bool {
   }
 }
 
-// A tray that the news leaves out has the setting, the machine and the stage that it had.
-pub spec fn is_whole_news(news: News, before: Floor, after: Floor) -> Bool {
-  every name: Name {
-    news.warnings.has(name)
-      or (after.trays.get(name)?.setting == before.trays.get(name)?.setting
-        and after.trays.get(name)?.machine == before.trays.get(name)?.machine
-        and after.trays.get(name)?.stage == before.trays.get(name)?.stage)
-  }
+// The tray has the setting, the machine and the stage that it had, so its warning is the same.
+pub spec fn is_no_news(before: Floor, after: Floor, name: Name) -> Bool {
+  after.trays.get(name)?.setting == before.trays.get(name)?.setting
+    and after.trays.get(name)?.machine == before.trays.get(name)?.machine
+    and after.trays.get(name)?.stage == before.trays.get(name)?.stage
 }
 
 // ## Dirty hatchers
@@ -488,6 +485,13 @@ pub spec fn is_turn_due(floor: Floor, setter: Name, now: Int) -> Bool {
     }
 }
 
+pub spec fn is_ready_to_move(floor: Floor, name: Name, now: Int) -> Bool {
+  floor.trays.get(name) is some(tray)
+    and tray.stage is :ordered(_)
+    and is_past_lockdown(tray, now)
+    and now + 15 <= hatch_of(tray)
+}
+
 // No tray in the machine reaches its hatch time before that minute.
 pub spec fn has_no_chicks_before(floor: Floor, machine: Name, minute: Int) -> Bool {
   every _, tray in floor.trays {
@@ -497,10 +501,8 @@ pub spec fn has_no_chicks_before(floor: Floor, machine: Name, minute: Int) -> Bo
 
 pub spec fn is_due(floor: Floor, kind: Kind, subject: Name, now: Int) -> Bool {
   match kind {
-    :move => floor.trays.get(subject) is some(tray)
-      and tray.stage is :ordered(hatcher)
-      and is_past_lockdown(tray, now)
-      and now + 15 <= hatch_of(tray)
+    :move => is_ready_to_move(floor, subject, now)
+      and floor.trays.get(subject)?.stage is some(:ordered(hatcher))
       and has_no_chicks_before(floor, hatcher, now + 15)
     :turn => is_turn_due(floor, subject, now)
     :hatch => floor.trays.get(subject) is some(tray) and now >= hatch_of(tray)

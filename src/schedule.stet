@@ -150,6 +150,23 @@ fn moves_due(floor: Floor, now: Minute) -> List<(Int, Name)> {
 
   var due = List<(Int, Name)>(), with_chicks = Set<Name>()
   for name, tray in floor.trays {
+    invariant every offer in due { rules.is_ready_to_move(floor, offer.1, now) }
+    invariant every seen, _ in floor.trays {
+      if not _rest.has(seen) and rules.is_ready_to_move(floor, seen, now) {
+        any offer in due { offer.1 == seen }
+      }
+    }
+
+    invariant every hatcher in with_chicks {
+      not rules.has_no_chicks_before(floor, hatcher, now + 15)
+    }
+
+    invariant every seen, inside in floor.trays {
+      if not _rest.has(seen) and inside.stage is :hatching and rules.hatch_of(inside) < now + 15 {
+        with_chicks.has(inside.machine)
+      }
+    }
+
     if tray.setting.hatch() < now + Kind.move.time_allowed {
       if tray.stage is :hatching and not with_chicks.has(tray.machine) {
         with_chicks.add(tray.machine)
