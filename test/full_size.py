@@ -84,7 +84,11 @@ def fill():
     assert alerts == {f"tray={tray_name(i)}" for i in range(CAPACITY)}
 
     assert set(ask_together([f"HATCHER h{i} 4" for i in range(HATCHERS)])) == {"OK"}
-    assert Handheld().ask("HATCHER more 1") == "ERR over_quota"
+    assert watcher.ask("WATCH") == "OK"
+    left = {watcher.read().split()[2] for _ in range(CAPACITY - 4 * HATCHERS)}
+    assert watcher.ask("HATCHER more 1") == "ERR over_quota"  # No more alerts came first.
+    rows = watcher.listing("MACHINE s0")
+    assert left == {f"tray={row.split()[0]}" for row in rows if "stranded" in row}
 
 
 def hand_out_tasks():
@@ -148,6 +152,36 @@ def check_corrections(hens):
     assert watcher.ask("TRAY none") == "ERR no_such_tray"  # No more alerts came first.
 
 
+# Moves one tray into each of those hatchers, and corrects its species. Returns the trays.
+def move_in_as(species, hatchers):
+    handheld = Handheld()
+    trays = [handheld.listing(f"MACHINE {name}")[0].split()[0] for name in hatchers]
+    times = [handheld.ask(f"TRAY {tray}").split()[4].removeprefix("set=") for tray in trays]
+    assert set(ask_together([f"MOVED {t} {name}" for t, name in zip(trays, hatchers)])) == {"OK"}
+    corrections = [f"CORRECT {tray} {species} {at}" for tray, at in zip(trays, times)]
+    assert set(ask_together(corrections)) == {"OK"}
+    return trays
+
+
+# Lists them by their longest overdue trays, which is the order of their moves.
+def hatchers_with_orders():
+    rows = sorted(Handheld().listing("MACHINE s0"), reverse=True)
+    return list(dict.fromkeys(row.split()[3] for row in rows if " ordered " in row))
+
+
+def take_ducks_back(hatchers):
+    ducks = move_in_as("duck", hatchers)
+    assert set(ask_together([f"MOVED {name} s0" for name in ducks])) == {"OK"}
+    return ducks
+
+
+# Quail that were set as long ago as these hens have hatched.
+def keep_moves_from_chicks(with_chicks, next_in_line):
+    move_in_as("quail", with_chicks)
+    sent_to = {reply.split()[4].removeprefix("to=") for reply in ask_together(["NEXT move"] * 100)}
+    assert next_in_line in sent_to and sent_to.isdisjoint(with_chicks)
+
+
 server = start_server()
 try:
     fill()
@@ -156,6 +190,9 @@ try:
     turn_hatchers_around()
     hens = correct_trays()
     check_corrections(hens)
+    hatchers = hatchers_with_orders()
+    keep_moves_from_chicks(hatchers[:100], hatchers[100])
+    ducks = take_ducks_back(hatchers[-100:])
     before = whole_floor()
     for stop, exit_code in [(subprocess.Popen.kill, -9), (subprocess.Popen.terminate, 0)]:
         stop(server)
@@ -166,6 +203,7 @@ try:
         assert Handheld().ask("NEXT turn") == "OK none"
         assert Handheld().ask("NEXT clean") == "OK none"
         assert set(report_candlings(7) + report_candlings(14)) == {"ERR nothing_due"}
+        assert set(ask_together([f"CANDLED {name} 7 1" for name in ducks])) == {"ERR nothing_due"}
 finally:
     server.kill()
     server.wait()
