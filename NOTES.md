@@ -1,10 +1,7 @@
 # Notes
 
 ## Open questions about the spec
-- What should `CORRECT` do when the new time is over 24 hours from another tray's in the same hatcher? The ticket has it work anywhere and keep the tray's machine and place, but that would break rule 2, which comes first. For now:
-  - If both trays are in the hatcher, it's refused with `lots_too_far_apart`, after the other refusals. Move one of them to another hatcher first. A whole lot that was mistyped by over a day can be corrected where it is, in steps of up to 24 hours.
-  - If the corrected tray is only ordered there, it's corrected and loses its place.
-  - If it's in the hatcher and the others are only ordered there, it's corrected, and those that are too far from it lose their places.
+None.
 
 ## Rules that must always hold
 These go by the server's clock. When it goes back by over a day, the new clock is believed. Rules 1, 4, 11 and 16 are about the minute that a task is given, and a tray's times are those that it has then.
@@ -31,7 +28,8 @@ These go by the server's clock. When it goes back by over a day, the new clock i
 - A tray's name stands for one setting, and is never used again, even after it has hatched. Ended trays are kept for good.
 - A tray can be registered late, but not with a setting time in the future, or once its hatch day has come. It always begins in a setter.
 - `CORRECT` is refused with `bad_arguments`, `no_such_tray`, `tray_finished` and `set_in_future`, in that order. The corrected hatch time may have passed. Giving the species and time that the tray has changes nothing, even if the clock has been set back.
-- A corrected tray keeps its machine, its lot, its eggs and any place kept for it, and its dates and tasks follow at once. Reported candlings stay reported, and those still booked are the corrected species' days after the last that was reported.
+- `CORRECT` gets `lots_too_far_apart`, after those refusals, if it would mix lots that are both in a hatcher. Move one of them to another hatcher first. A whole lot that was mistyped by over a day can be corrected where it is, in steps of up to 24 hours.
+- A corrected tray keeps its machine, its lot, its eggs and any place kept for it where that mixes no lots, and its dates and tasks follow at once. Reported candlings stay reported, and those still booked are the corrected species' days after the last that was reported.
 - A stranded or ordered tray whose corrected lockdown is still ahead, by however little, is incubating again, and gives up its alert or its place. One that's in a hatcher stays there until someone moves it, and isn't turned meanwhile.
 - A tray that's still stranded after a correction isn't reported again, but any alert that's sent for it afterwards gives the corrected lockdown.
 - A task that was handed out before a correction stays held until it runs out, and its worker isn't told.

@@ -1,4 +1,5 @@
 # Reviews
+Both reviews' bugs, and points 1, 6, 11 and 16, have since been mended. The other points stand.
 
 ## 7 January 2027, at 652c8c9
 One small bug was found. Times below are relative, since the real build ran on the real clock.
