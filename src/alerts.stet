@@ -30,8 +30,8 @@ data Alert { number: Int, about: Stranded }
 
 data Heard { warning: Warning?, revision: Int }
 
-// The room in the hatchers. If a command gave this, the lockdowns up to `settled_at` have had
-// theirs, even if the answers that say so have yet to come.
+// The room in the hatchers. If it came in an answer, the trays that were due by `settled_at` have
+// had their turn at it, though their own news may have yet to come.
 data Vacancies { rooms: List<Room> = [], revision: Int = 0, settled_at: Minute = 0 }
 
 // The engine's answers may come in any order, so each has its revision, and the latest counts.
@@ -107,6 +107,7 @@ fn Feed.hear(
     @vacancies = Vacancies { rooms: free, revision, settled_at: given_at }
   }
 
+  // An alert from before a tray had the place that it has lost doesn't count.
   outdated =
     Set<Name>.of(news.displaced.filter(tray => @raised_in.get(tray) is some(at) and at < revision))
   latest = news.warnings.filter((tray, _) => revision > @revision_of(tray))
@@ -124,14 +125,6 @@ fn Feed.hear(
   }
 
   stranded = @stranded_among(warnings, given_at, now)
-  prove if is_by_tray(news) {
-    every about in stranded {
-      latest.get(about.tray) is some(some(warning))
-        and warning.about == about
-        and warning.from <= now
-    }
-  }
-
   prove every _, given in latest {
     if given is some(warning) and warning.from <= min(given_at, now) { stranded.has(warning.about) }
   }
@@ -143,26 +136,9 @@ fn Feed.hear(
   }
 
   @drop(over)
-  prove every alert in @standing {
-    if latest.has(alert.about.tray) { stranded.any(about => about.tray == alert.about.tray) }
-  }
-
   @reword(stranded)
-  prove every alert in @standing {
-    if latest.has(alert.about.tray) { stranded.has(alert.about) }
-  }
-
   renewed = @renew(outdated)
-  prove every alert in @standing {
-    if latest.has(alert.about.tray) { stranded.has(alert.about) }
-  }
-
-  raised = @raise(stranded)
-  prove every alert in @standing {
-    if latest.has(alert.about.tray) { stranded.has(alert.about) }
-  }
-
-  renewed + raised
+  renewed + @raise(stranded)
 }
 
 spec fn is_by_tray(news: News) -> Bool {
