@@ -1036,8 +1036,14 @@ test "whatever happens to a tray as it's corrected, a watcher is then sent the a
 // schedule can't be read again. Returns the replies to the requests.
 fn send_as_disk_fails(requests: [Text]) -> List<Text> {
   set_disk_fault(:error_after(requests.size))
-  sent = write_bytes("ann", "{requests.join("\n")}\nTURNED s1\n", 1s).bytes().utf8_lossy()
-  sent.lines().map(line => "{line}")
+  lines = "{requests.join("\n")}\nTURNED s1\n"
+  sent = write_bytes_until(
+    "ann",
+    lines,
+    1m,
+    so_far => so_far.bytes().count(c => c == '\n') >= requests.size,
+  )
+  sent.bytes().utf8_lossy().lines().map(line => "{line}")
 }
 
 test "trays are reported if the disk fails straight after their registrations are confirmed" {
