@@ -1340,3 +1340,96 @@ test "a tray isn't reported if a hatcher that was added just before its lockdown
     expect receive_until("bo", "09:01:20") == ""
   })
 }
+
+test "a tray that goes back to a setter leaves its place to a stranded tray, whose alert is dropped" {
+  with_server(() => {
+    accept(["SETTER s1 48", "HATCHER h1 1", "SET t1 a hen 150 {lockdown_ago} s1", "MOVED t1 h1"])
+    accept(["SET t2 b hen 150 {lockdown_ago} s1", "CORRECT t1 duck {lockdown_ago}"])
+    expect send("ann", "WATCH")
+      == "OK\nALERT no_hatcher tray=t2 lot=b setter=s1 lockdown=2027-03-01T09:00:00Z"
+    accept(["MOVED t1 s1"])
+    watch_as("bo")
+    expect receive("bo") == ""
+    expect send("ann", "MACHINE h1") == "OK 1\nt2 ordered s1 h1"
+  })
+}
+
+test "a tray that goes back to a setter twice is moved at its new lockdown, and is never candled" {
+  with_server(() => {
+    accept(["SETTER s1 48", "HATCHER h1 1", "SET t1 a hen 150 {lockdown_ago} s1", "MOVED t1 h1"])
+    accept(["CORRECT t1 duck {lockdown_ago}", "MOVED t1 s1"])
+    move_clock(day * 7)
+    wait(2s)
+    expect send("ann", "NEXT any") == "OK move tray=t1 from=s1 to=h1 until=2027-03-08T09:15:00Z"
+    accept(["MOVED t1 h1", "CORRECT t1 goose {lockdown_ago}", "MOVED t1 s1"])
+    expect send("ann", "NEXT any") == "OK turn setter=s1 trays=t1 until=2027-03-08T09:15:00Z"
+    expect send("ann", "NEXT any") == "OK none"
+    expect send("ann", "CANDLED t1 21 5") == "ERR nothing_due"
+  })
+}
+
+test "a waiting worker gets a move once a correction puts the hatcher's chicks 15 minutes away" {
+  with_server(() => {
+    accept(["SETTER s1 48", "HATCHER h1 8", "SET t1 a hen 150 2027-02-08T09:10:00Z s1"])
+    accept(["MOVED t1 h1", "SET t2 a hen 150 2027-02-09T09:00:00Z s1"])
+    sign_in("bo")
+    expect send("bo", "NEXT move 60") == ""
+    accept(["CORRECT t1 hen 2027-02-08T09:14:00Z"])
+    expect receive("bo") == ""
+    accept(["CORRECT t1 hen 2027-02-08T09:15:00Z"])
+    expect receive("bo") == "OK move tray=t2 from=s1 to=h1 until=2027-03-01T09:15:00Z"
+  })
+}
+
+test "a request ends a watch, and the next watch is sent every alert that stands, in order" {
+  with_server(() => {
+    accept(["SETTER s1 48", "SET t1 a hen 150 2027-02-11T08:00:00Z s1"])
+    first = alert_for("t1", "2027-03-01T08:00:00Z")
+    sign_in("bo")
+    expect send("bo", "WATCH") == "OK\n{first}"
+    expect send("bo", "NEXT move") == "OK none"
+    accept(["SET t2 a hen 150 2027-02-11T08:30:00Z s1"])
+    expect receive("bo") == ""
+    expect send("bo", "WATCH") == "OK\n{first}\n" + alert_for("t2", "2027-03-01T08:30:00Z")
+  })
+}
+
+test "a stranded tray's hatch task is still held after a restart, and its alert still stands" {
+  with_server(() => {
+    accept(["SETTER s1 48", "SET t1 a hen 150 2027-02-08T09:01:00Z s1"])
+    move_clock(1m)
+    expect send("ann", "NEXT any") == "OK hatch tray=t1 machine=s1 until=2027-03-01T09:16:00Z"
+    restart()
+    expect send("ann", "NEXT any") == "OK none"
+    expect send("ann", "WATCH") == "OK\n" + alert_for("t1", "2027-02-26T09:01:00Z")
+    move_clock(15m)
+    expect send("ann", "NEXT any") == "OK hatch tray=t1 machine=s1 until=2027-03-01T09:31:00Z"
+  })
+}
+
+test "a tray is reported once, at its lockdown, if its hatcher was removed just before the disk failed" {
+  with_server(() => {
+    accept(["SETTER s1 48", "HATCHER h1 8", "SET t1 a hen 150 2027-02-11T09:01:00Z s1"])
+    watch_as("bo")
+    expect send_as_disk_fails(["REMOVE h1"]) == ["OK"]
+    expect receive_until("bo", "09:00:59.9") == ""
+    expect receive_until("bo", "09:01:02") == alert_for("t1", "2027-03-01T09:01:00Z") + "\n"
+    set_disk_fault(:ok)
+    expect write_bytes("bo", "", 2m).bytes().is_empty()
+  })
+}
+
+test "on a busy disk, a tray that's too far from a hatcher's lot is reported, and one that fits isn't" {
+  with_server(() => {
+    accept(["SETTER s1 48", "HATCHER h1 8", "SET t0 a hen 150 2027-02-11T08:00:00Z s1"])
+    accept(["MOVED t0 h1", "SET t1 a hen 150 2027-02-11T09:01:00Z s1"])
+    accept(["SET q1 a quail 150 2027-02-15T09:01:00Z s1"])
+    watch_as("bo")
+    wait(time_until("09:00:30"))
+    keep_disk_busy(2s, "TURNED s1")
+    expect receive_until("bo", "09:00:59.9") == ""
+    expect receive_until("bo", "09:01:06") == alert_for("q1", "2027-03-01T09:01:00Z") + "\n"
+    expect receive_until("bo", "09:02:00") == ""
+    expect send("ann", "TRAY t1").contains(" stage=ordered machine=s1 to=h1 ")
+  })
+}
