@@ -1,7 +1,6 @@
 // Reports each tray that's due for a hatcher and has none, in the log and to whoever is watching.
 // The alerts are worked out from the floor, so a restart raises those that still stand again.
 import tasks
-import server/listener
 import ./lockdown { News, Stranded, Warning }
 import ./minutes { Minute }
 import ./names { Name }
@@ -13,7 +12,7 @@ const batch_size = 100
 // A tray that has a free hatcher isn't reported unless its order fails, or takes this long to save.
 const time_to_order = 5s
 
-const alert_raised = tasks.Notify.new()
+pub const alert_raised = tasks.Notify.new()
 
 pub shared port Alerts = Feed {
   set_forecast,
@@ -26,7 +25,7 @@ pub shared port Alerts = Feed {
   batch_after,
 }
 
-data Alert { number: Int, about: Stranded }
+pub data Alert { number: Int, about: Stranded }
 
 data Heard { warning: Warning?, revision: Int }
 
@@ -351,26 +350,4 @@ pub fn publish_without_tick() {
 
 fn log(stranded: [Stranded]) {
   for about in stranded { Log.line("{reports.alert(about)}") }
-}
-
-// Sends the alerts that stand, and then each new one, until the client sends a line. Returns that.
-pub fn watch(edit connection: listener.Connection, max_line_size: Int) -> List<u8> {
-  usual_timeout = replace(edit connection.idle_timeout, forever)
-  var last_sent = 0
-  loop {
-    for alert in Alerts.batch_after(last_sent) {
-      connection.send("{reports.alert(alert.about)}\n")
-      last_sent = alert.number
-    }
-
-    if Alerts.last_number() > last_sent { continue }
-    connection.mark_idle()
-    line = connection.read_line_or(
-      max_line_size,
-      alert_raised,
-      () => Alerts.last_number() > last_sent,
-    ) else continue
-    connection.idle_timeout = usual_timeout
-    return line
-  }
 }

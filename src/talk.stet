@@ -11,6 +11,7 @@ import ./minutes
 import ./protocol { Request }
 import ./refusal { Refusal }
 import ./reports
+import ./watcher
 
 const max_line_size = 512
 
@@ -25,19 +26,19 @@ pub fn handle_connection(edit connection: listener.Connection, staff: config.Tok
     auth_throttle.verify_token_text(tokens: staff) returned :valid(_)
   }
 
-  claim before alerts.watch(_, _) {
+  claim before watcher.serve(_, _) {
     auth_throttle.verify_token_text(tokens: staff) returned :valid(_)
   }
 
   claim never uses engine.Engine except [respond]
-  claim never uses alerts.Alerts except [alerts.watch, respond]
+  claim never uses alerts.Alerts except [watcher.serve, respond]
 
   if not sign_in(edit connection, staff) { return }
 
   var is_watching = false
   loop {
     line = if is_watching {
-      alerts.watch(edit connection, max_line_size)
+      watcher.serve(edit connection, max_line_size)
     } else {
       read_line(edit connection)
     }
