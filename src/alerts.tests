@@ -11,12 +11,13 @@ fn Feed.hear_of(
   is_displaced: Bool = false,
 ) -> List<Stranded> {
   displaced: List<Name> = if is_displaced { [tray] } else { [] }
-  @hear(News { warnings: Map.of_pairs([(tray, warning)]), displaced, rooms: none }, revision, 0, 0)
+  news = News { warnings: Map.of_pairs([(tray, warning)]), displaced, rooms: none }
+  @after_command(news, revision, 0, 0)
 }
 
 fn Feed.publish(edit self, forecast: [Warning], revision: Int) -> List<Stranded> {
   @set_forecast(copy forecast, [], revision)
-  @update(@stranded_at(0, 0))
+  @after_tick(0, 0)
 }
 
 fn Feed.alerts(self) -> List<Stranded> { @batch_after(0).map(alert => alert.about) }
@@ -89,10 +90,10 @@ test "a forecast that was read before a correction doesn't undo it" {
 
 test "a correction that only the timer sees rewords the alert, and doesn't raise another" {
   var feed = new()
-  about = warning_for("t1").about
-  _ = feed.update([about])
-  corrected = Stranded { ..about, lockdown: 9 }
-  expect feed.update([corrected]) == []
+  was = warning_for("t1")
+  _ = feed.publish([was], 1)
+  corrected = Stranded { ..was.about, lockdown: 9 }
+  expect feed.publish([Warning { ..was, about: corrected }], 2) == []
   expect feed.batch_after(0) == [Alert { number: 1, about: corrected }]
 }
 
@@ -116,21 +117,22 @@ test "a tray that was corrected and then ended isn't brought back by the next co
   _ = feed.hear_of("ended", none, 2)
   _ = feed.publish([], each(0, 2))
   _ = feed.hear_of("other", none, 3)
-  expect feed.stranded_at(0, 0) == []
+  expect feed.after_tick(0, 0) == [] and feed.alerts() == []
 }
 
 test "a tray that fell due while its move was being saved keeps its alert, with its new setter" {
   var feed = new()
   was = Warning { ..warning_for("t1"), from: 1 }
   moved = Warning { ..was, about: Stranded { ..was.about, setter: "s2" } }
-  _ = feed.update([was.about])
+  feed.set_forecast([was], [], 0)
+  _ = feed.after_tick(1, 1)
   news = News {
     warnings: Map.of_pairs([(was.about.tray, some(moved))]),
     displaced: [],
     rooms: none,
   }
 
-  expect feed.hear(news, 1, given_at: 0, now: 1) == []
+  expect feed.after_command(news, 1, cutoff: 0, now: 1) == []
   expect feed.alerts() == [moved.about]
 }
 
@@ -139,13 +141,13 @@ test "a tray whose order is saved isn't reported because a later answer, which c
   about = Stranded { ..warning_for("t1").about, lockdown: 9 }
   room = Room { tray_count: 0, capacity: 1, earliest: 0, latest: 0 }
   feed.set_forecast([Warning { from: 9, about, set_at: 0 }], [room], 1)
-  expect feed.stranded_without_tick(8, 9) == []
+  expect feed.without_tick(8, 9) == []
 
   // If the later command was from before the lockdown, the room has gone to another tray.
   (given_at, stranded) = each<(Minute, List<Stranded>)>((9, []), (8, [about]))
-  _ = feed.hear(News { warnings: Map(), displaced: [], rooms: some([]) }, 3, given_at, 9)
-  _ = feed.hear(News { warnings: Map(), displaced: [], rooms: some([room]) }, 2, 8, 9)
+  _ = feed.after_command(News { warnings: Map(), displaced: [], rooms: some([]) }, 3, given_at, 9)
+  _ = feed.after_command(News { warnings: Map(), displaced: [], rooms: some([room]) }, 2, 8, 9)
   feed.set_forecast([Warning { from: 9, about, set_at: 0 }], [room], 1)
-  expect feed.stranded_without_tick(8, 9) == stranded
-  expect feed.stranded_without_tick(9, 9) == [about]
+  (cutoff, reported) = each<(Minute, List<Stranded>)>((8, stranded), (9, [about]))
+  expect feed.without_tick(cutoff, 9) == reported
 }

@@ -59,10 +59,10 @@ fn look_up(state: Hatchery, query: Query) -> Found {
 
 // The alerts follow a command before its caller can confirm it, since the disk may fail next.
 pub fn execute(command: Command, now: Minute) -> Answer {
-  claim if succeeds and result is :done(news) { alerts.hear(news: news) called }
+  claim if succeeds and result is :done(news) { alerts.after_command(news: news) called }
 
   (answer, revision) = state_machine.execute(Engine, Entry { command, now })
-  if answer is :done(news) { alerts.hear(news, revision, now) }
+  if answer is :done(news) { alerts.after_command(news, revision, now) }
   answer
 }
 

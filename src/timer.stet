@@ -54,7 +54,7 @@ fn publish(ticked_at: Minute) {
   engine.read_forecast()
 
   // A tray that has fallen due since the tick may yet get a hatcher, in the next round.
-  alerts.publish(ticked_at)
+  alerts.after_tick(ticked_at)
   if minutes.now() == ticked_at { alerts_published.wake_all() }
 
   _ = dispatch.recount()
@@ -70,7 +70,7 @@ fn cover_missed_rounds() {
     } else if polls_left > 1 {
       polls_left -= 1
     } else {
-      alerts.publish_without_tick()
+      alerts.without_tick()
     }
   }
 }
