@@ -14,10 +14,11 @@ const poll_interval = 1s
 // Each round visits every tray, so a burst of commands shares one.
 const rest_between_rounds = 50ms
 
-// A round gets this many polls, and then alerts go out without it.
-const max_missed_polls = 5
+// After this many polls with no round, the alerts go on without one. The count begins no later than
+// a tray's lockdown, so it has run out by the end of that tray's time to be ordered.
+const max_missed_polls = alerts.time_to_order.ms() / poll_interval.ms()
 
-const alerts_published = tasks.Notify.new()
+const alerts_caught_up = tasks.Notify.new()
 
 // Call this before any command is run, since the schedule can't be read once a sync has failed.
 pub fn prepare() {
@@ -42,7 +43,13 @@ fn run_rounds() {
     now = minutes.now()
     tick(now)
     _ = state_machine.on_change().watch(changes => {
-      publish(now) catch failure { log_failure("can't read the schedule", failure) }
+      {
+        update_alerts(now)
+        _ = dispatch.recount()  // This wakes the workers whose tasks have fallen due.
+      } catch failure {
+        log_failure("can't read the schedule", failure)
+      }
+
       changes.wait(poll_interval)
     })
 
@@ -50,14 +57,12 @@ fn run_rounds() {
   }
 }
 
-fn publish(ticked_at: Minute) {
+fn update_alerts(ticked_at: Minute) {
   engine.read_forecast()
-
-  // A tray that has fallen due since the tick may yet get a hatcher, in the next round.
   alerts.after_tick(ticked_at)
-  if minutes.now() == ticked_at { alerts_published.wake_all() }
 
-  _ = dispatch.recount()
+  // If the minute has changed, more trays may have fallen due, so the round counts as missed.
+  if minutes.now() == ticked_at { alerts_caught_up.wake_all() }
 }
 
 // The engine answers nothing while a sync is slow or failing, but trays still fall due. This counts
@@ -65,7 +70,7 @@ fn publish(ticked_at: Minute) {
 fn cover_missed_rounds() {
   var polls_left = max_missed_polls
   while not tasks.is_canceled() {
-    if alerts_published.wait(poll_interval) is :woke {
+    if alerts_caught_up.wait(poll_interval) is :woke {
       polls_left = max_missed_polls
     } else if polls_left > 1 {
       polls_left -= 1
