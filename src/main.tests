@@ -310,7 +310,7 @@ test "whatever holds up its reply, a task reaches its worker before it runs out,
     reply = write_bytes("ann", "", 1h).bytes().utf8_lossy().lines()[0]
     if is_in_time {
       expect reply.starts_with("OK {kind} ") and reply.ends_with(" until=2027-03-01T09:15:00Z")
-      expect time.format(Moment.from_ms(checkpoint().at)) < "2027-03-01T09:15"
+      expect now() < at("09:15:00")
     } else {
       expect reply == "ERR try_later"
     }
@@ -345,7 +345,7 @@ test "a tray that falls due with no hatcher free is reported at once, and only o
 
     pushed = write_bytes("ann", "", 10s).bytes().utf8_lossy()
     expect pushed == alert_for("t2", "2027-03-01T09:01:00Z") + "\n"
-    expect checkpoint().at % 60_000 < 1_200
+    expect at("09:01:00") <= now() < at("09:01:01.2")
     expect since.was_logged("tray=t2") and not since.was_logged("tray=t1")
 
     wait(2h)
@@ -359,10 +359,7 @@ test "each watcher gets each alert once, while earlier alerts stand and after th
   with_server(() => {
     accept(["SETTER s1 8"])
     watchers = ["first", "second"]
-    for watcher in watchers {
-      sign_in(watcher)
-      expect send(watcher, "WATCH") == "OK"
-    }
+    for watcher in watchers { watch_as(watcher) }
 
     for tray in ["t1", "t2", "t3"] {
       if tray == "t3" { accept(["DISCARD t1"]) }
@@ -377,17 +374,17 @@ test "each watcher gets each alert once, while earlier alerts stand and after th
 test "a tray that a wrong clock stranded is turned again, and reported again at its real lockdown" {
   with_server(() => {
     accept(["SETTER s7 8", "SET t1 lot-7 hen 9 now s7"])
-    expect send("ann", "WATCH") == "OK"
+    watch_as("watcher")
     alert = "ALERT no_hatcher tray=t1 lot=lot-7 setter=s7 lockdown=2027-03-19T09:00:00Z"
     move_clock(day * 365)
-    expect receive("ann") == alert
+    expect receive("watcher") == alert
 
     move_clock(day * -364)
     sign_in("bo")
     expect send("bo", "NEXT any 5") == "OK turn setter=s7 trays=t1 until=2027-03-02T09:15:00Z"
-    expect receive("ann") == ""
+    expect receive("watcher") == ""
     move_clock(day * 17)
-    expect receive("ann") == alert
+    expect receive("watcher") == alert
   })
 }
 
@@ -453,10 +450,10 @@ test "however workers end trays at once, each is then sent the alerts that stand
 test "a tray is reported if the disk is too full to order it, and ordered once there's room" {
   with_server(() => {
     accept(["SETTER s1 8", "HATCHER h1 8", "SET t1 a hen 9 now s1"])
-    expect send("ann", "WATCH") == "OK"
+    watch_as("watcher")
     set_disk_fault(:full)
     move_clock(day * 18)
-    expect write_bytes("ann", "", 10s).bytes() == alert_for("t1", "2027-03-19T09:00:00Z") + "\n"
+    expect write_bytes("watcher", "", 10s).bytes() == alert_for("t1", "2027-03-19T09:00:00Z") + "\n"
     set_disk_fault(:ok)
     wait(1m)
     expect send("ann", "MACHINE s1") == "OK 1\nt1 ordered s1 h1"
@@ -466,10 +463,10 @@ test "a tray is reported if the disk is too full to order it, and ordered once t
 test "a tray that falls due with no hatcher free is reported while the disk's syncs are failing" {
   with_server(() => {
     accept(["SETTER s1 8", "SET t1 a hen 9 now s1"])
-    expect send("ann", "WATCH") == "OK"
+    watch_as("watcher")
     set_disk_fault(:error)
     move_clock(day * 18)
-    expect write_bytes("ann", "", 10s).bytes() == alert_for("t1", "2027-03-19T09:00:00Z") + "\n"
+    expect write_bytes("watcher", "", 10s).bytes() == alert_for("t1", "2027-03-19T09:00:00Z") + "\n"
   })
 }
 
@@ -481,7 +478,7 @@ test "while the disk is full, failing or slow, each tray that falls due is repor
     accept(["SET t1 a hen 9 2027-02-11T09:01:00Z s1", "SET t2 a hen 9 2027-02-11T09:02:00Z s1"])
     if has_hatcher { accept(["HATCHER h1 8"]) }
     since = checkpoint()
-    expect send("ann", "WATCH") == "OK"
+    watch_as("watcher")
 
     set_disk_fault(fault)
     if is_report_unsaved {
@@ -489,14 +486,15 @@ test "while the disk is full, failing or slow, each tray that falls due is repor
       _ = write_bytes("bo", "TURNED s1\n", 100ms)
     }
 
-    for (tray, lockdown) in [("t1", "2027-03-01T09:01:00Z"), ("t2", "2027-03-01T09:02:00Z")] {
-      expect write_bytes("ann", "", 70s).bytes() == alert_for(tray, lockdown) + "\n"
-      expect checkpoint().at % 60_000 < 10_000
+    for (tray, lockdown) in [("t1", "09:01:00"), ("t2", "09:02:00")] {
+      expect write_bytes("watcher", "", 70s).bytes()
+        == alert_for(tray, "2027-03-01T{lockdown}Z") + "\n"
+      expect at(lockdown) <= now() < at(lockdown) + 10s
       expect since.was_logged("tray={tray}")
     }
 
     set_disk_fault(:ok)
-    expect write_bytes("ann", "", 2m).bytes().is_empty()
+    expect write_bytes("watcher", "", 2m).bytes().is_empty()
     sign_in("cy")
     expect send("cy", "TRAY t2").contains(if has_hatcher { "=ordered " } else { "=stranded " })
   })
@@ -507,22 +505,22 @@ test "while the disk is full, failing or slow, each tray that falls due is repor
 test "a tray that falls due while the disk hangs is reported as soon as it answers" {
   with_server(() => {
     accept(["SETTER s1 8", "SET t1 a hen 9 2027-02-11T09:05:00Z s1"])
-    expect send("ann", "WATCH") == "OK"
+    watch_as("watcher")
     sign_in("bo")
-    since = checkpoint()
+    hung_at = now()
     set_disk_fault(:slow(10m))
     expect send("bo", "TURNED s1") == ""
-    expect write_bytes("ann", "", 11m).bytes() == alert_for("t1", "2027-03-01T09:05:00Z") + "\n"
-    expect checkpoint().at - since.at < (30s + 10m + 2s).ms()
+    expect write_bytes("watcher", "", 11m).bytes() == alert_for("t1", "2027-03-01T09:05:00Z") + "\n"
+    expect now() < hung_at + 30s + 10m + 2s
   })
 }
 
 test "a tray that gets a hatcher isn't reported, even if the disk takes a few seconds to save that" {
   with_server(() => {
     accept(["SETTER s1 8", "HATCHER h1 8", "SET t1 a hen 9 2027-02-11T09:01:00Z s1"])
-    expect send("ann", "WATCH") == "OK"
+    watch_as("watcher")
     set_disk_fault(:slow(3s))
-    expect write_bytes("ann", "", 2m).bytes().is_empty()
+    expect write_bytes("watcher", "", 2m).bytes().is_empty()
     expect send("ann", "MACHINE s1") == "OK 1\nt1 ordered s1 h1"
   })
 }
@@ -546,9 +544,7 @@ test "the schedule comes back intact, with the turns that were made and the task
     expect send("ann", "NEXT any").starts_with("OK move tray=ordered ")
     before = whole_schedule()
 
-    // The first leaves a snapshot, and the second only a log.
-    if each(true, false) { send_sigterm() } else { power_loss() }
-    start_again()
+    restart()
     expect whole_schedule() == before
     expect send("ann", "NEXT any") == "OK none"
     move_clock(1h)
@@ -569,9 +565,7 @@ test "a candling report that's sent again after the next has fallen due counts o
 test "a candling report that's sent again after a restart counts once, and leaves the next due" {
   with_server(() => {
     accept(["SETTER s1 48", "SET t1 a hen 8 2027-02-15T09:01:00Z s1", "CANDLED t1 7 4"])
-    if each(true, false) { send_sigterm() } else { power_loss() }
-    move_clock(1m)
-    start_again()
+    restart(down_for: 1m)
     expect send("ann", "CANDLED t1 7 4") == "ERR nothing_due"
     expect send("ann", "TRAY t1").contains(" eggs=4 ")
     expect send("ann", "NEXT candle")
@@ -653,9 +647,11 @@ test "when lots too far apart are moved to one hatcher at once, only one gets in
 // A hen's tray that was set then is due to hatch half an hour into the scene.
 const nearly_hatched = "2027-02-08T09:30:00Z"
 
-// The first leaves a snapshot, and the second only a log.
-fn restart() {
+// Runs the test twice: with a shutdown, which leaves a snapshot, and with a power failure, which
+// leaves only a log.
+fn restart(down_for: Duration = 0s) {
   if each(true, false) { send_sigterm() } else { power_loss() }
+  move_clock(down_for)
   start_again()
 }
 
@@ -698,12 +694,22 @@ test "workers wait in line to clean a hatcher, until its last tray has left" {
   })
 }
 
+test "only a hatcher can be reported as cleaned" {
+  with_server(() => {
+    accept(["SETTER s1 48"])
+    expect send("ann", "CLEANED h9") == "ERR no_such_machine"
+    expect send("ann", "CLEANED s1") == "ERR not_a_hatcher"
+  })
+}
+
 // Leaves a turn, a hatch, a cleaning and a candling due, at 09:01.
 fn begin_busy_minute() {
-  accept(["SETTER s1 48"])
-  expect send("ann", "CLEANED h9") == "ERR no_such_machine"
-  expect send("ann", "CLEANED s1") == "ERR not_a_hatcher"
-  accept(["HATCHER h1 1", "SET t1 a hen 150 2027-02-08T09:01:00Z s1", "MOVED t1 h1"])
+  accept([
+    "SETTER s1 48",
+    "HATCHER h1 1",
+    "SET t1 a hen 150 2027-02-08T09:01:00Z s1",
+    "MOVED t1 h1",
+  ])
   accept(["HATCHED t1 120", "SET t2 a hen 150 2027-02-08T09:01:00Z s1"])
   accept(["SET t3 b hen 150 2027-02-22T09:00:00Z s1"])
   move_clock(1m)
@@ -775,10 +781,8 @@ fn fill_hatcher() {
   accept(["SET t3 a hen 150 2027-02-09T09:00:00Z s1", "MOVED t1 h1", "MOVED t2 h1"])
 }
 
-fn watch_as(watcher: Str) {
-  sign_in(watcher)
-  expect send(watcher, "WATCH") == "OK"
-}
+// Signs a watcher in, while no alert stands.
+fn watch_as(watcher: Str) { expect alerts_for_new_watcher(watcher) == [] }
 
 test "a tray that loses its place is reported, and its move stays held when it gets another" {
   with_server(() => {
@@ -827,26 +831,18 @@ test "a stranded tray is reported again if it loses a place, however briefly it 
 }
 
 test "a tray that loses its place is reported once, even if the disk fails straight afterwards" {
-  fault = each<scenarios.DiskFault>(:full, :error, :slow(20s))
+  lasting_fault = each<scenarios.DiskFault>(:full, :error, :slow(20s))
   with_server(() => {
     fill_hatcher()
     watch_as("bo")
-    sign_in("turner")
     since = checkpoint()
-    _ = tasks.all(
-      () => accept(["HATCHED t1 120"]),
-      () => {
-        _ = tasks.sleep(10ms)  // The hatch has been saved, and the timer has yet to read it.
-        set_disk_fault(fault)
-        _ = write_bytes("turner", "TURNED s1\n", 10ms)
-      },
-    )
+    expect send_as_disk_fails(["HATCHED t1 120"]) == ["OK"]
+    set_disk_fault(lasting_fault)
 
     alert = alert_for("t3", "2027-02-27T09:00:00Z")
     expect receive("bo") == alert and since.was_logged("tray=t3")
     wait(10s)
-    sign_in("cy")
-    expect send("cy", "WATCH") == "OK\n{alert}"
+    expect alerts_for_new_watcher("cy") == [alert]
     set_disk_fault(:ok)
     expect write_bytes("bo", "", 2m).bytes().is_empty()
   })
@@ -959,8 +955,7 @@ test "a tray that a correction returns to incubation is reported again, however 
     accept(["SETTER s1 48", "SET t1 a hen 150 {lockdown_ago} s1"])
     wait(2s)
     alert = alert_for("t1", "2027-03-01T09:00:00Z")
-    sign_in("bo")
-    expect send("bo", "WATCH") == "OK\n{alert}"
+    expect alerts_for_new_watcher("bo") == [alert]
     requests = "CORRECT t1 duck {lockdown_ago}\nCORRECT t1 hen {lockdown_ago}\n"
     expect write_bytes("ann", requests, 1s).bytes() == "OK\nOK\n"
     expect receive("bo") == alert
@@ -981,25 +976,18 @@ test "a tray that loses its place to a correction is reported once, with its own
 }
 
 test "alerts go by the corrected lockdown, even if the disk fails straight afterwards" {
-  fault = each<scenarios.DiskFault>(:full, :error, :slow(20s))
+  lasting_fault = each<scenarios.DiskFault>(:full, :error, :slow(20s))
   set_at = each("2027-02-21T09:00:00Z", "2027-02-11T09:01:00Z", lockdown_ago)
   with_server(() => {
     accept(["SETTER s1 48", "SET t1 a hen 150 {set_at} s1"])
-    sign_in("turner")
     wait(2s)
     accept(["TURNED s1"])  // This sets off the timer, which then rests as the correction is saved.
-    _ = tasks.all(
-      () => accept(["CORRECT t1 hen 2027-02-11T09:02:00Z"]),
-      () => {
-        _ = tasks.sleep(10ms)
-        set_disk_fault(fault)
-        _ = write_bytes("turner", "TURNED s1\n", 10ms)
-      },
-    )
+    expect send_as_disk_fails(["CORRECT t1 hen 2027-02-11T09:02:00Z"]) == ["OK"]
+    set_disk_fault(lasting_fault)
 
     watch_as("bo")
     expect write_bytes("bo", "", 3m).bytes() == alert_for("t1", "2027-03-01T09:02:00Z") + "\n"
-    expect time.format(Moment.from_ms(checkpoint().at)).starts_with("2027-03-01T09:02:0")
+    expect at("09:02:00") <= now() < at("09:02:10")
   })
 }
 
@@ -1033,7 +1021,7 @@ test "whatever happens to a tray as it's corrected, a watcher is then sent the a
 // ## Alerts straight after a change
 
 // Sends the requests back to back, and has every later sync fail. A report follows at once, so the
-// schedule can't be read again. Returns the replies to the requests.
+// timer can't read the schedule again. Returns the replies to the requests.
 fn send_as_disk_fails(requests: [Text]) -> List<Text> {
   set_disk_fault(:error_after(requests.size))
   lines = "{requests.join("\n")}\nTURNED s1\n"
@@ -1057,7 +1045,7 @@ test "trays are reported if the disk fails straight after their registrations ar
     expect receive("bo") == alert_for("t1", "2027-03-01T08:00:00Z")
 
     expect write_bytes("bo", "", 6m).bytes() == alert_for("t2", "2027-03-01T09:05:00Z") + "\n"
-    expect time.format(Moment.from_ms(checkpoint().at)).starts_with("2027-03-01T09:05:0")
+    expect at("09:05:00") <= now() < at("09:05:10")
     set_disk_fault(:ok)
     expect write_bytes("bo", "", 2m).bytes().is_empty()
   })
@@ -1097,11 +1085,9 @@ test "it's sent none however the tray got its place, even if the disk fails stra
   with_server(() => {
     accept(["SETTER s1 48", "HATCHER h1 2", "SET t1 a hen 9 {nearly_hatched} s1", "MOVED t1 h1"])
     accept([earlier, "SET t2 a hen 9 {lockdown_ago} s1"])
-    sign_in("bo")
-    expect send("bo", "WATCH") == "OK\n" + alert_for("t2", "2027-03-01T09:00:00Z")
+    expect alerts_for_new_watcher("bo") == [alert_for("t2", "2027-03-01T09:00:00Z")]
     expect send_as_disk_fails([request]) == ["OK"]
-    sign_in("cy")
-    expect send("cy", "WATCH") == "OK"
+    watch_as("cy")
     expect write_bytes("cy", "", 20s).bytes().is_empty()
   })
 }
@@ -1150,9 +1136,12 @@ fn alerts_due(bench: Bench) -> List<Text> {
   })
 }
 
+// Signs a watcher in, and returns the alerts that it's sent at once, sorted.
 fn alerts_for_new_watcher(watcher: Str) -> List<Text> {
   sign_in(watcher)
-  send(watcher, "WATCH").lines()[1..].map(line => "{line}").sorted()
+  lines: List<Text> = send(watcher, "WATCH").lines().map(line => "{line}")
+  expect lines[0] == "OK"
+  lines[1..].sorted()
 }
 
 // The bench gets the same requests, and has no disk and no timer.
@@ -1248,14 +1237,18 @@ test "a tray that has gone back is reported at its lockdown, even if the disk fa
 
 // ## Lockdowns on a busy server
 
-fn time_until(clock_time: Str) -> Duration {
-  moment = time.parse("2027-03-01T{clock_time}Z") else panic("it's a time of day")
-  moment - Moment.from_ms(checkpoint().at)
+fn now() -> Moment { Moment.from_ms(checkpoint().at) }
+
+// Returns that time of day on 1 March.
+fn at(clock_time: Str) -> Moment {
+  time.parse("2027-03-01T{clock_time}Z") else panic("it's a time of day")
 }
 
-// Returns all that arrives from now until that time of day.
-fn receive_until(connection: Str, clock_time: Str) -> Text {
-  write_bytes_until(connection, "", time_until(clock_time), _ => false).bytes().utf8_lossy()
+fn wait_until(moment: Moment) { wait(moment - now()) }
+
+// Returns all that arrives from now until then.
+fn receive_until(connection: Str, moment: Moment) -> Text {
+  write_bytes_until(connection, "", moment - now(), _ => false).bytes().utf8_lossy()
 }
 
 // From now on, each sync takes that long, and another worker keeps the disk busy.
@@ -1269,9 +1262,9 @@ test "a tray with a free hatcher isn't reported while syncs take two seconds and
   with_server(() => {
     accept(["SETTER s1 48", "HATCHER h1 8", "SET t1 a hen 150 2027-02-11T09:01:00Z s1"])
     watch_as("bo")
-    wait(time_until("09:00:30") + each(0s, 1s, 2s, 3s))
+    wait_until(at("09:00:30") + each(0s, 1s, 2s, 3s))
     keep_disk_busy(2s, "TURNED s1")
-    expect receive_until("bo", "09:02:00") == ""
+    expect receive_until("bo", at("09:02:00")) == ""
     expect send("ann", "TRAY t1").contains(" stage=ordered ")
   })
 }
@@ -1295,29 +1288,29 @@ test "however slow the disk, a tray with a place gets five seconds, and one with
     for i in 0..2 { accept(["SET t{i} a hen 150 2027-02-11T09:01:00Z s1"]) }
     if places > 0 { accept(["HATCHER h1 {places}"]) }
     watch_as("bo")
-    wait(time_until("09:00:00") + 100ms * start_tenths)
+    wait_until(at("09:00:00") + 100ms * start_tenths)
     keep_disk_busy(sync_time, if is_refused { "TURNED s9" } else { "TURNED s1" })
 
     alerts = [0, 1].map(i => alert_for("t{i}", "2027-03-01T09:01:00Z") + "\n")
     (placed, unplaced) = (alerts[..places].join(""), alerts[places..].join(""))
-    expect receive_until("bo", "09:00:59.7") == ""
-    var sent = receive_until("bo", "09:01:01.2")
+    expect receive_until("bo", at("09:00:59.7")) == ""
+    var sent = receive_until("bo", at("09:01:01.2"))
 
     // One sync has spanned the last ten seconds.
     is_long_held_up = start_tenths + sync_tenths > 600
     if is_long_held_up { expect sent == unplaced }
-    sent.add(receive_until("bo", "09:01:04.7"))
+    sent.add(receive_until("bo", at("09:01:04.7")))
     expect sent == "" or sent == unplaced
 
     // An order waits for the sync that's under way, and then for its own.
-    sent.add(receive_until("bo", "09:01:06.2"))
+    sent.add(receive_until("bo", at("09:01:06.2")))
     if sync_time * 2 < 5s { expect sent == unplaced }
     if sync_time > 6.2s {
       expect sent == unplaced + placed or sent == placed + unplaced
     }
 
     expect sent.contains(unplaced)
-    if sync_time * 2 < 5s { expect receive_until("bo", "09:01:20") == "" }
+    if sync_time * 2 < 5s { expect receive_until("bo", at("09:01:20")) == "" }
   })
 }
 
@@ -1326,7 +1319,7 @@ test "a tray whose order can't be saved is reported at once, if the disk has bee
     accept(["SETTER s1 48", "HATCHER h1 8"])
     watch_as("bo")
     expect send_as_disk_fails(["SET t1 a hen 150 2027-02-11T09:01:00Z s1"]) == ["OK"]
-    expect receive_until("bo", "09:01:01.2") == alert_for("t1", "2027-03-01T09:01:00Z") + "\n"
+    expect receive_until("bo", at("09:01:01.2")) == alert_for("t1", "2027-03-01T09:01:00Z") + "\n"
   })
 }
 
@@ -1334,10 +1327,10 @@ test "a tray isn't reported if a hatcher that was added just before its lockdown
   with_server(() => {
     accept(["SETTER s1 48", "SET t1 a hen 150 2027-02-11T09:01:00Z s1"])
     watch_as("bo")
-    wait(time_until("09:00:59"))
+    wait_until(at("09:00:59"))
     set_disk_fault(:slow(1.5s))
     accept(["HATCHER h1 8"])
-    expect receive_until("bo", "09:01:20") == ""
+    expect receive_until("bo", at("09:01:20")) == ""
   })
 }
 
@@ -1385,8 +1378,7 @@ test "a request ends a watch, and the next watch is sent every alert that stands
   with_server(() => {
     accept(["SETTER s1 48", "SET t1 a hen 150 2027-02-11T08:00:00Z s1"])
     first = alert_for("t1", "2027-03-01T08:00:00Z")
-    sign_in("bo")
-    expect send("bo", "WATCH") == "OK\n{first}"
+    expect alerts_for_new_watcher("bo") == [first]
     expect send("bo", "NEXT move") == "OK none"
     accept(["SET t2 a hen 150 2027-02-11T08:30:00Z s1"])
     expect receive("bo") == ""
@@ -1412,8 +1404,8 @@ test "a tray is reported once, at its lockdown, if its hatcher was removed just 
     accept(["SETTER s1 48", "HATCHER h1 8", "SET t1 a hen 150 2027-02-11T09:01:00Z s1"])
     watch_as("bo")
     expect send_as_disk_fails(["REMOVE h1"]) == ["OK"]
-    expect receive_until("bo", "09:00:59.9") == ""
-    expect receive_until("bo", "09:01:02") == alert_for("t1", "2027-03-01T09:01:00Z") + "\n"
+    expect receive_until("bo", at("09:00:59.9")) == ""
+    expect receive_until("bo", at("09:01:02")) == alert_for("t1", "2027-03-01T09:01:00Z") + "\n"
     set_disk_fault(:ok)
     expect write_bytes("bo", "", 2m).bytes().is_empty()
   })
@@ -1425,11 +1417,11 @@ test "on a busy disk, a tray that's too far from a hatcher's lot is reported, an
     accept(["MOVED t0 h1", "SET t1 a hen 150 2027-02-11T09:01:00Z s1"])
     accept(["SET q1 a quail 150 2027-02-15T09:01:00Z s1"])
     watch_as("bo")
-    wait(time_until("09:00:30"))
+    wait_until(at("09:00:30"))
     keep_disk_busy(2s, "TURNED s1")
-    expect receive_until("bo", "09:00:59.9") == ""
-    expect receive_until("bo", "09:01:06") == alert_for("q1", "2027-03-01T09:01:00Z") + "\n"
-    expect receive_until("bo", "09:02:00") == ""
+    expect receive_until("bo", at("09:00:59.9")) == ""
+    expect receive_until("bo", at("09:01:06")) == alert_for("q1", "2027-03-01T09:01:00Z") + "\n"
+    expect receive_until("bo", at("09:02:00")) == ""
     expect send("ann", "TRAY t1").contains(" stage=ordered machine=s1 to=h1 ")
   })
 }
