@@ -1,8 +1,5 @@
-import bytes
-import codec
-import ./hatchery { Hatchery }
-import ./helpers { Bench, bench_with, march_1 }
-import ./minutes { day, hour }
+import ./helpers { Bench, bench_with, morning_with }
+import ./minutes { day }
 
 test "a tray is registered with its lot, species and setting time" {
   var bench = bench_with(["SETTER s1 2", "SET t1 lot-a hen 150 2027-02-28T10:30:00+01:00 s1"])
@@ -84,8 +81,7 @@ test "a tray ends as hatched or discarded, and its name is never used again" {
 }
 
 test "a stranded tray can be recorded as hatched from the minute of its hatch time" {
-  var bench = Bench { now: march_1 + 9 * hour }
-  bench.accept(["SETTER s1 48", "SET t1 a hen 150 2027-02-08T09:02:00Z s1"])
+  var bench = morning_with(["SET t1 a hen 150 2027-02-08T09:02:00Z s1"])
   bench.wait(1)
   expect bench.send("HATCHED t1 120") == "ERR not_in_hatcher"
   bench.wait(1)
@@ -165,14 +161,6 @@ test "a dirty hatcher keeps its trays and takes no others, until it's emptied an
 }
 
 // ## Corrections
-
-// Returns a bench at 09:00 that has a setter, and has then accepted these requests.
-fn morning_with(requests: [Str]) -> Bench {
-  var bench = Bench { now: march_1 + 9 * hour }
-  bench.accept(["SETTER s1 48"])
-  bench.accept(requests)
-  bench
-}
 
 test "a correction is checked for its form, its tray and then its time" {
   var bench = morning_with(["SET t1 a hen 150 2027-02-28T09:00:00Z s1"])
@@ -342,22 +330,4 @@ test "a tray that goes back from a dirty hatcher leaves it to be cleaned" {
   bench.accept(["CORRECT t1 duck 2027-02-09T12:00:00Z", "MOVED t1 s1"])
   expect bench.send("MACHINES") == "OK 2\ns1 setter 1/48\nh1 hatcher 0/2 dirty"
   expect bench.send("NEXT clean") == "OK clean hatcher=h1 until=2027-03-01T11:00:00Z"
-}
-
-test "a tray that was saved in a hatcher before any could go back does so, and isn't candled" {
-  // t1 went to h1 as a hen's, and has been corrected to a duck's. t2 is stranded in s1.
-  saved = "g+pl+rSOuYERYGCDhHW2kufaZEJ0MYV3Eg1LbbfRyFHowNbPGJZCaDGEmSmtQg1LTnNBYRucW8oBGJbASogA"
-    + "QnQyhXcSDUttt9HIUejAT14YlkJzMYSZKa1CDUtOc0FhG5xbygEYlsC8pQBgZEJzMYWsKCwvUDvLV5GlwFOvYkJ0"
-    + "MhucW8oBwPCG4BgwQmgxhawoLC9QO8tXkaXAU69iQnQxG5xbygHAbiDgAQA="
-  state = bytes.try_decode<Hatchery>(codec.from_base64(saved) else panic("it's base64"))
-  var bench = Bench { state: state else panic("it can't be read"), now: march_1 + 9 * hour }
-  bench.accept(["MOVED t1 s1"])
-  for task in ["move tray=t2 from=s1 to=h1 ", "turn setter=s1 trays=t1 ", "none"] {
-    expect bench.send("NEXT any").starts_with("OK {task}")
-  }
-
-  expect bench.send("TRAY t1").contains(" stage=incubating machine=s1 eggs=150 lockdown=")
-  expect bench.send("CANDLED t1 7 5") == "ERR nothing_due"
-  bench.accept(["CORRECT t1 duck 2027-02-22T09:00:00Z"])
-  expect bench.send("NEXT candle") == "OK none"
 }

@@ -1,11 +1,12 @@
 // Lets a test drive the hatchery by the protocol's lines, with no server around it.
 import ./hatchery { Answer, Command, Hatchery }
-import ./minutes { Minute }
+import ./minutes { Minute, hour }
 import ./protocol
 import ./reports
 import ./rooms { Room }
 
 pub const march_1: Minute = 30_064_320  // 2027-03-01T00:00:00Z
+pub const morning: Minute = march_1 + 9 * hour
 
 pub data Bench {
   state: Hatchery = Hatchery {},
@@ -16,6 +17,14 @@ pub data Bench {
 // Returns a bench that has accepted these requests.
 pub fn bench_with(requests: [Str]) -> Bench {
   var bench = Bench {}
+  bench.accept(requests)
+  bench
+}
+
+// Returns a bench at 09:00 that has the setter s1, and has then accepted these requests.
+pub fn morning_with(requests: [Str]) -> Bench {
+  var bench = Bench { now: morning }
+  bench.accept(["SETTER s1 48"])
   bench.accept(requests)
   bench
 }

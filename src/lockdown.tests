@@ -1,4 +1,4 @@
-import ./helpers { Bench, bench_with, march_1 }
+import ./helpers { bench_with, morning_with }
 import ./minutes { day, hour }
 
 test "a tray is ordered to a hatcher at its species' lockdown, to the minute" {
@@ -47,9 +47,7 @@ test "a tray that's moved to another hatcher gives up the place that it was orde
 }
 
 test "a tray that hatches in its setter gives up its move, and its place goes to the next" {
-  var bench = Bench { now: march_1 + 9 * hour }
-  bench.accept([
-    "SETTER s1 48",
+  var bench = morning_with([
     "HATCHER h1 1",
     "SET t1 a hen 150 2027-02-08T09:02:00Z s1",
     "SET t2 b hen 150 2027-02-11T09:00:00Z s1",

@@ -452,7 +452,7 @@ test "the hatchery agrees with a plain list of trays" (steps: List<Step>) { chec
 
 // Few random shifts get as far as a hatch, so this one begins with a tray in each hatcher, and two
 // more that are ordered to the larger.
-test "it agrees from the eve of a hatch too" (age: Age, steps: List<Step>) {
+test "the hatchery agrees with a plain list from the eve of a hatch" (age: Age, steps: List<Step>) {
   check_shift(
     [
       Step.set(:hen, :nearly_hatched, :s1),
@@ -467,7 +467,7 @@ test "it agrees from the eve of a hatch too" (age: Age, steps: List<Step>) {
 }
 
 // Few corrections meet a hatcher that's shared, so this one has two trays in it and one ordered.
-test "it agrees when trays that share a hatcher are corrected" (
+test "the hatchery agrees with a plain list when trays that share a hatcher are corrected" (
   first: Pick,
   bird: Bird,
   age: Age,
@@ -489,7 +489,10 @@ test "it agrees when trays that share a hatcher are corrected" (
 
 // Few trays are moved to a hatcher and then corrected, so this one begins with that, and tries to
 // take the tray back.
-test "it agrees when a tray has gone to a hatcher too soon" (bird: Bird, steps: List<Step>) {
+test "the hatchery agrees with a plain list when a tray has gone to a hatcher too soon" (
+  bird: Bird,
+  steps: List<Step>,
+) {
   age = each(Age.young, :may_go_back, :stays_in)
   check_shift(
     [Step.set(:hen, :due, :s1), :move(0, :h2), :correct(0, bird, age), :move(0, :s2)] + steps

@@ -21,7 +21,7 @@ test "a request with a word too many or too few is refused" {
   expect parse(request.cut_last(' ').0, march_1) fails :bad_arguments
 }
 
-test "the other requests take no more than their own words" {
+test "MACHINES, WATCH and NEXT are refused with words that they don't take" {
   request = each("MACHINES s1", "WATCH s1", "NEXT", "NEXT pull", "NEXT any 1 2")
   expect parse(request, march_1) fails :bad_arguments
 }

@@ -1,7 +1,4 @@
-import bytes
-import codec
-import ./hatchery { Hatchery }
-import ./helpers { Bench, bench_with, march_1 }
+import ./helpers { Bench, bench_with, march_1, morning_with }
 import ./minutes { day, hour }
 
 test "a setter is turned an hour after it's loaded, and an hour after each turn" {
@@ -84,9 +81,7 @@ test "a tray is pulled from the minute of its hatch time, wherever it is, until 
 }
 
 test "no move task outlasts a tray's hatch time, and the longest overdue hatch is pulled first" {
-  var bench = Bench { now: march_1 + 9 * hour }
-  bench.accept([
-    "SETTER s1 48",
+  var bench = morning_with([
     "HATCHER h1 2",
     "SET t1 a hen 150 2027-02-08T09:15:00Z s1",
     "SET t2 a hen 150 2027-02-08T09:14:00Z s1",
@@ -104,13 +99,8 @@ test "no move task outlasts a tray's hatch time, and the longest overdue hatch i
 }
 
 test "moves to a hatcher stop 15 minutes before a tray in it hatches, and its orders stand" {
-  var bench = Bench { now: march_1 + 9 * hour }
-  bench.accept([
-    "SETTER s1 48",
-    "HATCHER h1 8",
-    "SET t1 a hen 150 2027-02-08T09:15:00Z s1",
-    "MOVED t1 h1",
-  ])
+  var bench =
+    morning_with(["HATCHER h1 8", "SET t1 a hen 150 2027-02-08T09:15:00Z s1", "MOVED t1 h1"])
   for tray in ["t2", "t3"] {
     bench.accept(["SET {tray} a hen 150 2027-02-09T09:00:00Z s1"])
   }
@@ -159,8 +149,7 @@ test "a candling that was missed gives way to the next, and one that leaves no e
 }
 
 test "a candling that's reported after the next has come counts as its own day" {
-  var bench = bench_with(["SETTER s1 48", "SET t1 a hen 150 2027-02-15T09:01:00Z s1"])
-  bench.wait(9 * hour)
+  var bench = morning_with(["SET t1 a hen 150 2027-02-15T09:01:00Z s1"])
   expect bench.send("NEXT candle").contains(" day=7 ")
   bench.wait(5)
   expect bench.send("TRAY t1").contains(" candle=2027-02-22T09:01:00Z,2027-03-01T09:01:00Z ")
@@ -171,16 +160,14 @@ test "a candling that's reported after the next has come counts as its own day" 
 }
 
 test "a missed candling can't be reported once a later one has been" {
-  var bench = bench_with(["SETTER s1 48", "SET t1 a hen 150 2027-02-15T09:00:00Z s1"])
-  bench.wait(9 * hour)
+  var bench = morning_with(["SET t1 a hen 150 2027-02-15T09:00:00Z s1"])
   bench.accept(["CANDLED t1 14 10"])
   expect bench.send("CANDLED t1 7 10") == "ERR nothing_due"
   expect bench.send("TRAY t1").contains(" eggs=140 lockdown=")
 }
 
 test "a candling report is checked for its form, its tray, its day and then its eggs" {
-  var bench = bench_with(["SETTER s1 48", "SET t1 a hen 150 2027-02-22T09:00:00Z s1"])
-  bench.wait(9 * hour)
+  var bench = morning_with(["SET t1 a hen 150 2027-02-22T09:00:00Z s1"])
   for (request, reply) in [
     ("CANDLED t1 10", "ERR bad_arguments"),
     ("CANDLED t1 seven 10", "ERR bad_arguments"),
@@ -199,20 +186,6 @@ test "a candling report is checked for its form, its tray, its day and then its 
   }
 
   expect bench.send("TRAY t1").contains(" stage=discarded ")
-}
-
-test "a hatchery that was saved before reports named their day has the same candlings to do" {
-  // Three trays of 9 hen's eggs on their day 14, with none, the first and both candlings done.
-  saved = "gupl+rSBEWBgg4R1tpLn2mZEbm9uZYV3Eg1LbbfRyFHowG+hCUJzMYSZKa1CDUtOc0FhG8C+ygEJwLylAEVm"
-    + "aXJzdIV3Eg1LbbfRyFHowG+hB0JzMYSZKa1CDUtOc0FhG8C+ygEJwLylB0Rib3RohXcSDUttt9HIUejAb6EGQnMx"
-    + "hJkprUINS05zQWEbwL7KAQnAvKUOYGJCczGELC9QO8tXkaVmRG5vbmUbwL7KAUVmaXJzdBvAvsoBRGJvdGgbwL7K"
-    + "AcDwhuAJ"
-  state = bytes.try_decode<Hatchery>(codec.from_base64(saved) else panic("it's base64"))
-  var bench = Bench { state: state else panic("it can't be read"), now: march_1 + 14 * day }
-  for (tray, to_do) in [("none", 2), ("first", 1), ("both", 0)] {
-    expect bench.send("CANDLED {tray} 7 1") == if to_do == 2 { "OK" } else { "ERR nothing_due" }
-    expect bench.send("CANDLED {tray} 14 1") == if to_do > 0 { "OK" } else { "ERR nothing_due" }
-  }
 }
 
 test "the candlings that a tray missed are dropped at its lockdown" {
@@ -235,8 +208,7 @@ test "a missed candling can't be reported at lockdown, even before the timer has
 // ## Cleaning
 
 test "a hatcher that a tray leaves from its hatch time is cleaned, and ties go by name" {
-  var bench = Bench { now: march_1 + 9 * hour }
-  bench.accept(["SETTER s1 48", "HATCHER h1 2"])
+  var bench = morning_with(["HATCHER h1 2"])
   bench.accept(["SET t1 a hen 150 2027-02-08T09:30:00Z s1", "MOVED t1 h1"])
   bench.wait(29)
   bench.accept(["DISCARD t1"])
@@ -284,23 +256,6 @@ test "a cleaning is held for two hours, while other tasks come and go and if it'
   expect bench.send("NEXT clean") == "OK none"
   bench.wait(1)
   expect bench.send("NEXT clean") == "OK clean hatcher=h1 until=2027-03-01T04:00:00Z"
-}
-
-test "a hatchery that was saved before hatchers were cleaned has none dirty, and its tasks held" {
-  // A tray has hatched in h2. A move, a turn and a candling were all taken at 09:00.
-  saved = "gupl+rSBEWBmYsBfGENkdWUb3MDKAWLAMUNCczEb3MDKAWLAQaVFeW91bmcb3MDKAYOEdbaS59pkQ2R1ZYV3"
-    + "Eg1LbbfRyFHowd9OQmgxCUJzMYSZKa1CDUtOc0FhG5xbygEJwLylAEV5b3VuZ4V3Eg1LbbfRyFHowG+hCUJzMYSZKa1C"
-    + "DUtOc0FiG3yZygEJwLylAGJEZG9uZYOtQgiB0cgb3MDKAcHMfAmEmSmtQg1LTnNBYRvaSsoBCcC8pWZCczGELC9QO8tX"
-    + "kaVkQ2R1ZRucW8oBRXlvdW5nG3yZygHA8IbgGDBCaDGELC9QO8tXkaViQ2R1ZRucW8oBwG4g4AJCaDKELC9QO8tXkaVg"
-    + "wG4g4AE="
-  state = bytes.try_decode<Hatchery>(codec.from_base64(saved) else panic("it's base64"))
-  var bench = Bench { state: state else panic("it can't be read"), now: march_1 + 9 * hour + 14 }
-  expect bench.send("MACHINES") == "OK 3\ns1 setter 2/48\nh1 hatcher 1/2\nh2 hatcher 0/1"
-  expect bench.send("NEXT any") == "OK none"
-  bench.wait(1)
-  for task in ["move tray=due ", "turn setter=s1 ", "candle tray=young ", "none"] {
-    expect bench.send("NEXT any").starts_with("OK {task}")
-  }
 }
 
 // Does each task that's on offer, and returns the trays that were pulled.

@@ -2,7 +2,7 @@
 import server/scenarios {
   checkpoint, day, move_clock, send_sigterm, set_disk_fault, wait, write_bytes, write_bytes_until,
 }
-import ../helpers { Bench, march_1 }
+import ../helpers { Bench, morning }
 import ../minutes
 import ./setup {
   accept, alert_for, alerts_for_new_watcher, at, fill_hatcher, lockdown_ago, nearly_hatched, now,
@@ -268,7 +268,7 @@ test "alerts go by every change that was confirmed before the disk failed" (
     )
   requests = ([first] + rest).map(change => change.request())
   with_server(() => {
-    var bench = Bench { now: march_1 + 9 * 60 }
+    var bench = Bench { now: morning }
     for request in setup { expect send("ann", request) == bench.send(request) }
     wait(1s)
     expect send_as_disk_fails(requests) == requests.map(request => bench.send(request))
