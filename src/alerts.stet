@@ -14,7 +14,7 @@
 // Alerts aren't saved. They're worked out from the floor, so a restart raises them again.
 import tasks
 import ./board { Alert, Board, Scope }
-import ./lockdown { News, Stranded, Warning }
+import ./forecast { Details, News, Warning }
 import ./minutes { Minute }
 import ./names { Name }
 import ./outlook { Outlook }
@@ -59,13 +59,13 @@ pub fn without_tick() {
   announce(Alerts.without_tick(cutoff: minutes.ago(time_to_order), now: minutes.now()))
 }
 
-pub fn set_forecast(take forecast: List<Warning>, take free: List<Room>, revision: Int) {
-  Alerts.set_forecast(forecast, free, revision)
+pub fn set_forecast(take warnings: List<Warning>, take free: List<Room>, revision: Int) {
+  Alerts.set_forecast(warnings, free, revision)
 }
 
 pub fn note_failed_tick(now: Minute) { Alerts.note_failed_tick(now) }
 
-fn announce(raised: [Stranded]) {
+fn announce(raised: [Details]) {
   if not raised.is_empty() { alert_raised.wake_all() }
   for about in raised { Log.line("{reports.alert(about)}") }
 }
@@ -74,7 +74,7 @@ fn announce(raised: [Stranded]) {
 
 // A tray that has fallen due since the cutoff may yet get a hatcher, so it only counts if it has
 // been reported already.
-fn Feed.to_report(self, warnings: [Warning], cutoff: Minute, now: Minute) -> List<Stranded> {
+fn Feed.to_report(self, warnings: [Warning], cutoff: Minute, now: Minute) -> List<Details> {
   claim every warning in warnings {
     if warning.from <= min(cutoff, now) { result.has(warning.about) }
   }
@@ -99,7 +99,7 @@ fn Feed.after_command(
   revision: Int,
   cutoff: Minute,
   now: Minute,
-) -> List<Stranded> {
+) -> List<Details> {
   // Unless later news has come, a tray that's stranded has an alert, and one that isn't has none.
   claim every tray, given in news.warnings {
     if revision > (old @outlook).revision_of(tray) and is_by_tray(news) {
@@ -145,13 +145,13 @@ fn Feed.after_command(
   @post(stranded, :just(latest.keys()), Set.of(outdated))
 }
 
-fn Feed.after_tick(edit self, cutoff: Minute, now: Minute) -> List<Stranded> {
+fn Feed.after_tick(edit self, cutoff: Minute, now: Minute) -> List<Details> {
   claim @reports_rightly(cutoff, now)
 
   @post(@to_report(@outlook.warnings_due(now), cutoff, now), :every_tray)
 }
 
-fn Feed.without_tick(edit self, cutoff: Minute, now: Minute) -> List<Stranded> {
+fn Feed.without_tick(edit self, cutoff: Minute, now: Minute) -> List<Details> {
   claim @reports_rightly(cutoff, now)
 
   if cutoff >= now or @tick_failed_at == now { return @after_tick(now, now) }
@@ -161,10 +161,10 @@ fn Feed.without_tick(edit self, cutoff: Minute, now: Minute) -> List<Stranded> {
 
 fn Feed.post(
   edit self,
-  stranded: [Stranded],
+  stranded: [Details],
   scope: Scope,
   outdated: Set<Name> = Set(),
-) -> List<Stranded> {
+) -> List<Details> {
   known = @outlook
   @board.revise(stranded, scope, outdated, tray => known.revision_of(tray))
 }
@@ -173,11 +173,11 @@ fn Feed.post(
 
 fn Feed.set_forecast(
   edit self,
-  take forecast: List<Warning>,
+  take warnings: List<Warning>,
   take free: List<Room>,
   revision: Int,
 ) {
-  @outlook.set_forecast(forecast, free, revision)
+  @outlook.set_forecast(warnings, free, revision)
 }
 
 fn Feed.note_failed_tick(edit self, now: Minute) { @tick_failed_at = now }

@@ -1,5 +1,6 @@
 fn warning_for(tray: Name) -> Warning {
-  Warning { from: 0, about: Stranded { tray, lot: "a", setter: "s1", lockdown: 0 }, set_at: 0 }
+  about = Details { tray, lot: "a", setter: "s1", lockdown: 0 }
+  Warning { from: 0, about, set_at: 0, is_incubating: true }
 }
 
 // These two return the trays whose alerts are new. The clock stays at minute 0.
@@ -9,18 +10,18 @@ fn Feed.hear_of(
   warning: Warning?,
   revision: Int,
   is_displaced: Bool = false,
-) -> List<Stranded> {
+) -> List<Details> {
   displaced: List<Name> = if is_displaced { [tray] } else { [] }
   news = News { warnings: Map.of_pairs([(tray, warning)]), displaced, rooms: none }
   @after_command(news, revision, 0, 0)
 }
 
-fn Feed.publish(edit self, forecast: [Warning], revision: Int) -> List<Stranded> {
-  @set_forecast(copy forecast, [], revision)
+fn Feed.publish(edit self, warnings: [Warning], revision: Int) -> List<Details> {
+  @set_forecast(copy warnings, [], revision)
   @after_tick(0, 0)
 }
 
-fn Feed.alerts(self) -> List<Stranded> { @batch_after(0).map(alert => alert.about) }
+fn Feed.alerts(self) -> List<Details> { @batch_after(0).map(alert => alert.about) }
 
 test "a forecast that was read before a tray ended doesn't bring its alert back" {
   var feed = new()
@@ -59,7 +60,7 @@ test "a tray that gets a place and loses it is reported again once, in whatever 
   var feed = new()
   warning = warning_for("t1")
   _ = feed.publish([warning], 1)
-  var raised = List<Stranded>()
+  var raised = List<Details>()
   for event in each("123", "132", "213", "231", "312", "321", "23", "32").bytes {
     raised.append(match event {
       '1' => feed.hear_of("t1", none, 2)
@@ -74,8 +75,8 @@ test "a tray that gets a place and loses it is reported again once, in whatever 
 test "a forecast that was read before a correction doesn't undo it" {
   var feed = new()
   stale = warning_for("t1")
-  about = Stranded { ..stale.about, lockdown: 9 }
-  (corrected, standing) = each<(Warning?, List<Stranded>)>(
+  about = Details { ..stale.about, lockdown: 9 }
+  (corrected, standing) = each<(Warning?, List<Details>)>(
     (Warning { ..stale, about }, [about]),
     (Warning { ..stale, from: 9, about }, []),
     (none, []),
@@ -92,7 +93,7 @@ test "a correction that only the timer sees rewords the alert, and doesn't raise
   var feed = new()
   was = warning_for("t1")
   _ = feed.publish([was], 1)
-  corrected = Stranded { ..was.about, lockdown: 9 }
+  corrected = Details { ..was.about, lockdown: 9 }
   expect feed.publish([Warning { ..was, about: corrected }], 2) == []
   expect feed.batch_after(0) == [Alert { number: 1, about: corrected }]
 }
@@ -123,7 +124,7 @@ test "a tray that was corrected and then ended isn't brought back by the next co
 test "a tray that fell due while its move was being saved keeps its alert, with its new setter" {
   var feed = new()
   was = Warning { ..warning_for("t1"), from: 1 }
-  moved = Warning { ..was, about: Stranded { ..was.about, setter: "s2" } }
+  moved = Warning { ..was, about: Details { ..was.about, setter: "s2" } }
   feed.set_forecast([was], [], 0)
   _ = feed.after_tick(1, 1)
   news = News {
@@ -138,16 +139,17 @@ test "a tray that fell due while its move was being saved keeps its alert, with 
 
 test "a tray whose order is saved isn't reported because a later answer, which came first, has no room" {
   var feed = new()
-  about = Stranded { ..warning_for("t1").about, lockdown: 9 }
+  about = Details { ..warning_for("t1").about, lockdown: 9 }
+  warning = Warning { from: 9, about, set_at: 0, is_incubating: true }
   room = Room { tray_count: 0, capacity: 1, earliest: 0, latest: 0 }
-  feed.set_forecast([Warning { from: 9, about, set_at: 0 }], [room], 1)
+  feed.set_forecast([warning], [room], 1)
   expect feed.without_tick(8, 9) == []
 
   // If the later command was from before the lockdown, the room has gone to another tray.
-  (given_at, stranded) = each<(Minute, List<Stranded>)>((9, []), (8, [about]))
+  (given_at, stranded) = each<(Minute, List<Details>)>((9, []), (8, [about]))
   _ = feed.after_command(News { warnings: Map(), displaced: [], rooms: some([]) }, 3, given_at, 9)
   _ = feed.after_command(News { warnings: Map(), displaced: [], rooms: some([room]) }, 2, 8, 9)
-  feed.set_forecast([Warning { from: 9, about, set_at: 0 }], [room], 1)
-  (cutoff, reported) = each<(Minute, List<Stranded>)>((8, stranded), (9, [about]))
+  feed.set_forecast([warning], [room], 1)
+  (cutoff, reported) = each<(Minute, List<Details>)>((8, stranded), (9, [about]))
   expect feed.without_tick(cutoff, 9) == reported
 }

@@ -1,11 +1,11 @@
 // The alerts that stand. They're numbered in order, so a watcher only has to remember the last that
 // it was sent. alerts.stet decides which trays have one.
-import ./lockdown { Stranded }
+import ./forecast { Details }
 import ./names { Name }
 
 const batch_size = 100
 
-pub data Alert { number: Int, about: Stranded }
+pub data Alert { number: Int, about: Details }
 
 pub type Board {
   pub readonly standing: List<Alert> = [],
@@ -40,11 +40,11 @@ pub spec fn Scope.covers(self, tray: Name) -> Bool { self is not :just(trays) or
 // the scope. An outdated alert that still stands is raised again. Returns the alerts that are new.
 pub fn Board.revise(
   edit self,
-  stranded: [Stranded],
+  stranded: [Details],
   scope: Scope,
   outdated: Set<Name>,
   revision_of: fn(Name) -> Int,
-) -> List<Stranded> {
+) -> List<Details> {
   claim every about in stranded { @raised_in.has(about.tray) }
   claim every alert in @standing {
     if scope.covers(alert.about.tray) { stranded.has(alert.about) }
@@ -71,7 +71,7 @@ pub fn Board.revise(
   renewed + @raise(stranded, revision_of)
 }
 
-fn trays_of(stranded: [Stranded]) -> Set<Name> {
+fn trays_of(stranded: [Details]) -> Set<Name> {
   claim every tray: Name {
     result.has(tray) == stranded.any(about => about.tray == tray)
   }
@@ -98,7 +98,7 @@ fn Board.drop(edit self, trays: Set<Name>) {
 }
 
 // Brings those trays' alerts up to date. They keep their numbers, so no watcher gets one twice.
-fn Board.reword(edit self, stranded: [Stranded]) {
+fn Board.reword(edit self, stranded: [Details]) {
   claim @standing.size == (old @standing).size
   claim every at, alert in @standing {
     alert.number == (old @standing)[at].number
@@ -107,14 +107,14 @@ fn Board.reword(edit self, stranded: [Stranded]) {
   }
 
   if not stranded.any(about => @raised_in.has(about.tray)) { return }
-  latest = Map<Name, Stranded>.of(stranded, about => (about.tray, about))
+  latest = Map<Name, Details>.of(stranded, about => (about.tray, about))
   for edit alert in @standing {
     if latest.get(alert.about.tray) is some(about) { alert.about = about }
   }
 }
 
 // Raises those trays' alerts again, so that each watcher gets them once more. Returns them.
-fn Board.renew(edit self, trays: Set<Name>, revision_of: fn(Name) -> Int) -> List<Stranded> {
+fn Board.renew(edit self, trays: Set<Name>, revision_of: fn(Name) -> Int) -> List<Details> {
   claim @raised_count >= old @raised_count
   claim every tray: Name { @raised_in.has(tray) == (old @raised_in).has(tray) }
   claim every alert in @standing {
@@ -133,7 +133,7 @@ fn Board.renew(edit self, trays: Set<Name>, revision_of: fn(Name) -> Int) -> Lis
 }
 
 // Gives an alert to each of those trays that has none standing, and returns them.
-fn Board.raise(edit self, stranded: [Stranded], revision_of: fn(Name) -> Int) -> List<Stranded> {
+fn Board.raise(edit self, stranded: [Details], revision_of: fn(Name) -> Int) -> List<Details> {
   claim every about in stranded {
     any alert in @standing { alert.about.tray == about.tray }
   }
@@ -143,7 +143,7 @@ fn Board.raise(edit self, stranded: [Stranded], revision_of: fn(Name) -> Int) ->
     (old @standing).has(alert) or (alert.number > old @raised_count and stranded.has(alert.about))
   }
 
-  var fresh = List<Stranded>()
+  var fresh = List<Details>()
   for about in stranded {
     if @raised_in.has(about.tray) { continue }
     @raised_in[about.tray] = revision_of(about.tray)

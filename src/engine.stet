@@ -3,8 +3,8 @@ import bytes { Bytes }
 import error
 import server/state_machine
 import ./alerts
+import ./forecast { Warning }
 import ./hatchery { Answer, Command, Hatchery }
-import ./lockdown { Warning }
 import ./minutes { Minute }
 import ./refusal { Refusal }
 import ./reports { Report }
@@ -51,7 +51,7 @@ fn look_up(state: Hatchery, query: Query) -> Found {
     :report(wanted) => :report(reports.write(state.floor, wanted))
     :task_counts(now) =>
       :task_counts(Map.of(Kind.all, kind => (kind, state.schedule.count(state.floor, kind, now))))
-    :forecast => :forecast(lockdown.forecast(state.floor), rooms.of(state.floor), state.revision)
+    :forecast => :forecast(forecast.of_floor(state.floor), rooms.of(state.floor), state.revision)
   }
 }
 

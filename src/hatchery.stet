@@ -2,7 +2,8 @@
 // nothing here reads the clock or waits.
 import bytes { Bytes }
 import ./floor { Floor }
-import ./lockdown { News }
+import ./forecast { News }
+import ./lockdown
 import ./machines { Capacity, Kind }
 import ./minutes { Minute }
 import ./names { Name }
@@ -266,7 +267,7 @@ pub fn execute(edit state: Hatchery, command: Command, now: Minute) -> Answer {
   }
 
   :done(News {
-    warnings: lockdown.warnings_of(state.floor, changed),
+    warnings: forecast.of_changed_trays(state.floor, changed),
     displaced,
     rooms: if should_settle or command is :remove_machine(_) {
       rooms.of(state.floor)

@@ -2,9 +2,7 @@
 import ./floor { Floor }
 import ./minutes { Minute }
 import ./names { Name }
-import ./rooms { Room }
 import ./rules
-import ./trays { Tray }
 
 // Says whether the clock has left anything for `settle` to do.
 pub fn is_due(floor: Floor, now: Minute) -> Bool {
@@ -135,61 +133,4 @@ fn choose_hatcher(floor: Floor, set_at: Minute) -> Name? {
 
   (fullest, _) = try free.max_by(((_, tray_count)) => tray_count)
   fullest
-}
-
-pub data Stranded { tray: Name, lot: Name, setter: Name, lockdown: Int }
-
-// A tray that has no hatcher, and the minute from which that has to be reported.
-pub data Warning { from: Int, about: Stranded, set_at: Minute }
-
-// Once a tray is stranded, its warning is from earlier, in case the clock is set back.
-pub fn Warning.is_incubating(self) -> Bool { @from == @about.lockdown }
-
-// Says when each tray will need an alert if the floor stays as it is. So a tray can still be
-// reported when a disk fault keeps its lockdown from being saved, or the floor from being read.
-pub fn forecast(floor: Floor) -> List<Warning> {
-  claim every name, tray in floor.trays {
-    every now: Minute {
-      if rules.needs_alert(tray, now) {
-        any warning in result { warning.about.tray == name and warning.from <= now }
-      }
-    }
-  }
-
-  claim every warning in result {
-    floor.trays.get(warning.about.tray) is some(tray)
-      and warning.about.setter == tray.machine
-      and every now: Minute { (warning.from <= now) == rules.needs_alert(tray, now) }
-  }
-
-  floor.trays.filter_map((name, tray) => warning_for(name, tray))
-}
-
-// What one command changed in the forecast.
-pub data News {
-  warnings: Map<Name, Warning?>,  // A tray that has a hatcher, or has ended, has none.
-  displaced: List<Name>,          // Those that lost their places.
-  rooms: List<Room>?,             // This is none if no hatcher can have changed.
-}
-
-pub fn warnings_of(floor: Floor, names: [Name]) -> Map<Name, Warning?> {
-  claim every name: Name { result.has(name) == names.has(name) }
-  claim rules.are_right_warnings(result, floor)
-
-  Map.of(names, name => (name, warning_of(floor, name)))
-}
-
-fn warning_of(floor: Floor, name: Name) -> Warning? { warning_for(name, try floor.trays.get(name)) }
-
-fn warning_for(name: Name, tray: Tray) -> Warning? {
-  Warning {
-    from: try tray.needs_hatcher_from(),
-    about: Stranded {
-      tray: name,
-      lot: tray.setting.lot,
-      setter: tray.machine,
-      lockdown: tray.setting.lockdown(),
-    },
-    set_at: tray.setting.at,
-  }
 }

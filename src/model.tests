@@ -3,9 +3,9 @@
 // equally full.
 import bytes
 import time
+import ./forecast
 import ./hatchery { Hatchery }
 import ./helpers { Bench }
-import ./lockdown
 import ./rooms
 
 const day = 24 * 60
@@ -419,7 +419,7 @@ fn Model.check_every_tray(edit self) {
     expect @has_place(unit, tray)
   }
 
-  due = lockdown.forecast(@bench.state.floor).filter(warning => warning.from <= @bench.now)
+  due = forecast.of_floor(@bench.state.floor).filter(warning => warning.from <= @bench.now)
   expect due.map(warning => "{warning.about.tray}").sorted()
     == @trays.filter(tray => tray.needs_hatcher(@bench.now)).map(tray => tray.name).sorted()
 }

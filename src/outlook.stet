@@ -1,6 +1,6 @@
 // Keeps each tray's latest warning, and the room in the hatchers, outside the engine. So they're
 // known even while the engine is waiting for the disk.
-import ./lockdown { News, Stranded, Warning }
+import ./forecast { Details, News, Warning }
 import ./minutes { Minute }
 import ./names { Name }
 import ./rooms { Room }
@@ -23,12 +23,12 @@ pub fn Outlook.new() -> Outlook { Outlook {} }
 
 pub fn Outlook.set_forecast(
   edit self,
-  take forecast: List<Warning>,
+  take warnings: List<Warning>,
   take free: List<Room>,
   revision: Int,
 ) {
   if revision >= @vacancies.revision { @vacancies = Vacancies { rooms: free, revision } }
-  @forecast = forecast
+  @forecast = warnings
   @read_in = revision
   @heard.retain((_, heard) => heard.revision > revision)
 }
@@ -76,11 +76,11 @@ pub fn Outlook.warnings_due(self, now: Minute) -> List<Warning> {
 }
 
 // Of those trays that have yet to try for a hatcher, returns the ones that will find none.
-pub fn Outlook.left_out(self, due: [Warning]) -> List<Stranded> {
+pub fn Outlook.left_out(self, due: [Warning]) -> List<Details> {
   claim every about in result {
     any warning in due { warning.about == about }
   }
 
-  queue = due.filter(warning => warning.is_incubating() and warning.from > @vacancies.settled_at)
+  queue = due.filter(warning => warning.is_incubating and warning.from > @vacancies.settled_at)
   rooms.left_out(@vacancies.rooms, queue)
 }

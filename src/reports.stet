@@ -1,7 +1,7 @@
 // The text of each reply.
 import ./floor { Floor }
+import ./forecast { Details }
 import ./hatchery { Answer }
-import ./lockdown { Stranded }
 import ./minutes
 import ./names { Name }
 import ./refusal { Refusal }
@@ -45,7 +45,7 @@ pub fn answer(answer: Answer) -> Text {
   "OK {instruction} until={minutes.format(until)}"
 }
 
-pub fn alert(about: Stranded) -> Text {
+pub fn alert(about: Details) -> Text {
   "ALERT no_hatcher tray={about.tray} lot={about.lot} setter={about.setter}"
     + " lockdown={minutes.format(about.lockdown)}"
 }

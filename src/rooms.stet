@@ -1,7 +1,7 @@
 // Foresees which trays will find no hatcher, for when the engine is too slow to say. It chooses as
 // lockdown.stet does, from a summary that's small enough to send with each answer.
 import ./floor { Floor }
-import ./lockdown { Stranded, Warning }
+import ./forecast { Details, Warning }
 import ./minutes { Minute, day }
 
 // A clean hatcher that isn't full, and the setting times that it can take.
@@ -30,13 +30,13 @@ fn Room.can_take(self, set_at: Minute) -> Bool {
 }
 
 // Returns the trays that would be left stranded if all of those began their lockdowns.
-pub fn left_out(take rooms: List<Room>, take due: List<Warning>) -> List<Stranded> {
+pub fn left_out(take rooms: List<Room>, take due: List<Warning>) -> List<Details> {
   claim every about in result {
     any warning in old due { warning.about == about }
   }
 
   due.sort_by(warning => (warning.about.lockdown, warning.about.tray[..]))
-  var stranded = List<Stranded>()
+  var stranded = List<Details>()
   for warning in due {
     fullest = rooms.find_max_by(room => (room.can_take(warning.set_at), room.tray_count))
     if fullest is some(at) and rooms[at].can_take(warning.set_at) {

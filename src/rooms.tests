@@ -18,7 +18,7 @@ test "the trays that are foreseen to find no hatcher are those that a tick then 
   }
 
   bench.wait(early * day / 2)
-  due = lockdown.forecast(bench.state.floor).filter(warning => warning.is_incubating())
+  due = forecast.of_floor(bench.state.floor).filter(warning => warning.is_incubating)
   foreseen = left_out(bench.rooms, due).map(about => about.tray)
 
   bench.wait(4 * day)

@@ -1,8 +1,8 @@
 // NOTES.md's rules, as terms for claims to use. They call none of the code that they judge, so that
 // one slip can't change both.
 import ./floor { Floor }
+import ./forecast { Warning }
 import ./hatchery { Command }
-import ./lockdown { Warning }
 import ./names { Name }
 import ./schedule { Kind, Schedule, Task }
 import ./species { Species }
@@ -358,7 +358,21 @@ spec fn is_right_warning(warning: Warning, name: Name, tray: Tray) -> Bool {
     and warning.about.setter == tray.machine
     and warning.about.lockdown == lockdown_of(tray)
     and warning.set_at == tray.setting.at
+    and warning.is_incubating == (tray.stage is :incubating)
     and every now: Int { (warning.from <= now) == needs_alert(tray, now) }
+}
+
+// Each tray that has no hatcher has a warning, and each warning is right.
+pub spec fn is_right_forecast(warnings: [Warning], floor: Floor) -> Bool {
+  (every name, tray in floor.trays {
+    if tray.stage is :incubating | :stranded {
+      any warning in warnings { warning.about.tray == name }
+    }
+  })
+    and every warning in warnings {
+      floor.trays.get(warning.about.tray) is some(tray)
+        and is_right_warning(warning, warning.about.tray, tray)
+    }
 }
 
 // Each of those trays has the right warning, or none if it has a hatcher or has ended.
