@@ -141,7 +141,7 @@ test "a tray whose order is saved isn't reported because a later answer, which c
   var feed = new()
   about = Details { ..warning_for("t1").about, lockdown: 9 }
   warning = Warning { from: 9, about, set_at: 0, is_incubating: true }
-  room = Room { tray_count: 0, capacity: 1, earliest: 0, latest: 0 }
+  room = Room { hatcher: 0, tray_count: 0, capacity: 1, earliest: 0, latest: 0 }
   feed.set_forecast([warning], [room], 1)
   expect feed.without_tick(8, 9) == []
 

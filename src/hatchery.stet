@@ -8,7 +8,7 @@ import ./machines { Capacity, Kind }
 import ./minutes { Minute }
 import ./names { Name }
 import ./refusal { Refusal }
-import ./rooms
+import ./rooms { Room }
 import ./rules
 import ./schedule { Schedule, Task }
 import ./species { Species }
@@ -251,8 +251,14 @@ pub fn execute(edit state: Hatchery, command: Command, now: Minute) -> Answer {
     changed.has(name) or rules.is_no_news(old state.floor, state.floor, name)
   }
 
-  should_settle = may_free_a_hatcher(command) or lockdown.is_due(state.floor, now)
-  if should_settle { changed.append(lockdown.settle(edit state.floor, now)) }
+  var free: List<Room>? = none
+  if may_free_a_hatcher(command) or lockdown.is_due(state.floor, now) {
+    settlement = lockdown.settle(edit state.floor, now)
+    changed.append(settlement.changed)
+    free = settlement.rooms
+  } else if command is :remove_machine(_) {
+    free = rooms.of(state.floor)
+  }
 
   prove every name: Name {
     changed.has(name) or rules.is_no_news(old state.floor, state.floor, name)
@@ -266,15 +272,7 @@ pub fn execute(edit state: Hatchery, command: Command, now: Minute) -> Answer {
     }
   }
 
-  :done(News {
-    warnings: forecast.of_changed_trays(state.floor, changed),
-    displaced,
-    rooms: if should_settle or command is :remove_machine(_) {
-      rooms.of(state.floor)
-    } else {
-      none
-    },
-  })
+  :done(News { warnings: forecast.of_changed_trays(state.floor, changed), displaced, rooms: free })
 }
 
 fn may_free_a_hatcher(command: Command) -> Bool {

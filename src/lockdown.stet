@@ -2,6 +2,7 @@
 import ./floor { Floor }
 import ./minutes { Minute }
 import ./names { Name }
+import ./rooms { Room }
 import ./rules
 
 // Says whether the clock has left anything for `settle` to do.
@@ -17,10 +18,14 @@ pub fn is_due(floor: Floor, now: Minute) -> Bool {
   })
 }
 
-// Brings each lockdown up to date with the clock, and then finds hatchers. Returns the trays whose
-// stages it changed.
-pub fn settle(edit floor: Floor, now: Minute) -> List<Name> {
-  claim rules.lists_new_stages(old floor, floor, result)
+pub data Settlement {
+  changed: List<Name>,  // The trays whose stages changed.
+  rooms: List<Room>,    // The room that's left in the hatchers.
+}
+
+// Brings each lockdown up to date with the clock, and then finds hatchers.
+pub fn settle(edit floor: Floor, now: Minute) -> Settlement {
+  claim rules.lists_new_stages(old floor, floor, result.changed)
   claim rules.lockdowns_match_clock(floor, now)
   claim rules.strands_none_needlessly(floor)
   claim rules.moves_nothing(old floor, floor)
@@ -30,8 +35,10 @@ pub fn settle(edit floor: Floor, now: Minute) -> List<Name> {
 
   lifted = lift_mistaken_lockdowns(edit floor, now)
   begun = floor.begin_lockdowns(now)
-  ordered = order_stranded_trays(edit floor)
-  lifted + begun + ordered
+  var free = rooms.of(floor)
+  ordered = order_stranded_trays(edit floor, edit free)
+  free.retain(room => not room.is_full())
+  Settlement { changed: lifted + begun + ordered, rooms: free }
 }
 
 fn lift_mistaken_lockdowns(edit floor: Floor, now: Minute) -> List<Name> {
@@ -66,9 +73,9 @@ fn lift_mistaken_lockdowns(edit floor: Floor, now: Minute) -> List<Name> {
   mistaken
 }
 
-// Finds a hatcher for each tray that needs one, longest overdue first, and returns those that got
-// one. The rest are left stranded.
-fn order_stranded_trays(edit floor: Floor) -> List<Name> {
+// Gives the free places to the stranded trays, and returns those that got one.
+fn order_stranded_trays(edit floor: Floor, edit free: List<Room>) -> List<Name> {
+  proved require rules.are_right_rooms(free, floor)
   claim never panics
   claim rules.lists_new_stages(old floor, floor, result)
   claim rules.strands_none_needlessly(floor)
@@ -84,7 +91,7 @@ fn order_stranded_trays(edit floor: Floor) -> List<Name> {
   })
 
   prove queue.all_distinct(entry => entry.1)
-  queue.sort()
+  queue.sort_by(entry => rooms.rank(entry.0, entry.1))
   prove queue.all_distinct(entry => entry.1)
 
   // Hatchers only fill up here, so a setting time that finds none needn't be tried again.
@@ -97,6 +104,7 @@ fn order_stranded_trays(edit floor: Floor) -> List<Name> {
         and tray.setting.at == queue[later].2
     }
 
+    invariant rules.are_right_rooms(free, floor)
     invariant every time in hopeless { rules.has_no_room(floor, time) }
     invariant every waiting, tray in floor.trays {
       if tray.stage is :stranded and not hopeless.has(tray.setting.at) {
@@ -105,32 +113,15 @@ fn order_stranded_trays(edit floor: Floor) -> List<Name> {
     }
 
     if hopeless.has(set_at) { continue }
-    hatcher = choose_hatcher(floor, set_at) else {
+    position = rooms.take_place(edit free, set_at) else {
       hopeless.add(set_at)
       continue
     }
 
+    hatcher = floor.machines.key_at(position)
     floor.order_tray(name, hatcher) catch _ { panic("the chosen hatcher has a place") }
     ordered.push(name)
   }
 
   ordered
-}
-
-// Takes the fullest hatcher that will do, since an empty one can take any lot that comes later.
-// `rooms.left_out` has to make the same choice.
-fn choose_hatcher(floor: Floor, set_at: Minute) -> Name? {
-  claim if result is some(name) {
-    rules.has_room(floor, name, set_at)
-  } else {
-    rules.has_no_room(floor, set_at)
-  }
-
-  free = floor.machines.filter_map((name, machine) => {
-    is_free = machine.kind is :hatcher and machine.refusal(set_at) is none
-    if is_free { (name, machine.places.size) } else { none }
-  })
-
-  (fullest, _) = try free.max_by(((_, tray_count)) => tray_count)
-  fullest
 }

@@ -3,7 +3,10 @@
 import ./floor { Floor }
 import ./forecast { Warning }
 import ./hatchery { Command }
+import ./machines { Machine }
+import ./minutes { Minute }
 import ./names { Name }
+import ./rooms { Room }
 import ./schedule { Kind, Schedule, Task }
 import ./species { Species }
 import ./trays { Setting, Tray }
@@ -310,6 +313,36 @@ pub spec fn has_room(floor: Floor, hatcher: Name, set_at: Int) -> Bool {
 
 pub spec fn has_no_room(floor: Floor, set_at: Int) -> Bool {
   every hatcher: Name { not has_room(floor, hatcher, set_at) }
+}
+
+// Each hatcher that's clean and isn't full has one room in the list, and each room is right.
+pub spec fn are_right_rooms(rooms: [Room], floor: Floor) -> Bool {
+  rooms.all_distinct(room => room.hatcher)
+    and (every room in rooms {
+      room.hatcher < floor.machines.size
+        and is_clean_hatcher(floor.machines.value_at(room.hatcher))
+        and is_room_of(room, floor.machines.value_at(room.hatcher))
+    })
+    and every position in 0..floor.machines.size {
+      machine = floor.machines.value_at(position)
+      if is_clean_hatcher(machine) and machine.places.size < machine.capacity {
+        any room in rooms { room.hatcher == position }
+      }
+    }
+}
+
+spec fn is_clean_hatcher(machine: Machine) -> Bool {
+  machine.kind is :hatcher and machine.condition is :clean
+}
+
+// The room has the machine's counts, and allows just the times within 24 hours of all its trays.
+pub spec fn is_room_of(room: Room, machine: Machine) -> Bool {
+  room.tray_count == machine.places.size
+    and room.capacity == machine.capacity
+    and every set_at: Minute {
+      (room.earliest <= set_at <= room.latest)
+        == every _, other in machine.places { other - 24 * 60 <= set_at <= other + 24 * 60 }
+    }
 }
 
 pub spec fn strands_none_needlessly(floor: Floor) -> Bool {
