@@ -6,7 +6,7 @@ import ./minutes { Minute }
 import ./refusal { Refusal }
 import ./rules
 import ./species { Species }
-import ./trays { Eggs, Outcome, Record, Setting, Tray }
+import ./trays { Eggs, Outcome, Record, Setting, Stage, Tray }
 
 const max_machines = 500
 const max_trays = 50_000  // In machines at one time.
@@ -139,22 +139,32 @@ fn Floor.cancel_orders(edit self, names: [Name]) {
     invariant rules.moves_nothing(old self, self)
     invariant rules.strands_just(old self, self, names[..index], none)
 
-    @cancel_order(name)
+    @leave_unordered(name, :stranded)
   }
 }
 
-fn Floor.cancel_order(edit self, name: Name) {
+// Cancels the order of a tray that's in a setter, if it has one, and leaves the tray at that stage.
+pub fn Floor.leave_unordered(edit self, name: Name, stage: Stage) {
   require @trays.has(name) and @trays[name].stage is not :hatching
+  require stage is :incubating | :stranded
   claim never panics
   claim rules.moves_nothing(old self, self)
-  claim @trays.get(name) == Tray { ..(old @trays)[name], stage: :stranded }
+  claim @trays.get(name) == Tray { ..(old @trays)[name], stage }
   claim every other: Name {
     other == name or @trays.get(other) == (old @trays).get(other)
   }
 
   edit tray = @trays[name]
-  if tray.stage is :ordered(hatcher) { @machines[hatcher].release(name) }
-  tray.stage = :stranded
+  give_up_order(edit @machines, name, tray)
+  tray.stage = stage
+}
+
+// Frees the place that a hatcher is keeping for the tray, if one is. The floor's claims don't hold
+// again until the caller has changed the tray, so this can't be a method.
+fn give_up_order(edit machines: Map<Name, Machine>, name: Name, tray: Tray) {
+  proved require if tray.stage is :ordered(hatcher) { machines.has(hatcher) }
+
+  if tray.stage is :ordered(hatcher) { machines[hatcher].release(name) }
 }
 
 // ## Trays
@@ -233,21 +243,6 @@ pub fn Floor.order_tray(edit self, name: Name, hatcher: Name) {
   tray.stage = :ordered(hatcher)
 }
 
-// Returns a tray to incubation, and cancels its order if it has one.
-pub fn Floor.lift_lockdown(edit self, name: Name) {
-  require @trays.has(name) and @trays[name].stage is not :hatching
-  claim never panics
-  claim rules.moves_nothing(old self, self)
-  claim @trays.get(name)?.stage == :incubating
-  claim every other: Name {
-    other == name or @trays.get(other) == (old @trays).get(other)
-  }
-
-  edit tray = @trays[name]
-  if tray.stage is :ordered(hatcher) { @machines[hatcher].release(name) }
-  tray.stage = :incubating
-}
-
 // ## Corrections
 
 // Returns the trays that lost their places, because a hatcher would have mixed lots.
@@ -278,7 +273,7 @@ pub fn Floor.correct_tray(
   if setting == tray.setting { return [] }
 
   displaced: List<Name> = if tray.stage is not :hatching and now < setting.lockdown() {
-    @lift_lockdown(name)
+    @leave_unordered(name, :incubating)
     []
   } else {
     @make_way(name, set_at)
@@ -306,7 +301,7 @@ fn Floor.make_way(edit self, name: Name, set_at: Minute) -> List<Name> {
 
   tray = @trays[name]
   if tray.stage is :ordered(hatcher) and not @machines[hatcher].clashes(name, set_at).is_empty() {
-    @cancel_order(name)
+    @leave_unordered(name, :stranded)
     return [name]
   }
 
@@ -397,7 +392,7 @@ pub fn Floor.move_tray(edit self, name: Name, to: Name, now: Minute) -> List<Nam
   prove @machines.has(tray.machine)
   prove if tray.stage is :ordered(hatcher) { @machines.has(hatcher) }
   @machines[tray.machine].release(name)
-  if tray.stage is :ordered(hatcher) and hatcher != to { @machines[hatcher].release(name) }
+  if not tray.is_ordered_to(to) { give_up_order(edit @machines, name, tray) }
   @trays[name] = Tray {
     ..tray,
     machine: to,
@@ -444,7 +439,7 @@ fn Floor.finish_tray(edit self, name: Name, outcome: Outcome, now: Minute) -> Li
 
   tray = @tray(name)
   @machines[tray.machine].release(name)
-  if tray.stage is :ordered(hatcher) { @machines[hatcher].release(name) }
+  give_up_order(edit @machines, name, tray)
   @trays.swap_remove(name)
   @records[name] = Record { setting: tray.setting, outcome, at: now }
   @record_exit(tray.machine, outcome is :hatched(_) or now >= tray.setting.hatch(), now)

@@ -67,7 +67,7 @@ fn lift_mistaken_lockdowns(edit floor: Floor, now: Minute) -> List<Name> {
         == if mistaken[..index].has(other) { :incubating } else { was.stage }
     }
 
-    floor.lift_lockdown(name)
+    floor.leave_unordered(name, :incubating)
   }
 
   mistaken

@@ -14,6 +14,13 @@ pub fn Setting.lockdown(self) -> Int { @start_of_day(@species.lockdown) }
 
 pub fn Setting.hatch(self) -> Int { @start_of_day(@species.hatch) }
 
+// A lockdown that has begun stands if the clock is set back a little, as far as this minute. Any
+// further back, the clock was wrong, and the eggs would suffer from lying unturned.
+fn Setting.lockdown_stands_from(self) -> Int { @lockdown() - day }
+
+// A tray that's in a hatcher before this minute went there too soon, and may go back to a setter.
+fn Setting.stays_in_hatcher_from(self) -> Int { @lockdown() - day }
+
 pub type Stage =
   | incubating              // It's in a setter, before its lockdown.
   | stranded                // It's locked down in a setter, with no hatcher free.
@@ -31,6 +38,10 @@ pub data Tray {
   has_gone_back: Bool = false,  // It was once moved from a hatcher to a setter.
 }
 
+pub fn Tray.is_ordered_to(self, machine: Name) -> Bool {
+  @stage is :ordered(hatcher) and hatcher == machine
+}
+
 // The stage lags behind the clock until the timer's next tick, so this goes by both.
 pub fn Tray.is_locked_down(self, now: Minute) -> Bool {
   if @stage is :incubating {
@@ -40,24 +51,25 @@ pub fn Tray.is_locked_down(self, now: Minute) -> Bool {
   }
 }
 
-// A tray that's in a hatcher over a day before its lockdown went there too soon, and may go back.
 pub fn Tray.may_enter_setter(self, now: Minute) -> Bool {
-  if @stage is :hatching { now < @setting.lockdown() - day } else { not @is_locked_down(now) }
+  if @stage is :hatching {
+    now < @setting.stays_in_hatcher_from()
+  } else {
+    not @is_locked_down(now)
+  }
 }
 
 // Returns the first minute at which it counts as locked down, unless it has a hatcher already.
 pub fn Tray.needs_hatcher_from(self) -> Int? {
   match @stage {
     :incubating => @setting.lockdown()
-    :stranded => @setting.lockdown() - day
+    :stranded => @setting.lockdown_stands_from()
     :ordered(_) | :hatching => none
   }
 }
 
-// A lockdown stands if the clock is set back a little. But if it's now over a day away, the clock
-// was wrong, and the eggs would suffer from lying unturned until then.
 pub fn Tray.was_locked_down_in_error(self, now: Minute) -> Bool {
-  @stage is :stranded | :ordered(_) and now < @setting.lockdown() - day
+  @stage is :stranded | :ordered(_) and now < @setting.lockdown_stands_from()
 }
 
 // Returns the days of the candlings that are still booked, in order.
