@@ -65,7 +65,7 @@ pub fn Floor.add_machine(edit self, name: Name, kind: Kind, capacity: Capacity) 
 }
 
 pub fn Floor.remove_machine(edit self, name: Name) {
-  claim rules.frees_no_hatcher(old self, self)
+  claim rules.adds_no_needless_stranding(old self, self)
 
   machine = @machines.get(name) else fail Refusal.no_such_machine
   if not machine.places.is_empty() { fail Refusal.machine_in_use }
@@ -74,7 +74,7 @@ pub fn Floor.remove_machine(edit self, name: Name) {
 }
 
 pub fn Floor.record_turn(edit self, setter: Name, now: Minute) {
-  claim rules.frees_no_hatcher(old self, self)
+  claim rules.adds_no_needless_stranding(old self, self)
 
   edit machine = @machines.get(setter) else fail Refusal.no_such_machine
   machine.record_turn(now)
@@ -175,7 +175,7 @@ fn Floor.tray(self, name: Name) -> Tray {
 }
 
 pub fn Floor.set_tray(edit self, name: Name, setting: Setting, setter: Name, now: Minute) {
-  claim rules.frees_no_hatcher(old self, self)
+  claim rules.adds_no_needless_stranding(old self, self)
 
   if @trays.has(name) or @records.has(name) { fail Refusal.name_taken }
   if @trays.size >= max_trays { fail Refusal.over_quota }
@@ -190,7 +190,7 @@ pub fn Floor.set_tray(edit self, name: Name, setting: Setting, setter: Name, now
 
 // A tray that has no eggs left is discarded.
 pub fn Floor.record_candling(edit self, name: Name, day: Int, discarded: Eggs, now: Minute) {
-  claim rules.frees_no_hatcher(old self, self)
+  claim rules.adds_no_needless_stranding(old self, self)
   claim every other: Name { not rules.is_displaced(old self, self, other) }
 
   tray = @tray(name)
@@ -351,14 +351,8 @@ pub fn Floor.move_tray(edit self, name: Name, to: Name, now: Minute) -> List<Nam
   claim rules.remembers_hatchers(old self, self)
   claim rules.none_locks_down_early(old self, self, now)
   claim rules.lockdowns_stand(old self, self, now)
-  claim if (old @trays).get(name) is some(was) and was.stage == :ordered(to) {
-    if rules.is_past_lockdown(was, now) { succeeds }
-  }
-
-  claim if rules.is_in_hatcher(old self, name) and (old @machines).get(to)?.kind == :setter {
-    succeeds == rules.may_go_back(old self, name, to, now)
-      and if succeeds { @trays.get(name)?.stage == :incubating }
-  }
+  claim rules.honors_order(old self, name, to, now, succeeds)
+  claim rules.goes_back_if_it_may(old self, self, name, to, now, succeeds)
 
   claim never panics
   claim if fails { identical(self, old self) }

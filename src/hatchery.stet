@@ -79,78 +79,27 @@ pub fn precheck(state: Hatchery, command: Command, now: Minute) {
 pub fn execute(edit state: Hatchery, command: Command, now: Minute) -> Answer {
   // A panic here would end the server, for every handheld.
   claim never panics
-
-  claim if succeeds and result is :assigned(task, until) {
-    command == :take_task(task.key().0)
-      and identical(state.floor, old state.floor)
-      and rules.is_due(state.floor, task.key().0, task.key().1, now)
-      and rules.is_right_task(task, state.floor, now)
-      and until == now + rules.hold_of(task.key().0)
-  }
-
-  // Nobody is sent to a hatcher where chicks are out, or will be while the task is theirs.
-  claim if succeeds and result is :assigned(:move(_, _, to), until) {
-    now < until and rules.has_no_chicks_before(state.floor, to, until)
-  }
-
-  // Whoever asks gets a task if one is due and nobody has it.
-  claim if command is :take_task(kind)
-      and rules.has_offer(old state.schedule, old state.floor, kind, now) {
-    succeeds and result is :assigned(..)
-  }
-
   claim if fails { identical(state, old state) }
+
+  // Trays
   claim rules.keeps_every_tray(old state.floor, state.floor, command)
   claim rules.leaves_other_trays(old state.floor, state.floor, command)
-  claim rules.leaves_other_eggs(old state.floor, state.floor, command)
   claim if succeeds { rules.is_as_reported(old state.floor, state.floor, command) }
-  claim rules.none_goes_back_late(old state.floor, state.floor, now)
-  claim rules.none_enters_early(old state.floor, state.floor, now)
-  claim rules.remembers_hatchers(old state.floor, state.floor)
   claim rules.none_hatches_early(old state.floor, state.floor, now)
-  claim rules.none_locks_down_early(old state.floor, state.floor, now)
-  claim rules.lockdowns_stand(old state.floor, state.floor, now)
-
-  // Nobody else has the task, and the tasks that others do have stay theirs.
-  claim rules.keeps_held_tasks(old state.schedule, state.schedule, now)
-  claim if succeeds and result is :assigned(task, _) {
-    state.schedule.taken_at.get(task.key()) == now
-      and not rules.is_held(task.key().0, (old state.schedule).taken_at.get(task.key()), now)
-  }
-
-  // After a tick or any other change to the floor, no tray's lockdown has been overlooked.
-  claim if succeeds and command is not :take_task(_) {
-    rules.lockdowns_match_clock(state.floor, now)
-  }
-
-  // A worker who takes a tray to the hatcher that it was ordered to isn't turned away.
-  claim if command is :move_tray(name, to) and (old state.floor).trays.get(name) is some(tray) {
-    if tray.stage == :ordered(to) and rules.is_past_lockdown(tray, now) { succeeds }
-  }
-
-  // Eggs that are in a hatcher too soon can be taken back to be turned.
-  claim if command is :move_tray(name, to)
-      and rules.is_in_hatcher(old state.floor, name)
-      and (old state.floor).machines.get(to)?.kind == :setter {
-    succeeds == rules.may_go_back(old state.floor, name, to, now)
-      and if succeeds { state.floor.trays.get(name)?.stage == :incubating }
-  }
-
-  // Chicks that are due can be recorded, whichever machine their tray is in.
   claim if command is :hatch_tray(name, chicks) {
-    succeeds
-      == ((old state.floor).trays.get(name) is some(tray)
-        and (rules.is_in_hatcher(old state.floor, name) or now >= rules.hatch_of(tray))
-        and chicks <= tray.eggs)
+    succeeds == rules.may_hatch(old state.floor, name, chicks, now)
   }
 
-  claim if command is :record_candling(name, day, discarded) {
-    succeeds
-      == ((old state.floor).trays.get(name) is some(tray)
-        and rules.awaits_candling(tray, day, now)
-        and discarded <= tray.eggs)
+  // Moves
+  claim rules.none_enters_early(old state.floor, state.floor, now)
+  claim rules.none_goes_back_late(old state.floor, state.floor, now)
+  claim if command is :move_tray(name, to) {
+    rules.honors_order(old state.floor, name, to, now, succeeds)
+      and rules.goes_back_if_it_may(old state.floor, state.floor, name, to, now, succeeds)
   }
 
+  // Corrections
+  claim rules.lockdown_follows_correction(old state.floor, state.floor, now)
   claim if command is :correct_tray(name, species, set_at) {
     succeeds == rules.may_correct(old state.floor, name, set_at, now)
       and if succeeds {
@@ -158,44 +107,51 @@ pub fn execute(edit state: Hatchery, command: Command, now: Minute) -> Answer {
       }
   }
 
-  claim rules.lockdown_follows_correction(old state.floor, state.floor, now)
+  // Candlings
+  claim rules.leaves_other_eggs(old state.floor, state.floor, command)
+  claim rules.remembers_hatchers(old state.floor, state.floor)
+  claim if command is :record_candling(name, day, discarded) {
+    succeeds == rules.may_candle(old state.floor, name, day, discarded, now)
+  }
 
-  // The answer has the right news of the tray that was corrected, and of each whose alert may have
-  // changed.
+  // Lockdowns
+  claim rules.none_locks_down_early(old state.floor, state.floor, now)
+  claim rules.lockdowns_stand(old state.floor, state.floor, now)
+  claim rules.adds_no_needless_stranding(old state.floor, state.floor)
+  claim if succeeds and command is not :take_task(_) {
+    rules.lockdowns_match_clock(state.floor, now)
+  }
+
+  // Alerts
   claim if succeeds and result is :done(news) {
-    rules.are_right_warnings(news.warnings, state.floor)
-      and (every name: Name {
-        news.warnings.has(name) or rules.is_no_news(old state.floor, state.floor, name)
-      })
-      and if command is :correct_tray(name, _, _) { news.warnings.has(name) }
+    rules.is_right_news(news, old state.floor, state.floor, command)
+      and rules.warns_of_displaced(news, old state.floor, state.floor, now)
+  }
+
+  // Dirty hatchers
+  claim rules.dirt_stays_until_cleaned(old state.floor, state.floor, command)
+  claim rules.none_is_sent_into_dirt(old state.floor, state.floor)
+  claim if succeeds {
+    rules.dirt_is_as_reported(old state.floor, state.floor, command, now)
   }
 
   claim if command is :record_cleaning(hatcher) {
     succeeds == rules.awaits_cleaning(old state.floor, hatcher)
   }
 
-  claim if succeeds {
-    rules.dirt_is_as_reported(old state.floor, state.floor, command, now)
+  // Tasks
+  claim rules.keeps_held_tasks(old state.schedule, state.schedule, now)
+  claim if command is :take_task(kind)
+      and rules.has_offer(old state.schedule, old state.floor, kind, now) {
+    succeeds and result is :assigned(..)
   }
 
-  claim rules.dirt_stays_until_cleaned(old state.floor, state.floor, command)
-  claim rules.none_is_sent_into_dirt(old state.floor, state.floor)
-
-  // Each tray that's left without its place is in the answer, with an alert that's due now.
-  claim every name: Name {
-    if rules.is_displaced(old state.floor, state.floor, name) {
-      succeeds
-        and result is :done(news)
-        and news.displaced.has(name)
-        and news.warnings.get(name) is some(some(warning))
-        and warning.from <= now
-    }
-  }
-
-  // This holds of a new hatchery, and so of every later one. It isn't a claim on the type, since
-  // that would be tested as a snapshot loads, for each pair of trays.
-  claim if rules.strands_none_needlessly(old state.floor) {
-    rules.strands_none_needlessly(state.floor)
+  claim if succeeds and result is :assigned(task, until) {
+    command == :take_task(task.key().0)
+      and identical(state.floor, old state.floor)
+      and rules.is_right_assignment(task, task.key(), until, state.floor, now)
+      and rules.keeps_clear_of_chicks(task, until, state.floor, now)
+      and rules.takes_free_task(old state.schedule, state.schedule, task.key(), now)
   }
 
   var displaced = List<Name>()
@@ -243,7 +199,9 @@ pub fn execute(edit state: Hatchery, command: Command, now: Minute) -> Answer {
   prove rules.leaves_other_eggs(old state.floor, state.floor, command)
 
   // Looking for hatchers is slow, and after the other commands it would find none.
-  prove if not may_free_a_hatcher(command) { rules.frees_no_hatcher(old state.floor, state.floor) }
+  prove if not may_free_a_hatcher(command) {
+    rules.adds_no_needless_stranding(old state.floor, state.floor)
+  }
 
   var changed = copy displaced
   if command.tray() is some(name) { changed.push(name) }

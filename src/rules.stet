@@ -1,7 +1,7 @@
 // NOTES.md's rules, as terms for claims to use. They call none of the code that they judge, so that
 // one slip can't change both.
 import ./floor { Floor }
-import ./forecast { Warning }
+import ./forecast { News, Warning }
 import ./hatchery { Command }
 import ./machines { Machine }
 import ./minutes { Minute }
@@ -53,11 +53,33 @@ pub spec fn none_goes_back_late(before: Floor, after: Floor, now: Int) -> Bool {
 }
 
 // The tray's lockdown is over 24 hours ahead, and the setter has room.
-pub spec fn may_go_back(floor: Floor, name: Name, setter: Name, now: Int) -> Bool {
+spec fn may_go_back(floor: Floor, name: Name, setter: Name, now: Int) -> Bool {
   floor.trays.get(name) is some(tray)
     and lockdown_of(tray) > now + 24 * 60
     and floor.machines.get(setter) is some(machine)
     and machine.places.size < machine.capacity
+}
+
+// Eggs that are in a hatcher too soon can be taken back to be turned, and no others.
+pub spec fn goes_back_if_it_may(
+  before: Floor,
+  after: Floor,
+  name: Name,
+  to: Name,
+  now: Int,
+  is_accepted: Bool,
+) -> Bool {
+  if is_in_hatcher(before, name) and before.machines.get(to)?.kind == :setter {
+    is_accepted == may_go_back(before, name, to, now)
+      and if is_accepted { after.trays.get(name)?.stage == :incubating }
+  }
+}
+
+// A worker who takes a tray to the hatcher that it was ordered to isn't turned away.
+pub spec fn honors_order(floor: Floor, name: Name, to: Name, now: Int, is_accepted: Bool) -> Bool {
+  if floor.trays.get(name) is some(tray) and tray.stage == :ordered(to) {
+    if is_past_lockdown(tray, now) { is_accepted }
+  }
 }
 
 // A tray enters a hatcher only from a setter, and only past its lockdown.
@@ -67,6 +89,13 @@ pub spec fn none_enters_early(before: Floor, after: Floor, now: Int) -> Bool {
       before.trays.get(name) is some(tray) and is_past_lockdown(tray, now)
     }
   }
+}
+
+// Chicks that are due can be recorded, whichever machine their tray is in.
+pub spec fn may_hatch(floor: Floor, name: Name, chicks: Int, now: Int) -> Bool {
+  floor.trays.get(name) is some(tray)
+    and (is_in_hatcher(floor, name) or now >= hatch_of(tray))
+    and chicks <= tray.eggs
 }
 
 // A tray that's still in a setter isn't recorded as hatched before its hatch time.
@@ -273,12 +302,16 @@ pub spec fn remembers_hatchers(before: Floor, after: Floor) -> Bool {
 
 // The tray is incubating and has never been in a hatcher, the day is one of its species' and has
 // come, and neither that day nor a later one has been reported.
-pub spec fn awaits_candling(tray: Tray, day: Int, now: Int) -> Bool {
+spec fn awaits_candling(tray: Tray, day: Int, now: Int) -> Bool {
   tray.stage is :incubating
     and not has_been_in_hatcher(tray)
     and (day == tray.setting.species.first_candling or day == tray.setting.species.second_candling)
     and tray.setting.at + day * 24 * 60 <= now < lockdown_of(tray)
     and day > tray.candled_day
+}
+
+pub spec fn may_candle(floor: Floor, name: Name, day: Int, discarded: Int, now: Int) -> Bool {
+  floor.trays.get(name) is some(tray) and awaits_candling(tray, day, now) and discarded <= tray.eggs
 }
 
 // A tray's eggs and its latest candling change only when a candling of it is reported.
@@ -351,8 +384,9 @@ pub spec fn strands_none_needlessly(floor: Floor) -> Bool {
   }
 }
 
-// A change that leaves nothing new for a search for hatchers to find.
-pub spec fn frees_no_hatcher(before: Floor, after: Floor) -> Bool {
+// A new hatchery strands none needlessly, and this keeps it so. That isn't a claim on the floor's
+// type, since it would be tested as a snapshot loads, for each pair of trays.
+pub spec fn adds_no_needless_stranding(before: Floor, after: Floor) -> Bool {
   if strands_none_needlessly(before) { strands_none_needlessly(after) }
 }
 
@@ -415,6 +449,25 @@ pub spec fn are_right_warnings(warnings: Map<Name, Warning?>, floor: Floor) -> B
       given is some(warning) and is_right_warning(warning, name, tray)
     } else {
       given is none
+    }
+  }
+}
+
+// A command's news is right, and covers the tray that it corrected and each whose alert may have
+// changed.
+pub spec fn is_right_news(news: News, before: Floor, after: Floor, command: Command) -> Bool {
+  are_right_warnings(news.warnings, after)
+    and (every name: Name { news.warnings.has(name) or is_no_news(before, after, name) })
+    and if command is :correct_tray(name, _, _) { news.warnings.has(name) }
+}
+
+// Each tray that's left without its place is in the news, with an alert that's due now.
+pub spec fn warns_of_displaced(news: News, before: Floor, after: Floor, now: Int) -> Bool {
+  every name: Name {
+    if is_displaced(before, after, name) {
+      news.displaced.has(name)
+        and news.warnings.get(name) is some(some(warning))
+        and warning.from <= now
     }
   }
 }
@@ -590,7 +643,25 @@ spec fn lists_trays_to_turn(names: [Name], floor: Floor, setter: Name, now: Int)
   }
 }
 
-pub spec fn hold_of(kind: Kind) -> Int {
+// The task is due, says what it should, and runs out when it should.
+pub spec fn is_right_assignment(
+  task: Task,
+  key: (Kind, Name),
+  until: Int,
+  floor: Floor,
+  now: Int,
+) -> Bool {
+  is_due(floor, key.0, key.1, now)
+    and is_right_task(task, floor, now)
+    and until == now + hold_of(key.0)
+}
+
+// Nobody is sent to a hatcher where chicks are out, or will be while the task is theirs.
+pub spec fn keeps_clear_of_chicks(task: Task, until: Int, floor: Floor, now: Int) -> Bool {
+  if task is :move(_, _, to) { now < until and has_no_chicks_before(floor, to, until) }
+}
+
+spec fn hold_of(kind: Kind) -> Int {
   if kind is :clean { 2 * 60 } else { 15 }
 }
 
@@ -600,6 +671,17 @@ pub spec fn is_held(kind: Kind, taken: Int?, now: Int) -> Bool {
   taken is some(at) and at - hold_of(kind) < now < at + hold_of(kind)
 }
 
+// Nobody else had the task, and it's now recorded as taken.
+pub spec fn takes_free_task(
+  before: Schedule,
+  after: Schedule,
+  key: (Kind, Name),
+  now: Int,
+) -> Bool {
+  after.taken_at.get(key) == now and not is_held(key.0, before.taken_at.get(key), now)
+}
+
+// The tasks that workers have stay theirs.
 pub spec fn keeps_held_tasks(before: Schedule, after: Schedule, now: Int) -> Bool {
   every key, taken in before.taken_at {
     if is_held(key.0, taken, now) { after.taken_at.get(key) == taken }

@@ -59,12 +59,7 @@ pub fn Schedule.take_task(edit self, floor: Floor, kind: Kind, now: Minute) -> T
       and rules.is_right_task(task, floor, now)
   }
 
-  // Nobody else has the task, and the tasks that others do have stay theirs.
-  claim if result is some(task) {
-    @taken_at.get(task.key()) == now
-      and not rules.is_held(kind, (old @taken_at).get(task.key()), now)
-  }
-
+  claim if result is some(task) { rules.takes_free_task(old self, self, task.key(), now) }
   claim rules.keeps_held_tasks(old self, self, now)
 
   (_, subject) = try @offers(floor, kind, now).min()
