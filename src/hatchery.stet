@@ -3,7 +3,7 @@
 import bytes { Bytes }
 import ./floor { Floor }
 import ./forecast { News }
-import ./lockdown
+import ./lockdown { Settlement }
 import ./machines { Capacity, Kind }
 import ./minutes { Minute }
 import ./names { Name }
@@ -154,83 +154,88 @@ pub fn execute(edit state: Hatchery, command: Command, now: Minute) -> Answer {
       and rules.takes_free_task(old state.schedule, state.schedule, task.key(), now)
   }
 
-  var displaced = List<Name>()
+  if command is :take_task(kind) {
+    task = state.schedule.take_task(state.floor, kind, now) else fail Refusal.nothing_due
+    return :assigned(task, now + kind.time_allowed)
+  }
+
+  displaced = apply(edit state.floor, command, now)
+  settlement = settle_after(edit state.floor, command, now)
+  :done(news_of(state.floor, command, displaced, settlement))
+}
+
+// ## The steps of a command
+
+// Does what the command says to the floor, and returns the trays that lost their places.
+fn apply(edit floor: Floor, command: Command, now: Minute) -> List<Name> {
+  // Settling keeps these rules too, and `execute` is far quicker to prove in two halves.
+  claim rules.keeps_every_tray(old floor, floor, command)
+  claim rules.leaves_other_trays(old floor, floor, command)
+  claim rules.leaves_other_eggs(old floor, floor, command)
+  claim rules.none_enters_early(old floor, floor, now)
+  claim rules.none_goes_back_late(old floor, floor, now)
+  claim rules.remembers_hatchers(old floor, floor)
+  claim rules.none_locks_down_early(old floor, floor, now)
+  claim rules.lockdowns_stand(old floor, floor, now)
+  claim rules.dirt_stays_until_cleaned(old floor, floor, command)
+  claim rules.none_is_sent_into_dirt(old floor, floor)
+  claim if succeeds { rules.dirt_is_as_reported(old floor, floor, command, now) }
+  claim if not may_free_a_hatcher(command) { rules.adds_no_needless_stranding(old floor, floor) }
+
+  // The news can leave out every tray but these and the command's own.
+  claim if succeeds {
+    (every name in result { floor.trays.has(name) }) and every name: Name {
+      (if rules.is_displaced(old floor, floor, name) { result.has(name) })
+        and (result.has(name) or command.tray() == name or rules.is_no_news(old floor, floor, name))
+    }
+  }
+
+  // Settling can't strand a tray that this has returned to incubation.
+  claim every name, was in (old floor).trays {
+    if was.stage is :ordered(_) and floor.trays.get(name)?.stage == :incubating {
+      now < rules.lockdown_of(floor.trays[name])
+    }
+  }
+
   match command {
-    :add_machine(name, kind, capacity) => state.floor.add_machine(name, kind, capacity)
-    :remove_machine(name) => state.floor.remove_machine(name)
-    :set_tray(name, setting, setter) => state.floor.set_tray(name, setting, setter, now)
-    :correct_tray(name, species, set_at) =>
-      displaced = state.floor.correct_tray(name, species, set_at, now)
-    :move_tray(name, to) => displaced = state.floor.move_tray(name, to, now)
-    :hatch_tray(name, chicks) => displaced = state.floor.hatch_tray(name, chicks, now)
-    :discard_tray(name) => displaced = state.floor.discard_tray(name, now)
-    :record_turn(setter) => state.floor.record_turn(setter, now)
-    :record_candling(name, day, discarded) => state.floor.record_candling(name, day, discarded, now)
-    :record_cleaning(hatcher) => state.floor.record_cleaning(hatcher)
-    :take_task(kind) => {
-      task = state.schedule.take_task(state.floor, kind, now) else fail Refusal.nothing_due
-      return :assigned(task, now + kind.time_allowed)
-    }
-    :tick => {}
+    :add_machine(name, kind, capacity) => floor.add_machine(name, kind, capacity)
+    :remove_machine(name) => floor.remove_machine(name)
+    :set_tray(name, setting, setter) => floor.set_tray(name, setting, setter, now)
+    :correct_tray(name, species, set_at) => return floor.correct_tray(name, species, set_at, now)
+    :move_tray(name, to) => return floor.move_tray(name, to, now)
+    :hatch_tray(name, chicks) => return floor.hatch_tray(name, chicks, now)
+    :discard_tray(name) => return floor.discard_tray(name, now)
+    :record_turn(setter) => floor.record_turn(setter, now)
+    :record_candling(name, day, discarded) => floor.record_candling(name, day, discarded, now)
+    :record_cleaning(hatcher) => floor.record_cleaning(hatcher)
+    :take_task(_) | :tick => {}
   }
 
-  // Settling keeps these rules too, and the proof is far quicker in two halves.
-  prove rules.leaves_other_trays(old state.floor, state.floor, command)
-  prove rules.none_goes_back_late(old state.floor, state.floor, now)
-  prove rules.none_enters_early(old state.floor, state.floor, now)
-  prove rules.remembers_hatchers(old state.floor, state.floor)
-  prove rules.none_locks_down_early(old state.floor, state.floor, now)
-  prove rules.lockdowns_stand(old state.floor, state.floor, now)
-  prove rules.dirt_is_as_reported(old state.floor, state.floor, command, now)
-  prove rules.dirt_stays_until_cleaned(old state.floor, state.floor, command)
-  prove rules.none_is_sent_into_dirt(old state.floor, state.floor)
-  prove every name in displaced { state.floor.trays.has(name) }
-  prove every name: Name {
-    if rules.is_displaced(old state.floor, state.floor, name) { displaced.has(name) }
-  }
+  []
+}
 
-  prove every name, was in (old state.floor).trays {
-    if was.stage is :ordered(_) and state.floor.trays.get(name)?.stage == :incubating {
-      now < rules.lockdown_of(state.floor.trays[name])
-    }
-  }
+// Looking for hatchers is slow, so this returns none if it would change nothing.
+fn settle_after(edit floor: Floor, command: Command, now: Minute) -> Settlement? {
+  if not may_free_a_hatcher(command) and not lockdown.is_due(floor, now) { return none }
+  lockdown.settle(edit floor, now)
+}
 
-  prove rules.keeps_every_tray(old state.floor, state.floor, command)
-  prove rules.leaves_other_eggs(old state.floor, state.floor, command)
-
-  // Looking for hatchers is slow, and after the other commands it would find none.
-  prove if not may_free_a_hatcher(command) {
-    rules.adds_no_needless_stranding(old state.floor, state.floor)
-  }
-
-  var changed = copy displaced
+fn news_of(
+  floor: Floor,
+  command: Command,
+  take displaced: List<Name>,
+  take settlement: Settlement?,
+) -> News {
+  var changed = copy displaced, free: List<Room>? = none
   if command.tray() is some(name) { changed.push(name) }
-  prove every name: Name {
-    changed.has(name) or rules.is_no_news(old state.floor, state.floor, name)
-  }
-
-  var free: List<Room>? = none
-  if may_free_a_hatcher(command) or lockdown.is_due(state.floor, now) {
-    settlement = lockdown.settle(edit state.floor, now)
-    changed.append(settlement.changed)
-    free = settlement.rooms
+  if take settlement is some(settled) {
+    changed.append(settled.changed)
+    free = settled.rooms
   } else if command is :remove_machine(_) {
-    free = rooms.of(state.floor)
+    free = rooms.of(floor)
   }
 
-  prove every name: Name {
-    changed.has(name) or rules.is_no_news(old state.floor, state.floor, name)
-  }
-
-  prove every name in displaced { changed.has(name) }
-  prove if command is :correct_tray(name, _, _) { changed.has(name) }
-  prove every name: Name {
-    if rules.is_displaced(old state.floor, state.floor, name) {
-      displaced.has(name) and rules.needs_alert(state.floor.trays[name], now)
-    }
-  }
-
-  :done(News { warnings: forecast.of_changed_trays(state.floor, changed), displaced, rooms: free })
+  News { warnings: forecast.of_changed_trays(floor, changed), displaced, rooms: free }
 }
 
 fn may_free_a_hatcher(command: Command) -> Bool {
