@@ -37,7 +37,7 @@ pub fn settle(edit floor: Floor, now: Minute) -> Settlement {
   begun = floor.begin_lockdowns(now)
   var free = rooms.of(floor)
   ordered = order_stranded_trays(edit floor, edit free)
-  free.retain(room => not room.is_full())
+  if not ordered.is_empty() { free.retain(room => not room.is_full()) }
   Settlement { changed: lifted + begun + ordered, rooms: free }
 }
 

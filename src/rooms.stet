@@ -21,6 +21,7 @@ pub fn of(floor: Floor) -> List<Room> {
   claim rules.are_right_rooms(result, floor)
 
   var rooms = List<Room>()
+  rooms.reserve(floor.machines.size)
   for position in 0..floor.machines.size {
     machine = floor.machines.value_at(position)
     if machine.kind is :setter or machine.condition is :dirty(_) { continue }
