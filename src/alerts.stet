@@ -165,6 +165,11 @@ fn Feed.post(
   scope: Scope,
   outdated: Set<Name> = Set(),
 ) -> List<Details> {
+  claim identical(@outlook, old @outlook)
+  claim if scope is :every_tray {
+    every alert in @board.standing { stranded.has(alert.about) }
+  }
+
   known = @outlook
   @board.revise(stranded, scope, outdated, tray => known.revision_of(tray))
 }
@@ -195,12 +200,7 @@ spec fn Feed.reports_rightly(self, cutoff: Minute, now: Minute) -> Bool {
     if @outlook.is_latest(warning) and warning.from <= min(cutoff, now) {
       @board.raised_in.has(warning.about.tray)
     }
-  })
-    and every alert in @board.standing {
-      any warning: Warning {
-        @outlook.is_latest(warning) and warning.about == alert.about and warning.from <= now
-      }
-    }
+  }) and every alert in @board.standing { @outlook.is_due(alert.about, now) }
 }
 
 spec fn is_by_tray(news: News) -> Bool {

@@ -198,6 +198,9 @@ pub fn Floor.record_candling(edit self, name: Name, day: Int, discarded: Eggs, n
   if discarded > tray.eggs { fail Refusal.more_than_eggs }
   if discarded == tray.eggs {
     _ = @finish_tray(name, :discarded, now)  // It's in a setter, so it displaces no others.
+    prove every hatcher, machine in @machines {
+      if machine.kind is :hatcher { identical((old @machines)[hatcher], machine) }
+    }
   } else {
     @trays[name] = Tray { ..tray, eggs: tray.eggs - discarded, candled_day }
   }

@@ -161,6 +161,10 @@ pub fn execute(edit state: Hatchery, command: Command, now: Minute) -> Answer {
 
   displaced = apply(edit state.floor, command, now)
   settlement = settle_after(edit state.floor, command, now)
+  prove every name: Name {
+    if rules.is_displaced(old state.floor, state.floor, name) { displaced.has(name) }
+  }
+
   :done(news_of(state.floor, command, displaced, settlement))
 }
 
@@ -174,6 +178,10 @@ fn apply(edit floor: Floor, command: Command, now: Minute) -> List<Name> {
   claim rules.leaves_other_eggs(old floor, floor, command)
   claim rules.none_enters_early(old floor, floor, now)
   claim rules.none_goes_back_late(old floor, floor, now)
+  claim if command is :move_tray(name, to) {
+    rules.goes_back_if_it_may(old floor, floor, name, to, now, succeeds)
+  }
+
   claim rules.remembers_hatchers(old floor, floor)
   claim rules.none_locks_down_early(old floor, floor, now)
   claim rules.lockdowns_stand(old floor, floor, now)
@@ -187,6 +195,13 @@ fn apply(edit floor: Floor, command: Command, now: Minute) -> List<Name> {
     (every name in result { floor.trays.has(name) }) and every name: Name {
       (if rules.is_displaced(old floor, floor, name) { result.has(name) })
         and (result.has(name) or command.tray() == name or rules.is_no_news(old floor, floor, name))
+    }
+  }
+
+  // Settling can't get a corrected tray's lockdown wrong.
+  claim every name, was in (old floor).trays {
+    if floor.trays.get(name) is some(tray) and tray.setting != was.setting {
+      tray.stage is :incubating | :hatching or now >= rules.lockdown_of(tray)
     }
   }
 
@@ -216,6 +231,15 @@ fn apply(edit floor: Floor, command: Command, now: Minute) -> List<Name> {
 
 // Looking for hatchers is slow, so this returns none if it would change nothing.
 fn settle_after(edit floor: Floor, command: Command, now: Minute) -> Settlement? {
+  claim rules.moves_nothing(old floor, floor)
+  claim rules.lockdowns_match_clock(floor, now)
+  claim every _, tray in floor.trays {
+    if tray.stage is :stranded { rules.needs_alert(tray, now) }
+  }
+
+  claim rules.none_locks_down_early(old floor, floor, now)
+  claim every name: Name { not rules.is_displaced(old floor, floor, name) }
+
   if not may_free_a_hatcher(command) and not lockdown.is_due(floor, now) { return none }
   lockdown.settle(edit floor, now)
 }
@@ -226,6 +250,15 @@ fn news_of(
   take displaced: List<Name>,
   take settlement: Settlement?,
 ) -> News {
+  claim result.displaced == old displaced
+  claim rules.are_right_warnings(result.warnings, floor)
+  claim every name: Name {
+    result.warnings.has(name)
+      == ((old displaced).has(name)
+        or command.tray() == name
+        or (old settlement is some(settled) and settled.changed.has(name)))
+  }
+
   var changed = copy displaced, free: List<Room>? = none
   if command.tray() is some(name) { changed.push(name) }
   if take settlement is some(settled) {

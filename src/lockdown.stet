@@ -113,15 +113,48 @@ fn order_stranded_trays(edit floor: Floor, edit free: List<Room>) -> List<Name> 
     }
 
     if hopeless.has(set_at) { continue }
-    position = rooms.take_place(edit free, set_at) else {
+    if try_to_order(edit floor, edit free, name, set_at) {
+      ordered.push(name)
+    } else {
       hopeless.add(set_at)
-      continue
     }
-
-    hatcher = floor.machines.key_at(position)
-    floor.order_tray(name, hatcher) catch _ { panic("the chosen hatcher has a place") }
-    ordered.push(name)
   }
 
   ordered
+}
+
+// Returns false if no hatcher has room for the tray.
+fn try_to_order(edit floor: Floor, edit free: List<Room>, name: Name, set_at: Minute) -> Bool {
+  proved require rules.are_right_rooms(free, floor)
+  proved require floor.trays.get(name) is some(tray)
+    and tray.stage is :stranded
+    and tray.setting.at == set_at
+  claim never panics
+  claim rules.are_right_rooms(free, floor)
+  claim rules.moves_nothing(old floor, floor)
+  claim every other: Name {
+    other == name or floor.trays.get(other) == (old floor).trays.get(other)
+  }
+
+  claim if result {
+    floor.trays.get(name)?.stage is some(:ordered(_))
+  } else {
+    rules.has_no_room(floor, set_at) and identical(floor, old floor)
+  }
+
+  position = rooms.take_place(edit free, set_at) else return false
+  hatcher = floor.machines.key_at(position)
+  prove rules.has_room(floor, hatcher, set_at)
+  floor.order_tray(name, hatcher) catch _ { panic("the chosen hatcher has a place") }
+  prove floor.machines.size == (old floor).machines.size
+  prove every other in 0..floor.machines.size {
+    other == position
+      or identical(floor.machines.value_at(other), (old floor).machines.value_at(other))
+  }
+
+  prove every room in free {
+    if room.hatcher == position { rules.is_room_of(room, floor.machines.value_at(position)) }
+  }
+
+  true
 }

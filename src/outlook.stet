@@ -61,6 +61,16 @@ pub spec fn Outlook.is_latest(self, warning: Warning) -> Bool {
     or any _, heard in @heard { heard.warning == warning }
 }
 
+// A tray's latest warning has those details, and is due.
+pub spec fn Outlook.is_due(self, about: Details, now: Minute) -> Bool {
+  (any warning in @forecast {
+    warning.about == about and warning.from <= now and not @heard.has(about.tray)
+  })
+    or any _, heard in @heard {
+      heard.warning is some(warning) and warning.about == about and warning.from <= now
+    }
+}
+
 // Returns the latest warning of each tray that's past its lockdown with no hatcher.
 pub fn Outlook.warnings_due(self, now: Minute) -> List<Warning> {
   claim every warning: Warning {

@@ -63,6 +63,10 @@ pub fn rank(lockdown: Int, tray: Str) -> (Int, Str) { (lockdown, tray) }
 // Takes a place for a tray that was set at that time, and returns its hatcher. That's the fullest
 // that will do, since an empty one can take any lot that comes later.
 pub fn take_place(edit rooms: List<Room>, set_at: Minute) -> Size? {
+  claim rooms.size == (old rooms).size
+  claim (result is none) == not (old rooms).any(room => room.can_take(set_at))
+  claim if result is none { rooms == old rooms }
+
   fullest = try rooms.find_max_by(room => if room.can_take(set_at) { room.tray_count } else { -1 })
   edit room = rooms[fullest]
   if not room.can_take(set_at) { return none }
