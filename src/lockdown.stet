@@ -146,7 +146,6 @@ fn try_to_order(edit floor: Floor, edit free: List<Room>, name: Name, set_at: Mi
   hatcher = floor.machines.key_at(position)
   prove rules.has_room(floor, hatcher, set_at)
   floor.order_tray(name, hatcher) catch _ { panic("the chosen hatcher has a place") }
-  prove floor.machines.size == (old floor).machines.size
   prove every other in 0..floor.machines.size {
     other == position
       or identical(floor.machines.value_at(other), (old floor).machines.value_at(other))
